@@ -1,0 +1,130 @@
+// Tracks the messages in flight, and turns each acknowledgment into a sample of the path.
+//
+// A sample covers about one round trip of data: what followed the newest message that had been
+// acknowledged when this one left. Its rate is the lower of how fast that data was sent and how
+// fast acknowledgments came, since acknowledgments can be held up and then arrive together.
+
+import ./rates { ByteCount, MessageSize, Rate, rate_of }
+
+// Where the sender stood just after a message left.
+type Mark { at: MonotonicTime, sent: ByteCount, pauses: Int }
+
+type Message {
+  size: MessageSize,
+  mark: Mark,
+  was_alone: Bool,
+  // The rest say where its sample begins. The very first message has no send rate.
+  send_rate: Rate?,
+  pauses_before: Int,
+  delivered_before: ByteCount,
+  ack_before: MonotonicTime,
+}
+
+pub data Sample {
+  size: MessageSize,
+  sent_at: MonotonicTime,
+  acked_at: MonotonicTime,
+  // None if there was nothing to measure it over.
+  rate: Rate?,
+  // The sender paused, so the path may be faster than `rate`.
+  is_limited: Bool,
+  // Nothing else was in flight when the message left, so it met no queue of the sender's making.
+  was_alone: Bool,
+  // A round ends when a message that was sent during it is acknowledged.
+  ends_round: Bool,
+}
+
+pub type Flight {
+  pub readonly bytes: ByteCount,
+  pub readonly last_id: Int?,
+  pub readonly last_ack: MonotonicTime,
+  messages: Map<Int, Message>,
+  newest_sent: Mark,
+  newest_acked: Mark,
+  delivered: ByteCount,
+  sent_before_round: ByteCount,
+  pauses: Int,
+}
+  claim @bytes == @messages.values().sum(message => message.size)
+
+pub fn Flight.new() -> Flight {
+  start = Mark { at: MonotonicTime.distant_past(), sent: 0, pauses: 0 }
+  Flight {
+    bytes: 0,
+    last_id: none,
+    last_ack: start.at,
+    messages: Map(),
+    newest_sent: start,
+    newest_acked: start,
+    delivered: 0,
+    sent_before_round: 0,
+    pauses: 0,
+  }
+}
+
+// When a message was sent, or none if it isn't in flight.
+pub fn Flight.sent_at(self, id: Int) -> MonotonicTime? { @messages.get(id)?.mark.at }
+
+pub fn Flight.send(edit self, id: Int, size: MessageSize, at: MonotonicTime) {
+  require not @messages.has(id)
+
+  mark = Mark { at, sent: @newest_sent.sent + size, pauses: @pauses }
+  is_first = @last_id is none
+  if is_first {
+    @newest_acked = mark
+    @last_ack = at
+  }
+
+  since = @newest_acked
+  @messages[id] = Message {
+    size,
+    mark,
+    was_alone: @bytes == 0,
+    send_rate: if is_first { none } else { rate_of(mark.sent - since.sent, at - since.at) },
+    pauses_before: since.pauses,
+    delivered_before: @delivered,
+    ack_before: @last_ack,
+  }
+
+  @bytes += size
+  @last_id = id
+  @newest_sent = mark
+}
+
+// Notes that the sender is holding back. That limits the samples of the messages in flight, and of
+// those that are sent until one from after the pause has been acknowledged.
+pub fn Flight.pause(edit self) { @pauses += 1 }
+
+pub fn Flight.acknowledge(edit self, id: Int, at: MonotonicTime) -> Sample? {
+  message = try @messages.swap_remove(id)
+  @bytes -= message.size
+  @delivered += message.size
+  @last_ack = at
+  if message.mark.sent > @newest_acked.sent { @newest_acked = message.mark }
+
+  ends_round = message.mark.sent > @sent_before_round
+  if ends_round { @sent_before_round = @newest_sent.sent }
+
+  Sample {
+    size: message.size,
+    sent_at: message.mark.at,
+    acked_at: at,
+    rate: message.delivery_rate(@delivered, at),
+    is_limited: message.pauses_before != @pauses,
+    was_alone: message.was_alone,
+    ends_round,
+  }
+}
+
+fn Message.delivery_rate(self, delivered: ByteCount, at: MonotonicTime) -> Rate? {
+  send_rate = try @send_rate
+  if at <= @ack_before { return none }
+  min(send_rate, rate_of(delivered - @delivered_before, at - @ack_before))
+}
+
+// Returns false if the message wasn't in flight.
+pub fn Flight.lose(edit self, id: Int) -> Bool {
+  message = @messages.swap_remove(id) else return false
+  @bytes -= message.size
+  true
+}
