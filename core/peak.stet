@@ -1,0 +1,39 @@
+// Keeps the highest value that the samples of the last few rounds have shown.
+//
+// Only rounds in which the sender was busy are counted. If the others were too, a long lull would
+// push out every good sample, and leave only those that measured the lull.
+
+import arrays
+import ./flight { Sample }
+import ./rates { Rate }
+
+// Long enough to hold one whole cycle of speeding up, draining and cruising.
+const rounds_kept = 10
+
+pub type Peak {
+  // The highest value of each round, with the current round first.
+  rounds: [Rate; rounds_kept] = [0; rounds_kept],
+  is_round_over: Bool = false,
+  pub readonly highest: Rate = 0,
+}
+  claim @rounds.has(@highest) and every value in @rounds { value <= @highest }
+
+pub fn Peak.new() -> Peak { Peak {} }
+
+// Takes in what a sample showed, if it showed anything.
+pub fn Peak.record(edit self, sample: Sample, shown: Rate?) {
+  claim if sample.is_limited or shown is none { @highest >= old @highest }
+  claim if shown is some(value) { @highest >= value }
+
+  if sample.ends_round { @is_round_over = true }
+  value = shown else return
+
+  if @is_round_over and not sample.is_limited {
+    @rounds = arrays.filled_by(index => if index == 0 { 0 } else { @rounds[index - 1] })
+    @highest = @rounds.max() else panic("there are always rounds")
+    @is_round_over = false
+  }
+
+  @rounds[0] = max(@rounds[0], value)
+  @highest = max(@highest, value)
+}

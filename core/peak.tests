@@ -1,0 +1,40 @@
+fn Peak.see(edit self, value: Rate, ends_round: Bool = true, is_limited: Bool = false) {
+  now = Clock.monotonic()
+  sample = Sample {
+    size: 1,
+    sent_at: now,
+    acked_at: now,
+    rate: value,
+    is_limited,
+    was_alone: false,
+    ends_round,
+  }
+
+  @record(sample, value)
+}
+
+test "the highest value lasts ten rounds, and then the next highest takes over" {
+  var peak = Peak()
+  for value in [900, 100, 700, 100, 100, 100, 100, 100, 100, 100] { peak.see(value) }
+  for _ in 0..50 { peak.see(100, ends_round: false) }
+  expect peak.highest == 900
+  peak.see(100)
+  expect peak.highest == 700
+}
+
+test "a lull doesn't age it, even once the sender is busy again" {
+  var peak = Peak()
+  peak.see(900)
+  for _ in 0..1000 { peak.see(1, is_limited: true) }
+  for _ in 0..9 { peak.see(100) }
+  expect peak.highest == 900
+  peak.see(100)
+  expect peak.highest == 100
+}
+
+test "a limited sample can still raise it" {
+  var peak = Peak()
+  peak.see(900)
+  peak.see(901, is_limited: true)
+  expect peak.highest == 901
+}
