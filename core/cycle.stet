@@ -1,0 +1,118 @@
+// Decides when to speed up, drain the queue, cruise and go quiet.
+
+import ./flight { Sample }
+import ./rates { Rate }
+import ./round_trips { round_trip_lifetime }
+
+// `gain` is the pace, as a percentage of the estimated delivery rate.
+pub table Phase | gain: Int {
+  // The first speeding up, which doubles the rate in each round until the path is full.
+  starting      | 277
+  speeding_up   | 125
+  draining      | 75
+  // Just under the estimate, so that a small error in it doesn't build a queue.
+  cruising      | 99
+  // The pace hardly matters here, since only a few messages may be in flight.
+  quiet         | 100
+}
+
+const flat_rounds_to_fill_path = 3
+const cruising_rounds = 6
+
+// If the round trip has grown, the flight may never get down to what the model says fits.
+const max_draining_rounds = 3
+
+// Long enough to overlap with the quiet spells of other senders on the path.
+const quiet_time = 200ms
+
+// What the model says once it has taken in a sample.
+pub data Findings {
+  rate: Rate,
+  is_new_lowest_round_trip: Bool,
+  // No more is in flight than this phase aims to get down to.
+  is_drained: Bool,
+}
+
+pub type Cycle {
+  pub readonly phase: Phase = :starting,
+  pub readonly has_filled_path: Bool = false,
+  // Rounds since the phase began, or while starting, since the rate last grew.
+  rounds: Int = 0,
+  // The rate that growth is measured from.
+  baseline: Rate = 0,
+  // When the round trip was last measured with no queue, as far as can be told.
+  remeasured_at: MonotonicTime = MonotonicTime.distant_future(),
+  // When the flight got small enough, in a quiet spell.
+  quiet_since: MonotonicTime? = none,
+}
+
+pub fn Cycle.new() -> Cycle { Cycle {} }
+
+pub fn Cycle.advance(edit self, sample: Sample, findings: Findings) {
+  // One sender's quiet spell shows the others a new low, so they all go quiet together next time.
+  if findings.is_new_lowest_round_trip or sample.was_alone { @remeasured_at = sample.acked_at }
+
+  if @phase != :quiet and sample.acked_at - @remeasured_at >= round_trip_lifetime {
+    @enter(:quiet)
+    return
+  }
+
+  match @phase {
+    :starting => @start(sample, findings.rate)
+    :speeding_up => if sample.ends_round { @enter(:draining) }
+    :draining => @drain(sample, findings.is_drained)
+    :cruising => @cruise(sample, findings.rate)
+    :quiet => @stay_quiet(sample, findings.is_drained)
+  }
+}
+
+fn Cycle.enter(edit self, phase: Phase) {
+  @phase = phase
+  @rounds = 0
+  @quiet_since = none
+}
+
+// The path is full once the rate stops growing by a quarter, though the sender has data.
+fn Cycle.start(edit self, sample: Sample, rate: Rate) {
+  if not sample.ends_round or sample.is_limited { return }
+  if rate > @baseline + @baseline / 4 {
+    @baseline = rate
+    @rounds = 0
+    return
+  }
+
+  @rounds += 1
+  if @rounds >= flat_rounds_to_fill_path {
+    @has_filled_path = true
+    @baseline = rate
+    @enter(:draining)
+  }
+}
+
+fn Cycle.drain(edit self, sample: Sample, is_drained: Bool) {
+  if sample.ends_round { @rounds += 1 }
+  if is_drained or @rounds >= max_draining_rounds { @enter(:cruising) }
+}
+
+// If the last speeding up found more room, there may be more still, so the next comes early.
+fn Cycle.cruise(edit self, sample: Sample, rate: Rate) {
+  if not sample.ends_round { return }
+  @rounds += 1
+  if @rounds >= cruising_rounds or rate > @baseline + @baseline / 8 {
+    @baseline = rate
+    @enter(:speeding_up)
+  }
+}
+
+// The spell lasts until a message that was sent after the queue emptied has been timed.
+fn Cycle.stay_quiet(edit self, sample: Sample, is_drained: Bool) {
+  since = @quiet_since else {
+    if is_drained { @quiet_since = sample.acked_at }
+    return
+  }
+
+  if sample.sent_at >= since and sample.acked_at - since >= quiet_time {
+    @remeasured_at = sample.acked_at
+    @enter(if @has_filled_path { :cruising } else { :starting })
+  }
+}

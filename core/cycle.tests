@@ -1,0 +1,94 @@
+fn time(ms: Int) -> MonotonicTime { MonotonicTime.distant_past() + 1h + ms * 1ms }
+
+// A sample that ends a round of 100 ms.
+fn round_at(ms: Int) -> Sample {
+  Sample {
+    size: 1000,
+    sent_at: time(ms - 100),
+    acked_at: time(ms),
+    rate: none,
+    is_limited: false,
+    was_alone: false,
+    ends_round: true,
+  }
+}
+
+const queued = Findings { rate: 1000, is_new_lowest_round_trip: false, is_drained: false }
+const drained = Findings { ..queued, is_drained: true }
+
+fn Cycle.after(edit self, sample: Sample, findings: Findings) -> Phase {
+  @advance(sample, findings)
+  @phase
+}
+
+fn cruising_cycle() -> Cycle {
+  Cycle { phase: :cruising, has_filled_path: true, baseline: 1000, remeasured_at: time(0) }
+}
+
+test "starting ends after three rounds without growth" {
+  var cycle = Cycle()
+  for rate in [100, 200, 210, 220, 400, 450, 500] {
+    expect cycle.after(round_at(0), Findings { ..queued, rate }) == :starting
+  }
+
+  expect cycle.after(round_at(0), Findings { ..queued, rate: 500 }) == :draining
+  expect cycle.has_filled_path
+}
+
+test "a sender that's short of data doesn't conclude that the path is full" {
+  var cycle = Cycle()
+  for _ in 0..20 {
+    cycle.advance(Sample { ..round_at(0), is_limited: true }, queued)
+  }
+
+  expect cycle.phase == :starting
+}
+
+test "it cruises for six rounds, speeds up for one, and drains until the queue has gone" {
+  var cycle = cruising_cycle()
+  within_round = Sample { ..round_at(0), ends_round: false }
+  for _ in 0..5 { expect cycle.after(round_at(0), drained) == :cruising }
+  expect cycle.after(within_round, drained) == :cruising
+  expect cycle.after(round_at(0), drained) == :speeding_up
+  expect cycle.after(within_round, queued) == :speeding_up
+  expect cycle.after(round_at(0), queued) == :draining
+  expect cycle.after(within_round, queued) == :draining
+  expect cycle.after(within_round, drained) == :cruising
+}
+
+test "draining gives up after three rounds" {
+  var cycle = Cycle { ..cruising_cycle(), phase: :draining }
+  for _ in 0..2 { expect cycle.after(round_at(0), queued) == :draining }
+  expect cycle.after(round_at(0), queued) == :cruising
+}
+
+test "a rate that has grown cuts cruising short" {
+  var cycle = cruising_cycle()
+  expect cycle.after(round_at(0), Findings { ..drained, rate: 1200 }) == :speeding_up
+}
+
+test "it goes quiet every ten seconds, for 200 ms after the queue empties" {
+  var cycle = cruising_cycle()
+  expect cycle.after(round_at(9999), queued) == :cruising
+  expect cycle.after(round_at(10_000), queued) == :quiet
+  expect cycle.after(round_at(10_500), queued) == :quiet
+  expect cycle.after(round_at(10_600), drained) == :quiet
+  expect cycle.after(round_at(10_799), drained) == :quiet
+  expect cycle.after(Sample { ..round_at(10_800), sent_at: time(10_599) }, drained) == :quiet
+  expect cycle.after(round_at(10_800), drained) == :cruising
+  expect cycle.after(round_at(20_799), queued) == :cruising
+  expect cycle.after(round_at(20_800), queued) == :quiet
+}
+
+test "a round trip that met no queue puts the quiet spell off" {
+  var cycle = cruising_cycle()
+  expect cycle.after(Sample { ..round_at(60_000), was_alone: true }, queued) == :cruising
+  new_low = Findings { ..queued, is_new_lowest_round_trip: true }
+  expect cycle.after(round_at(90_000), new_low) == :cruising
+}
+
+test "a start that a quiet spell interrupts carries on" {
+  var cycle = Cycle { remeasured_at: time(0) }
+  for ms in [10_000, 10_100] { expect cycle.after(round_at(ms), drained) == :quiet }
+  expect cycle.after(round_at(10_300), drained) == :starting
+}
