@@ -1,0 +1,93 @@
+fn time(ms: Int) -> MonotonicTime { MonotonicTime.distant_past() + 1h + ms * 1ms }
+
+// Has sent messages 0 to 9, of 1000 bytes, at time 0.
+fn after_first_burst() -> Pacer {
+  var pacer = Pacer(Settings { max_message_size: 1000 })
+  for id in 0..10 {
+    expect pacer.next_departure(time(0)) == time(0)
+    pacer.record_send(id, 1000, time(0))
+  }
+
+  pacer
+}
+
+// Has had that burst acknowledged at 50 ms.
+fn after_first_round() -> Pacer {
+  var pacer = after_first_burst()
+  for id in 0..10 { expect pacer.record_ack(id, time(50)) }
+  pacer
+}
+
+test "a new pacer knows nothing, and paces by its guess" {
+  expect Pacer().model() == Model {
+    phase: :starting,
+    delivery_rate: 0,
+    round_trip: none,
+    pacing_rate: 415_500,
+    window: 15_000,
+    in_flight: 0,
+  }
+}
+
+test "the first round of acknowledgments gives a model" {
+  expect after_first_round().model() == Model {
+    phase: :starting,
+    delivery_rate: 200_000,
+    round_trip: 50ms,
+    pacing_rate: 554_000,
+    window: 30_000,
+    in_flight: 0,
+  }
+}
+
+test "a full window waits for an acknowledgment or a loss" {
+  var pacer = after_first_burst()
+  expect pacer.next_departure(time(50)) is none
+  expect if each(true, false) { pacer.record_ack(3, time(50)) } else { pacer.record_loss(3) }
+  expect pacer.next_departure(time(50)) == time(50)
+}
+
+test "an hour's idleness earns one burst" {
+  var pacer = after_first_round()
+  pacer.record_idle()
+  now = time(3_600_000)
+  for id in 10..20 {
+    expect pacer.next_departure(now) == now
+    pacer.record_send(id, 1000, now)
+  }
+
+  expect pacer.next_departure(now) == now + 1806us
+}
+
+test "a lull that wasn't reported doesn't lower the rate, if it left the path empty" {
+  var pacer = after_first_round()
+  for id in 10..100 {
+    pacer.record_send(id, 20, time(id * 1000))
+    pacer.record_ack(id, time(id * 1000 + 50))
+  }
+
+  expect pacer.model().delivery_rate == 200_000 and pacer.model().phase == :starting
+}
+
+test "a report that can't be right is refused, and changes nothing" {
+  var pacer = after_first_burst()
+  pacer.record_ack(0, time(50))
+  pacer.record_send(10, 1000, time(60))
+  before = pacer
+  expect pacer.record_send(11, each(-1, 0, 1001), time(60)) fails :bad_size
+  expect pacer.record_send(each(0, 10), 1000, time(60)) fails :id_out_of_order
+  expect pacer.record_send(11, 1000, time(59)) fails :time_out_of_order
+  expect pacer.record_ack(1, time(49)) fails :time_out_of_order
+  expect pacer.record_ack(10, time(59)) fails :time_out_of_order
+  expect pacer == before
+}
+
+test "a report of a message that isn't in flight is ignored" {
+  var pacer = after_first_burst()
+  pacer.record_ack(0, time(50))
+  pacer.record_loss(1)
+  before = pacer
+  id = each(-1, 0, 1, 10)
+  expect not pacer.record_ack(id, time(60)) and not pacer.record_loss(id)
+  expect pacer == before
+}
