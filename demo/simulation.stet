@@ -1,0 +1,110 @@
+// A sender that uses the pacer, on a simulated path with one bottleneck.
+
+import pacer { Pacer, Settings }
+
+pub const message_size = 1500
+
+pub data Link {
+  // Bytes per second.
+  rate: Int,
+  // The round trip with no queue, apart from a message's own time in the bottleneck.
+  delay: Duration,
+  // A message that would have to queue for longer is dropped.
+  max_queue: Duration = 1h,
+  // Acknowledgments are held, and released together this often.
+  ack_interval: Duration = 1us,
+  // One message in this many is lost after the bottleneck.
+  loss_interval: Int? = none,
+}
+
+pub data Report {
+  // What was acknowledged, out of what the link could have carried.
+  percent_used: Int,
+  mean_queue: Duration,
+  longest_queue: Duration,
+}
+
+// What the sender will learn about a message, and when.
+type Reply { id: Int, at: MonotonicTime, is_lost: Bool }
+
+pub type Transfer {
+  pub link: Link,
+  pub readonly pacer: Pacer,
+  pub readonly now: MonotonicTime,
+  start: MonotonicTime,
+  next_id: Int = 0,
+  // When the bottleneck will be free, in nanoseconds from the start.
+  free_at: Int = 0,
+  replies: Deque<Reply> = Deque(),
+}
+
+pub fn Transfer.new(link: Link, settings: Settings = Settings {}) -> Transfer {
+  start = MonotonicTime.distant_past() + 1h
+  Transfer { link, pacer: Pacer(settings), now: start, start }
+}
+
+// Runs for `length`, with `messages` to send in that time, or else with no end of them.
+pub fn Transfer.run(edit self, length: Duration, messages: Int? = none) -> Report {
+  end = @now + length
+  first_id = @next_id
+  var acked = 0, queued = 0, total_queue = 0s, longest_queue = 0s
+
+  while @now < end {
+    acked += @take_replies()
+    var wake = min(end, @replies.first()?.at else end)
+
+    if @next_id - first_id == messages {
+      @pacer.record_idle()
+    } else if @pacer.next_departure(@now) is some(departure) {
+      wake = min(wake, departure)
+      if departure == @now and @send() is some(queue) {
+        queued += 1
+        total_queue += queue
+        longest_queue = max(longest_queue, queue)
+      }
+    }
+
+    @now = wake
+  }
+
+  Report {
+    percent_used: acked * message_size * 100_000 / (@link.rate * length.ms()),
+    mean_queue: if queued == 0 { 0s } else { total_queue / queued },
+    longest_queue,
+  }
+}
+
+// Returns how many messages were acknowledged.
+fn Transfer.take_replies(edit self) -> Int {
+  var acked = 0
+  while @replies.first() is some(reply) and reply.at <= @now {
+    if reply.is_lost {
+      @pacer.record_loss(reply.id)
+    } else if @pacer.record_ack(reply.id, @now) {
+      acked += 1
+    }
+
+    @replies.pop_front()
+  }
+
+  acked
+}
+
+// Returns how long the message will queue, or none if it will be lost.
+fn Transfer.send(edit self) -> Duration? {
+  id = @next_id
+  @next_id += 1
+  @pacer.record_send(id, message_size, @now)
+
+  nanos = (@now - @start).micros() * 1000
+  queue = max(@free_at - nanos, 0) / 1000 * 1us
+  is_dropped = queue > @link.max_queue
+  if not is_dropped {
+    @free_at = max(@free_at, nanos) + message_size * 1_000_000_000 / @link.rate
+  }
+
+  is_lost = is_dropped or (@link.loss_interval is some(interval) and (id + 1) % interval == 0)
+  back = (@free_at.ceil_div(1000) * 1us + @link.delay).round_up(@link.ack_interval)
+  @replies.push_back(Reply { id, at: @start + back, is_lost })
+  if is_lost { none } else { queue }
+}

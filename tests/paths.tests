@@ -1,0 +1,94 @@
+// Runs whole transfers over simulated paths, to check that they're filled and their queues are
+// short.
+
+import pacer { Phase, Settings }
+import /demo/simulation { Link, Transfer }
+
+// 10 Mbit/s. With a message's 1.2 ms in the bottleneck, its round trip is 41.2 ms.
+const broadband = Link { rate: 1_250_000, delay: 40ms }
+
+fn under_way(link: Link) -> Transfer {
+  var transfer = Transfer(link)
+  _ = transfer.run(3s)
+  transfer
+}
+
+test "it finds a path's rate and round trip, and fills it with little queue" {
+  link = Link { rate: each(1_250_000, 12_500_000), delay: each(20ms, 40ms, 100ms) }
+  var transfer = under_way(link)
+  report = transfer.run(20s)
+  expect report.percent_used >= 95
+  expect report.mean_queue <= link.delay / 8
+
+  model = transfer.pacer.model()
+  expect (model.delivery_rate - link.rate).abs() <= link.rate / 100
+  expect model.round_trip == link.delay + 1500s / link.rate
+}
+
+test "it fills the path within half a second of starting" {
+  var transfer = Transfer(broadband)
+  expect transfer.run(500ms).longest_queue <= 60ms
+  expect transfer.run(500ms).percent_used >= 97
+}
+
+test "it goes through each phase in order, and is quiet only briefly" {
+  var transfer = Transfer(broadband), phases = List<Phase>(), quiet_time = 0s
+  for _ in 0..25_000 {
+    _ = transfer.run(1ms)
+    phases.push(transfer.pacer.model().phase)
+    if phases.last() == :quiet { quiet_time += 1ms }
+  }
+
+  phases.dedup()
+  expect phases[..6] == [:starting, :draining, :cruising, :speeding_up, :draining, :cruising]
+  expect phases.count(phase => phase == :quiet) == 2
+  expect 400ms <= quiet_time <= 600ms
+}
+
+test "going quiet doesn't cost it the rate, though that takes many round trips" {
+  var transfer = under_way(Link { rate: 12_500_000, delay: 2ms })
+  for _ in 0..1000 {
+    _ = transfer.run(10ms)
+    expect transfer.pacer.model().delivery_rate >= 12_400_000
+  }
+}
+
+test "it fills a path that gets ten times faster within two seconds" {
+  var transfer = under_way(broadband)
+  transfer.link.rate *= 10
+  _ = transfer.run(2s)
+  expect transfer.run(2s).percent_used >= 97
+}
+
+test "it follows a change in the round trip" {
+  var transfer = under_way(broadband)
+  transfer.link.delay = each(20ms, 200ms)
+  _ = transfer.run(15s)
+  expect transfer.run(2s).percent_used >= 95
+  expect transfer.pacer.model().round_trip == transfer.link.delay + 1200us
+}
+
+test "a long trickle leaves the rate as it was, and the path is filled again at once" {
+  var transfer = under_way(broadband)
+  rate = transfer.pacer.model().delivery_rate
+  for _ in 0..3000 { _ = transfer.run(10ms, messages: 1) }
+  expect transfer.pacer.model().delivery_rate >= rate
+  _ = transfer.run(50ms)
+  expect transfer.run(500ms).percent_used >= 95
+}
+
+test "random losses don't make it give up the path" {
+  var transfer = under_way(Link { ..broadband, loss_interval: 20 })
+  expect transfer.run(20s).percent_used >= 85
+}
+
+test "it fills a path that has hardly any buffer" {
+  var transfer = under_way(Link { ..broadband, max_queue: 3ms })
+  expect transfer.run(20s).percent_used >= 93
+}
+
+test "it fills the path with a burst of one message" {
+  var transfer = Transfer(broadband, Settings { burst_messages: 1 })
+  _ = transfer.run(3s)
+  expect transfer.run(20s).percent_used >= 95
+}
