@@ -59,8 +59,10 @@ Refusal is Shown {
 
 const initial_window_messages = 10
 
-// Enough to keep acknowledgments coming from a receiver that only answers every other message.
 const min_window_messages = 4
+
+// Just enough to keep acknowledgments coming from a receiver that answers every other message.
+const quiet_window_messages = 2
 
 // Paces one sender over one path.
 pub type Pacer {
@@ -102,8 +104,11 @@ pub fn Pacer.record_send(edit self, id: Int, size: Int, at: MonotonicTime) fails
   if at < @schedule.last_send { fail :time_out_of_order }
 
   if @has_left_path_empty(at) { @flight.pause() }
-  @flight.send(id, size, at)
+  @flight.send(id, size, at, is_held_back: @cycle.phase == :quiet)
   @schedule.spend(size, at, @pace())
+
+  // A burst would queue behind itself, and spoil the round trip that's being measured.
+  if @cycle.phase == :quiet { @schedule.forfeit_credit() }
 }
 
 // Reports that a message's acknowledgment arrived at `at`. If one covers several messages, report
@@ -112,7 +117,7 @@ pub fn Pacer.record_ack(edit self, id: Int, at: MonotonicTime) -> ignorable Bool
   sent_at = @flight.sent_at(id) else return false
   if at < sent_at or at < @flight.last_ack { fail :time_out_of_order }
 
-  sample = @flight.acknowledge(id, at) else panic("the message was found above")
+  sample = @flight.acknowledge(id, at, @longest_round()) else panic("the message was found above")
   @learn(sample)
   true
 }
@@ -140,9 +145,6 @@ fn Pacer.learn(edit self, sample: Sample) {
   before = @round_trips.lowest()
   lowest = @round_trips.record(sample.acked_at - sample.sent_at, sample.acked_at)
 
-  // Going quiet holds the sender back, just as having no data does.
-  if @cycle.phase == :quiet { @flight.pause() }
-
   @cycle.advance(sample, Findings {
     rate: @delivery_rate.highest,
     is_new_lowest_round_trip: before is not some(previous) or lowest < previous,
@@ -157,6 +159,10 @@ fn Pacer.has_left_path_empty(self, at: MonotonicTime) -> Bool {
 }
 
 fn Pacer.round_trip(self) -> Duration { @round_trips.lowest() else @initial_round_trip }
+
+// Old rates are forgotten by the round, and a rate that's too high builds a queue that makes rounds
+// longer. Without this limit, the worse the estimate was, the longer it would be kept.
+fn Pacer.longest_round(self) -> Duration { max(4 * @round_trip(), 200ms) }
 
 fn Pacer.messages(self, count: MessageCount) -> ByteCount { count * @schedule.max_message_size }
 
@@ -178,18 +184,17 @@ fn Pacer.path_size(self) -> i128 {
 }
 
 fn Pacer.drain_target(self) -> i128 {
-  if @cycle.phase == :quiet { @window() } else { @path_size() + @messages(1) }
+  if @cycle.phase == :quiet { @window() } else { @path_size() }
 }
 
 // The pace normally keeps the flight well under this. It's there to limit the queue when the path
 // slows down or stops, until the model catches up.
 fn Pacer.window(self) -> ByteCount {
-  least = @messages(min_window_messages)
-  if @cycle.phase == :quiet { return least }
+  if @cycle.phase == :quiet { return @messages(quiet_window_messages) }
 
   initial = @messages(initial_window_messages)
   if @round_trips.lowest() is none { return initial }
 
   wanted = Int(min(2 * @path_size() + @schedule.burst, Int.max_value()))
-  max(wanted, if @cycle.has_filled_path { least } else { initial })
+  max(wanted, if @cycle.has_filled_path { @messages(min_window_messages) } else { initial })
 }

@@ -12,8 +12,8 @@ pub table Phase | gain: Int {
   draining      | 75
   // Just under the estimate, so that a small error in it doesn't build a queue.
   cruising      | 99
-  // The pace hardly matters here, since only a few messages may be in flight.
-  quiet         | 100
+  // The window does most of the work here. This empties a path that's smaller than even that.
+  quiet         | 50
 }
 
 const flat_rounds_to_fill_path = 3
@@ -36,8 +36,10 @@ pub data Findings {
 pub type Cycle {
   pub readonly phase: Phase = :starting,
   pub readonly has_filled_path: Bool = false,
-  // Rounds since the phase began, or while starting, since the rate last grew.
+  // Rounds since the phase began.
   rounds: Int = 0,
+  // Rounds of starting since the rate last grew. On a slow path they span several quiet spells.
+  flat_rounds: Int = 0,
   // The rate that growth is measured from.
   baseline: Rate = 0,
   // When the round trip was last measured with no queue, as far as can be told.
@@ -77,12 +79,12 @@ fn Cycle.start(edit self, sample: Sample, rate: Rate) {
   if not sample.ends_round or sample.is_limited { return }
   if rate > @baseline + @baseline / 4 {
     @baseline = rate
-    @rounds = 0
+    @flat_rounds = 0
     return
   }
 
-  @rounds += 1
-  if @rounds >= flat_rounds_to_fill_path {
+  @flat_rounds += 1
+  if @flat_rounds >= flat_rounds_to_fill_path {
     @has_filled_path = true
     @baseline = rate
     @enter(:draining)

@@ -88,7 +88,8 @@ test "a round trip that met no queue puts the quiet spell off" {
 }
 
 test "a start that a quiet spell interrupts carries on" {
-  var cycle = Cycle { remeasured_at: time(0) }
+  var cycle = Cycle { remeasured_at: time(0), baseline: 1000, flat_rounds: 2 }
   for ms in [10_000, 10_100] { expect cycle.after(round_at(ms), drained) == :quiet }
   expect cycle.after(round_at(10_300), drained) == :starting
+  expect cycle.after(round_at(10_400), drained) == :draining
 }

@@ -13,6 +13,7 @@ type Message {
   size: MessageSize,
   mark: Mark,
   was_alone: Bool,
+  was_held_back: Bool,
   // The rest say where its sample begins. The very first message has no send rate.
   send_rate: Rate?,
   pauses_before: Int,
@@ -26,11 +27,11 @@ pub data Sample {
   acked_at: MonotonicTime,
   // None if there was nothing to measure it over.
   rate: Rate?,
-  // The sender paused, so the path may be faster than `rate`.
+  // The sender paused or was held back, so the path may be faster than `rate`.
   is_limited: Bool,
   // Nothing else was in flight when the message left, so it met no queue of the sender's making.
   was_alone: Bool,
-  // A round ends when a message that was sent during it is acknowledged.
+  // A round ends when a message that was sent during it is acknowledged, or it has run too long.
   ends_round: Bool,
 }
 
@@ -43,6 +44,7 @@ pub type Flight {
   newest_acked: Mark,
   delivered: ByteCount,
   sent_before_round: ByteCount,
+  round_began: MonotonicTime,
   pauses: Int,
 }
   claim @bytes == @messages.values().sum(message => message.size)
@@ -58,6 +60,7 @@ pub fn Flight.new() -> Flight {
     newest_acked: start,
     delivered: 0,
     sent_before_round: 0,
+    round_began: start.at,
     pauses: 0,
   }
 }
@@ -65,7 +68,14 @@ pub fn Flight.new() -> Flight {
 // When a message was sent, or none if it isn't in flight.
 pub fn Flight.sent_at(self, id: Int) -> MonotonicTime? { @messages.get(id)?.mark.at }
 
-pub fn Flight.send(edit self, id: Int, size: MessageSize, at: MonotonicTime) {
+// `is_held_back` says that the sender is keeping well under the path's rate on purpose.
+pub fn Flight.send(
+  edit self,
+  id: Int,
+  size: MessageSize,
+  at: MonotonicTime,
+  is_held_back: Bool = false,
+) {
   require not @messages.has(id)
 
   mark = Mark { at, sent: @newest_sent.sent + size, pauses: @pauses }
@@ -80,6 +90,7 @@ pub fn Flight.send(edit self, id: Int, size: MessageSize, at: MonotonicTime) {
     size,
     mark,
     was_alone: @bytes == 0,
+    was_held_back: is_held_back,
     send_rate: if is_first { none } else { rate_of(mark.sent - since.sent, at - since.at) },
     pauses_before: since.pauses,
     delivered_before: @delivered,
@@ -91,26 +102,34 @@ pub fn Flight.send(edit self, id: Int, size: MessageSize, at: MonotonicTime) {
   @newest_sent = mark
 }
 
-// Notes that the sender is holding back. That limits the samples of the messages in flight, and of
+// Notes that the sender has no data. That limits the samples of the messages in flight, and of
 // those that are sent until one from after the pause has been acknowledged.
 pub fn Flight.pause(edit self) { @pauses += 1 }
 
-pub fn Flight.acknowledge(edit self, id: Int, at: MonotonicTime) -> Sample? {
+pub fn Flight.acknowledge(
+  edit self,
+  id: Int,
+  at: MonotonicTime,
+  longest_round: Duration,
+) -> Sample? {
   message = try @messages.swap_remove(id)
   @bytes -= message.size
   @delivered += message.size
   @last_ack = at
   if message.mark.sent > @newest_acked.sent { @newest_acked = message.mark }
 
-  ends_round = message.mark.sent > @sent_before_round
-  if ends_round { @sent_before_round = @newest_sent.sent }
+  ends_round = message.mark.sent > @sent_before_round or at - @round_began >= longest_round
+  if ends_round {
+    @sent_before_round = @newest_sent.sent
+    @round_began = at
+  }
 
   Sample {
     size: message.size,
     sent_at: message.mark.at,
     acked_at: at,
     rate: message.delivery_rate(@delivered, at),
-    is_limited: message.pauses_before != @pauses,
+    is_limited: message.was_held_back or message.pauses_before != @pauses,
     was_alone: message.was_alone,
     ends_round,
   }

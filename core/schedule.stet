@@ -56,3 +56,6 @@ pub fn Schedule.spend(edit self, size: MessageSize, at: MonotonicTime, pace: Pac
   @last_send = at
   @pace = pace
 }
+
+// Gives up whatever the last send left of the burst.
+pub fn Schedule.forfeit_credit(edit self) { @credit = min(@credit, 0) }

@@ -92,3 +92,24 @@ test "it fills the path with a burst of one message" {
   _ = transfer.run(3s)
   expect transfer.run(20s).percent_used >= 95
 }
+
+test "it drains a path that holds only a message or two" {
+  link = Link { rate: each(3000, 125_000, 1_250_000), delay: each(100us, 2ms) }
+  message_time = 1500s / link.rate
+  var transfer = Transfer(link)
+  _ = transfer.run(40s)
+  report = transfer.run(60s)
+  expect report.percent_used >= 85
+  expect report.mean_queue <= 2 * message_time
+  expect transfer.pacer.model().round_trip == link.delay + message_time
+}
+
+test "it follows a path that gets far slower, and clears the queue" {
+  var transfer = under_way(broadband)
+  (slowdown, wait) = each((2, 3s), (10, 6s), (100, 30s))
+  transfer.link.rate /= slowdown
+  _ = transfer.run(wait)
+  report = transfer.run(20s)
+  expect report.percent_used >= 90
+  expect report.mean_queue <= 5ms + 2 * 1500s / transfer.link.rate
+}
