@@ -6,10 +6,11 @@
 
 pub module
 
+import ./core/bunching { Bunching }
 import ./core/cycle { Cycle, Findings }
 import ./core/flight { Flight, Sample }
 import ./core/peak { Peak }
-import ./core/rates { ByteCount, Pace, max_rate, micros_per_second, rate_of }
+import ./core/rates { ByteCount, Pace, bytes_in, max_rate, rate_of }
 import ./core/round_trips { RoundTrips }
 import ./core/schedule { Schedule }
 
@@ -71,6 +72,7 @@ pub type Pacer {
   flight: Flight,
   delivery_rate: Peak,
   round_trips: RoundTrips,
+  bunching: Bunching,
   cycle: Cycle,
 }
 
@@ -82,6 +84,7 @@ pub fn Pacer.new(settings: Settings = Settings {}) -> Pacer {
     flight: Flight(),
     delivery_rate: Peak(),
     round_trips: RoundTrips(),
+    bunching: Bunching(),
     cycle: Cycle(),
   }
 }
@@ -142,6 +145,10 @@ pub fn Pacer.model(self) -> Model {
 
 fn Pacer.learn(edit self, sample: Sample) {
   @delivery_rate.record(sample, sample.rate)
+
+  // While speeding up, acknowledgments can outrun the estimate with no bunching at all.
+  @bunching.record(sample, max(@delivery_rate.highest, @pace()))
+
   before = @round_trips.lowest()
   lowest = @round_trips.record(sample.acked_at - sample.sent_at, sample.acked_at)
 
@@ -179,9 +186,7 @@ fn Pacer.pace(self) -> Pace {
 }
 
 // The bytes that the path holds with no queue, which is its bandwidth-delay product.
-fn Pacer.path_size(self) -> i128 {
-  i128(@delivery_rate.highest) * @round_trip().micros() / micros_per_second
-}
+fn Pacer.path_size(self) -> i128 { bytes_in(@round_trip(), @delivery_rate.highest) }
 
 fn Pacer.drain_target(self) -> i128 {
   if @cycle.phase == :quiet { @window() } else { @path_size() }
@@ -195,6 +200,7 @@ fn Pacer.window(self) -> ByteCount {
   initial = @messages(initial_window_messages)
   if @round_trips.lowest() is none { return initial }
 
-  wanted = Int(min(2 * @path_size() + @schedule.burst, Int.max_value()))
+  // Twice what the present rate needs, so that there's room to find a higher one.
+  wanted = Int(min(2 * (@path_size() + @bunching.largest()) + @schedule.burst, Int.max_value()))
   max(wanted, if @cycle.has_filled_path { @messages(min_window_messages) } else { initial })
 }

@@ -35,7 +35,7 @@ test "the first round of acknowledgments gives a model" {
     delivery_rate: 200_000,
     round_trip: 50ms,
     pacing_rate: 554_000,
-    window: 30_000,
+    window: 48_000,  // The path's size and the bunch of acknowledgments twice, and one burst.
     in_flight: 0,
   }
 }

@@ -5,23 +5,26 @@
 
 import arrays
 import ./flight { Sample }
-import ./rates { Rate }
+import ./rates { max_rate }
 
 // Long enough to hold one whole cycle of speeding up, draining and cruising.
 const rounds_kept = 10
 
+// A rate, or the bytes that pass at some rate in up to a second.
+type Value = Int where 0 <= it <= max_rate
+
 pub type Peak {
   // The highest value of each round, with the current round first.
-  rounds: [Rate; rounds_kept] = [0; rounds_kept],
+  rounds: [Value; rounds_kept] = [0; rounds_kept],
   is_round_over: Bool = false,
-  pub readonly highest: Rate = 0,
+  pub readonly highest: Value = 0,
 }
   claim @rounds.has(@highest) and every value in @rounds { value <= @highest }
 
 pub fn Peak.new() -> Peak { Peak {} }
 
 // Takes in what a sample showed, if it showed anything.
-pub fn Peak.record(edit self, sample: Sample, shown: Rate?) {
+pub fn Peak.record(edit self, sample: Sample, shown: Value?) {
   claim if sample.is_limited or shown is none { @highest >= old @highest }
   claim if shown is some(value) { @highest >= value }
 

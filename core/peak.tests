@@ -1,4 +1,4 @@
-fn Peak.see(edit self, value: Rate, ends_round: Bool = true, is_limited: Bool = false) {
+fn Peak.see(edit self, value: Value, ends_round: Bool = true, is_limited: Bool = false) {
   now = Clock.monotonic()
   sample = Sample {
     size: 1,

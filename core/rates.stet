@@ -23,3 +23,8 @@ pub fn rate_of(bytes: ByteCount, elapsed: Duration) -> Rate {
   if elapsed <= 0s { return max_rate }
   Int(min(i128(bytes) * micros_per_second / elapsed.micros(), max_rate))
 }
+
+// The bytes that pass in `elapsed` at `rate`, rounded down.
+pub fn bytes_in(elapsed: Duration, rate: Rate) -> i128 {
+  i128(rate) * elapsed.micros() / micros_per_second
+}

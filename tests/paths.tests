@@ -113,3 +113,12 @@ test "it follows a path that gets far slower, and clears the queue" {
   expect report.percent_used >= 90
   expect report.mean_queue <= 5ms + 2 * 1500s / transfer.link.rate
 }
+
+test "it fills a path whose acknowledgments come in bunches, without overrating it" {
+  link = Link { rate: 12_500_000, delay: each(2ms, 40ms), ack_interval: each(10ms, 30ms, 100ms) }
+  var transfer = under_way(link)
+  report = transfer.run(10s)
+  expect report.percent_used >= 90
+  expect report.mean_queue <= (link.delay + link.ack_interval) / 4
+  expect transfer.pacer.model().delivery_rate <= link.rate + link.rate / 20
+}
