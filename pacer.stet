@@ -6,6 +6,8 @@
 
 pub module
 
+must only panic explicitly
+
 import ./core/bunching { Bunching }
 import ./core/cycle { Cycle, Findings }
 import ./core/flight { Flight, Sample }
@@ -19,6 +21,8 @@ pub type MessageSize = rates.MessageSize
 // One of starting, speeding_up, draining, cruising and quiet.
 pub type Phase = cycle.Phase
 
+pub type RoundTrip = round_trips.RoundTrip
+
 pub data Settings {
   // The largest message that will be sent, in bytes.
   max_message_size: MessageSize = 1500,
@@ -26,7 +30,7 @@ pub data Settings {
   // takes at least that long at the path's rate, or it can't catch up.
   burst_messages: MessageCount = 10,
   // A guess that sets the pace until the first acknowledgment.
-  initial_round_trip: Duration = 100ms,
+  initial_round_trip: RoundTrip = 100ms,
 }
 
 // Even the largest burst of the largest messages fits in an Int, with room to spare.
@@ -67,7 +71,7 @@ const quiet_window_messages = 2
 
 // Paces one sender over one path.
 pub type Pacer {
-  initial_round_trip: Duration,
+  initial_round_trip: RoundTrip,
   schedule: Schedule,
   flight: Flight,
   delivery_rate: Peak,
@@ -92,6 +96,10 @@ pub fn Pacer.new(settings: Settings = Settings {}) -> Pacer {
 // When the next message may leave, which is `now` or later. It's none if too much is in flight, and
 // then it's worth asking again after an acknowledgment or a loss. Asking reserves nothing.
 pub fn Pacer.next_departure(self, now: MonotonicTime) -> MonotonicTime? {
+  claim (result is none) == (@model().in_flight >= @model().window)
+  claim if @model().in_flight == 0 { result is not none }
+  claim if result is some(departure) { departure >= now and departure >= @schedule.last_send }
+
   if @flight.bytes >= @window() { return none }
   max(now, @schedule.due())
 }
@@ -102,6 +110,15 @@ pub fn Pacer.next_departure(self, now: MonotonicTime) -> MonotonicTime? {
 // Ids have to rise. If a message that's sent again kept its id, a late acknowledgment of the first
 // copy would look like a very short round trip.
 pub fn Pacer.record_send(edit self, id: Int, size: Int, at: MonotonicTime) fails Refusal {
+  claim succeeds
+    == (1 <= size <= @schedule.max_message_size
+      and at >= old @schedule.last_send
+      and (old @flight.last_id is not some(last) or id > last))
+  claim if fails { identical(self, old self) }
+  claim if succeeds {
+    @flight.sent_at(id) == at and @flight.bytes == old @flight.bytes + size
+  }
+
   if not (1 <= size <= @schedule.max_message_size) { fail :bad_size }
   if @flight.last_id is some(last) and id <= last { fail :id_out_of_order }
   if at < @schedule.last_send { fail :time_out_of_order }
@@ -117,6 +134,17 @@ pub fn Pacer.record_send(edit self, id: Int, size: Int, at: MonotonicTime) fails
 // Reports that a message's acknowledgment arrived at `at`. If one covers several messages, report
 // each. Returns false, and changes nothing, if the message isn't in flight.
 pub fn Pacer.record_ack(edit self, id: Int, at: MonotonicTime) -> ignorable Bool fails Refusal {
+  claim match (old self).flight.sent_at(id) {
+    some(sent_at) => fails == (at < sent_at or at < old @flight.last_ack)
+    none => succeeds
+  }
+
+  claim if succeeds {
+    result == ((old self).flight.sent_at(id) is not none) and @flight.sent_at(id) is none
+  }
+
+  claim if fails or not result { identical(self, old self) }
+
   sent_at = @flight.sent_at(id) else return false
   if at < sent_at or at < @flight.last_ack { fail :time_out_of_order }
 
@@ -127,7 +155,12 @@ pub fn Pacer.record_ack(edit self, id: Int, at: MonotonicTime) -> ignorable Bool
 
 // Reports that the sender has given up on a message, which makes room for another. Returns false,
 // and changes nothing, if the message isn't in flight.
-pub fn Pacer.record_loss(edit self, id: Int) -> ignorable Bool { @flight.lose(id) }
+pub fn Pacer.record_loss(edit self, id: Int) -> ignorable Bool {
+  claim result == ((old self).flight.sent_at(id) is not none) and @flight.sent_at(id) is none
+  claim if not result { identical(self, old self) }
+
+  @flight.lose(id)
+}
 
 // Reports that the sender has nothing to send, so that the lull isn't mistaken for a slow path.
 pub fn Pacer.record_idle(edit self) { @flight.pause() }
@@ -165,7 +198,7 @@ fn Pacer.has_left_path_empty(self, at: MonotonicTime) -> Bool {
   @flight.bytes == 0 and at - max(@schedule.due(), @flight.last_ack) > @round_trip()
 }
 
-fn Pacer.round_trip(self) -> Duration { @round_trips.lowest() else @initial_round_trip }
+fn Pacer.round_trip(self) -> RoundTrip { @round_trips.lowest() else @initial_round_trip }
 
 // Old rates are forgotten by the round, and a rate that's too high builds a queue that makes rounds
 // longer. Without this limit, the worse the estimate was, the longer it would be kept.

@@ -33,7 +33,7 @@ pub data Sample {
   was_alone: Bool,
   // A round ends when a message that was sent during it is acknowledged, or it has run too long.
   ends_round: Bool,
-}
+} where sent_at <= acked_at
 
 pub type Flight {
   pub readonly bytes: ByteCount,
@@ -48,6 +48,15 @@ pub type Flight {
   pauses: Int,
 }
   claim @bytes == @messages.values().sum(message => message.size)
+  claim every id, _ in @messages { @last_id is some(last) and id <= last }
+  claim @bytes + @delivered <= @newest_sent.sent and @newest_acked.sent <= @newest_sent.sent
+  claim @newest_acked.pauses <= @pauses
+  claim every _, message in @messages {
+    message.mark.sent <= @newest_sent.sent
+      and message.delivered_before <= @delivered
+      and message.pauses_before <= @pauses
+      and message.mark.pauses <= @pauses
+  }
 
 pub fn Flight.new() -> Flight {
   start = Mark { at: MonotonicTime.distant_past(), sent: 0, pauses: 0 }
@@ -76,9 +85,10 @@ pub fn Flight.send(
   at: MonotonicTime,
   is_held_back: Bool = false,
 ) {
-  require not @messages.has(id)
+  proved require @last_id is not some(last) or id > last
 
-  mark = Mark { at, sent: @newest_sent.sent + size, pauses: @pauses }
+  sent = @newest_sent.sent.checked_add(size) else panic("under 2^63 bytes are ever sent")
+  mark = Mark { at, sent, pauses: @pauses }
   is_first = @last_id is none
   if is_first {
     @newest_acked = mark
@@ -112,6 +122,8 @@ pub fn Flight.acknowledge(
   at: MonotonicTime,
   longest_round: Duration,
 ) -> Sample? {
+  proved require @sent_at(id) is not some(sent_at) or sent_at <= at
+
   message = try @messages.swap_remove(id)
   @bytes -= message.size
   @delivered += message.size
@@ -136,6 +148,8 @@ pub fn Flight.acknowledge(
 }
 
 fn Message.delivery_rate(self, delivered: ByteCount, at: MonotonicTime) -> Rate? {
+  proved require delivered >= @delivered_before
+
   send_rate = try @send_rate
   if at <= @ack_before { return none }
   min(send_rate, rate_of(delivered - @delivered_before, at - @ack_before))
