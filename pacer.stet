@@ -101,7 +101,7 @@ pub fn Pacer.next_departure(self, now: MonotonicTime) -> MonotonicTime? {
   claim if result is some(departure) { departure >= now and departure >= @schedule.last_send }
 
   if @flight.bytes >= @window() { return none }
-  max(now, @schedule.due())
+  max(now, @schedule.due)
 }
 
 // Reports that a message of `size` bytes left at `at`. One that left ahead of its departure time is
@@ -124,11 +124,11 @@ pub fn Pacer.record_send(edit self, id: Int, size: Int, at: MonotonicTime) fails
   if at < @schedule.last_send { fail :time_out_of_order }
 
   if @has_left_path_empty(at) { @flight.pause() }
-  @flight.send(id, size, at, is_held_back: @cycle.phase == :quiet)
-  @schedule.spend(size, at, @pace())
 
-  // A burst would queue behind itself, and spoil the round trip that's being measured.
-  if @cycle.phase == :quiet { @schedule.forfeit_credit() }
+  // While it's quiet, a burst would queue behind itself and spoil the round trip that's measured.
+  is_quiet = @cycle.phase == :quiet
+  @flight.send(id, size, at, is_held_back: is_quiet)
+  @schedule.spend(size, at, @pace(), keeps_burst: not is_quiet)
 }
 
 // Reports that a message's acknowledgment arrived at `at`. If one covers several messages, report
@@ -195,7 +195,7 @@ fn Pacer.learn(edit self, sample: Sample) {
 // Whether the sender could have sent into an empty path for a whole round trip, and didn't. Then it
 // was idle, even if it didn't say so.
 fn Pacer.has_left_path_empty(self, at: MonotonicTime) -> Bool {
-  @flight.bytes == 0 and at - max(@schedule.due(), @flight.last_ack) > @round_trip()
+  @flight.bytes == 0 and at - max(@schedule.due, @flight.last_ack) > @round_trip()
 }
 
 fn Pacer.round_trip(self) -> RoundTrip { @round_trips.lowest() else @initial_round_trip }

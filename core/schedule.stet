@@ -5,6 +5,9 @@
 
 import ./rates { ByteCount, MessageSize, Pace, micros_per_second }
 
+// Reaches the end of time from any start.
+const longest_wait = MonotonicTime.distant_future() - MonotonicTime.distant_past()
+
 // No debt comes near this bound, since the bytes that were ever sent fit in an Int.
 type Credit = i128 where it >= -(1 << 100)
 
@@ -16,9 +19,14 @@ pub type Schedule {
   pub readonly credit: Credit,
   // The pace only changes at a send, so a departure time that has been given out stays good.
   pub readonly pace: Pace,
+  // When there will be credit for a full message. It doesn't depend on the next message's size, or
+  // a small one could be given an earlier time than a large one had been.
+  pub readonly due: MonotonicTime,
 }
-  claim @max_message_size <= @burst
+  claim @max_message_size <= @burst and @last_send <= @due
   claim @credit <= @burst * micros_per_second
+  claim @due == MonotonicTime.distant_future()
+    or @credit + @pace * (@due - @last_send).micros() >= @max_message_size * micros_per_second
 
 pub fn Schedule.new(max_message_size: MessageSize, burst: ByteCount) -> Schedule {
   proved require max_message_size <= burst
@@ -29,43 +37,38 @@ pub fn Schedule.new(max_message_size: MessageSize, burst: ByteCount) -> Schedule
     last_send: MonotonicTime.distant_past(),
     credit: i128(burst) * micros_per_second,
     pace: 1,
+    due: MonotonicTime.distant_past(),
   }
 }
 
-// The first time at which there's credit for a full message. It doesn't depend on the next
-// message's size, or a small one could be given an earlier time than a large one had been.
-pub fn Schedule.due(self) -> MonotonicTime {
-  spec enough = @max_message_size * micros_per_second
-  spec waited = (result - @last_send).micros()
-
-  claim result >= @last_send
-  claim result == MonotonicTime.distant_future() or @credit + @pace * waited >= enough
-  claim waited == 0 or @credit + @pace * (waited - 1) < enough
-
-  shortfall = i128(@max_message_size) * micros_per_second - @credit
-  if shortfall <= 0 { return @last_send }
-  micros = Int.of((shortfall + @pace - 1) / @pace) else return MonotonicTime.distant_future()
-  @last_send + micros * 1us
-}
-
-// The credit that will have built up by `at`, which is never more than one burst.
-fn Schedule.credit_at(self, at: MonotonicTime) -> Credit {
+// Pays for a message, and earns credit at `pace` from then on. Unless `keeps_burst`, whatever is
+// left of the burst is given up.
+pub fn Schedule.spend(
+  edit self,
+  size: MessageSize,
+  at: MonotonicTime,
+  pace: Pace,
+  keeps_burst: Bool = true,
+) {
   proved require at >= @last_send
-  claim result <= @burst * micros_per_second
 
   earned = i128(@pace) * (at - @last_send).micros()
-  min(@credit + earned, i128(@burst) * micros_per_second)
-}
-
-// Pays for a message, and earns credit at `pace` from then on.
-pub fn Schedule.spend(edit self, size: MessageSize, at: MonotonicTime, pace: Pace) {
-  proved require at >= @last_send
-
-  left = @credit_at(at) - i128(size) * micros_per_second
-  @credit = Credit.of(left) else panic("under 2^63 bytes are ever sent")
+  left = min(@credit + earned, i128(@burst) * micros_per_second) - i128(size) * micros_per_second
+  @credit = Credit.of(if keeps_burst { left } else { min(left, 0) })
+    else panic("under 2^63 bytes are ever sent")
   @last_send = at
   @pace = pace
+
+  // If this message left early and the pace has risen, its debt may be paid off before the time
+  // that was already given out.
+  @due = max(@due, at + time_to_earn(i128(@max_message_size) * micros_per_second - @credit, pace))
 }
 
-// Gives up whatever the last send left of the burst.
-pub fn Schedule.forfeit_credit(edit self) { @credit = min(@credit, 0) }
+fn time_to_earn(credit: i128, pace: Pace) -> Duration {
+  claim result >= 0s
+  claim result == longest_wait or pace * result.micros() >= credit
+  claim result == 0s or pace * (result.micros() - 1) < credit
+
+  if credit <= 0 { return 0s }
+  Int(min((credit - 1) / pace + 1, longest_wait.micros())) * 1us
+}

@@ -2,7 +2,7 @@
 fn Schedule.waits(edit self, now: MonotonicTime, count: Int, pace: Pace) -> List<Duration> {
   var waits = List<Duration>()
   for _ in 0..count {
-    at = max(now, @due())
+    at = max(now, @due)
     @spend(@max_message_size, at, pace)
     waits.push(at - now)
   }
@@ -31,12 +31,28 @@ test "a message that leaves early is paid for by the next" {
   start = Clock.monotonic()
   var schedule = Schedule(1000, 1000)
   for _ in 0..3 { schedule.spend(1000, start, 100_000) }
-  expect schedule.due() == start + 30ms
+  expect schedule.due == start + 30ms
 }
 
 test "a small message costs only its own size" {
   start = Clock.monotonic()
   var schedule = Schedule(1000, 1000)
   schedule.spend(100, start, 100_000)
-  expect schedule.due() == start + 1ms
+  expect schedule.due == start + 1ms
+}
+
+test "an early send at a higher pace doesn't bring a departure time forward" {
+  start = Clock.monotonic()
+  var schedule = Schedule(1000, 1000)
+  schedule.spend(1000, start, 1000)
+  expect schedule.due == start + 1s
+  schedule.spend(1000, start, 1_000_000)
+  expect schedule.due == start + 1s
+}
+
+test "giving up the burst spaces out the very next message" {
+  start = Clock.monotonic()
+  var schedule = Schedule(1000, 10_000)
+  schedule.spend(1000, start, 100_000, keeps_burst: false)
+  expect schedule.due == start + 10ms
 }
