@@ -237,3 +237,7 @@ fn Pacer.window(self) -> ByteCount {
   wanted = Int(min(2 * (@path_size() + @bunching.largest()) + @schedule.burst, Int.max_value()))
   max(wanted, if @cycle.has_filled_path { @messages(min_window_messages) } else { initial })
 }
+
+// These let proved.stet state what its loops preserve.
+
+internal spec fn Pacer.bucket(self) -> Schedule { @schedule }

@@ -1,0 +1,101 @@
+// The rules that span many calls. Each function makes those calls on a real Pacer, and its claim is
+// proved for every run. The package's users can't import this file.
+
+import ./core/rates { micros_per_second }
+import ./pacer { Pacer, Settings }
+
+// Any report at all, including one that's refused.
+pub type Event = send(Int, Int, MonotonicTime) | ack(Int, MonotonicTime) | loss(Int) | idle
+
+// Returns false if the report was refused.
+pub fn report(edit pacer: Pacer, event: Event) -> Bool {
+  claim if event is not :send(_, _, _) { pacer.bucket() == (old pacer).bucket() }
+
+  match event {
+    :send(id, size, at) => pacer.record_send(id, size, at) catch _ { return false }
+    :ack(id, at) => _ = pacer.record_ack(id, at) catch _ { return false }
+    :loss(id) => pacer.record_loss(id)
+    :idle => pacer.record_idle()
+  }
+
+  true
+}
+
+pub fn departures_never_go_backward(
+  edit pacer: Pacer,
+  now: MonotonicTime,
+  events: [Event],
+  later: MonotonicTime,
+) -> Bool {
+  claim if now <= later { result }
+
+  first = pacer.next_departure(now) else return true
+  for event in events {
+    invariant first <= max(now, pacer.bucket().due)
+
+    _ = report(edit pacer, event)
+  }
+
+  second = pacer.next_departure(later) else return true
+  first <= second
+}
+
+// After any history, a sender that keeps to its departure times from `start` to `end` sends no more
+// than one burst, plus what its highest pace allows in that time. So at one instant, it's one
+// burst.
+pub fn bytes_sent_on_time(
+  settings: Settings,
+  history: [Event],
+  events: [Event],
+  start: MonotonicTime,
+  end: MonotonicTime,
+  highest_pace: Int,
+) -> Int {
+  require start <= end < MonotonicTime.distant_future() and highest_pace >= 0
+  spec burst = settings.burst_messages * settings.max_message_size
+
+  claim (result - burst) * micros_per_second <= highest_pace * (end - start).micros()
+
+  var pacer = Pacer(settings), sent = 0
+  for event in history {
+    invariant pacer.bucket().burst == burst
+
+    _ = report(edit pacer, event)
+  }
+
+  for event in events {
+    spec bucket = pacer.bucket()
+
+    invariant bucket.burst == burst
+    invariant sent == 0
+      or (start <= bucket.last_send <= end and bucket.pace <= highest_pace and bucket.credit >= 0)
+    invariant sent == 0
+      or (sent - burst) * micros_per_second + bucket.credit
+        <= highest_pace * (bucket.last_send - start).micros()
+
+    :send(_, size, at) = event else {
+      _ = report(edit pacer, event)
+      continue
+    }
+
+    if not (start <= at <= end)
+        or pacer.next_departure(at) != at
+        or pacer.model().pacing_rate > highest_pace {
+      continue
+    }
+
+    if not report(edit pacer, event) { continue }
+
+    spec gap = (at - bucket.last_send).micros()
+    prove (pacer.bucket().credit + size * micros_per_second) <= bucket.credit + bucket.pace * gap
+    prove if sent != 0 { bucket.pace * gap <= highest_pace * gap }
+    prove highest_pace * (at - start).micros() >= 0
+    prove highest_pace * (at - start).micros()
+      == highest_pace * (bucket.last_send - start).micros() + highest_pace * gap
+    prove pacer.bucket().last_send == at
+      and pacer.bucket().credit + size * micros_per_second <= burst * micros_per_second
+    sent += size
+  }
+
+  sent
+}
