@@ -140,7 +140,7 @@ pub fn Pacer.record_ack(edit self, id: Int, at: MonotonicTime) -> ignorable Bool
   }
 
   claim if succeeds {
-    result == ((old self).flight.sent_at(id) is not none) and @flight.sent_at(id) is none
+    result == (old self).is_in_flight(id) and not @is_in_flight(id)
   }
 
   claim if fails or not result { identical(self, old self) }
@@ -156,7 +156,7 @@ pub fn Pacer.record_ack(edit self, id: Int, at: MonotonicTime) -> ignorable Bool
 // Reports that the sender has given up on a message, which makes room for another. Returns false,
 // and changes nothing, if the message isn't in flight.
 pub fn Pacer.record_loss(edit self, id: Int) -> ignorable Bool {
-  claim result == ((old self).flight.sent_at(id) is not none) and @flight.sent_at(id) is none
+  claim result == (old self).is_in_flight(id) and not @is_in_flight(id)
   claim if not result { identical(self, old self) }
 
   @flight.lose(id)
@@ -164,6 +164,9 @@ pub fn Pacer.record_loss(edit self, id: Int) -> ignorable Bool {
 
 // Reports that the sender has nothing to send, so that the lull isn't mistaken for a slow path.
 pub fn Pacer.record_idle(edit self) { @flight.pause() }
+
+// Whether a message has been sent, and not yet acknowledged or given up on.
+pub fn Pacer.is_in_flight(self, id: Int) -> Bool { @flight.sent_at(id) is not none }
 
 pub fn Pacer.model(self) -> Model {
   Model {
@@ -241,3 +244,5 @@ fn Pacer.window(self) -> ByteCount {
 // These let proved.stet state what its loops preserve.
 
 internal spec fn Pacer.bucket(self) -> Schedule { @schedule }
+internal spec fn Pacer.messages_in_flight(self) -> Flight { @flight }
+internal spec fn Pacer.rate(self) -> Int { @delivery_rate.highest }

@@ -1,7 +1,7 @@
 // The rules that span many calls. Each function makes those calls on a real Pacer, and its claim is
 // proved for every run. The package's users can't import this file.
 
-import ./core/rates { micros_per_second }
+import ./core/rates { Rate, micros_per_second }
 import ./pacer { Pacer, Settings }
 
 // Any report at all, including one that's refused.
@@ -98,4 +98,59 @@ pub fn bytes_sent_on_time(
   }
 
   sent
+}
+
+// If each message leaves no sooner after the last than `limit` allows, the estimate never passes
+// `limit`, whenever and in whatever order the acknowledgments come.
+pub fn rate_when_sent_within(settings: Settings, limit: Rate, events: [Event]) -> Int {
+  claim result <= limit
+
+  var pacer = Pacer(settings), last_send: MonotonicTime? = none
+  for event in events {
+    invariant pacer.rate() <= limit and pacer.messages_in_flight().was_sent_within(limit)
+    invariant last_send == pacer.messages_in_flight().last_send()
+
+    :send(_, size, at) = event else {
+      _ = report(edit pacer, event)
+      continue
+    }
+
+    is_too_soon = last_send is some(last)
+      and i128(size) * micros_per_second > i128(limit) * (at - last).micros()
+    if not is_too_soon and report(edit pacer, event) { last_send = at }
+  }
+
+  pacer.model().delivery_rate
+}
+
+// The sender runs dry, and then sends `resumed` before another acknowledgment comes. Whatever
+// happens next, acknowledging one of those messages or an earlier one doesn't lower the estimate.
+pub fn idleness_never_lowers_rate(
+  edit pacer: Pacer,
+  resumed: [(Int, Int, MonotonicTime)],
+  events: [Event],
+  id: Int,
+  at: MonotonicTime,
+) -> Bool {
+  claim result
+
+  pacer.record_idle()
+  for (sent_id, size, sent_at) in resumed {
+    invariant pacer.messages_in_flight().has_just_paused()
+      and pacer.messages_in_flight().is_limited_through(id)
+
+    _ = report(edit pacer, :send(sent_id, size, sent_at))
+  }
+
+  if not pacer.is_in_flight(id) { return true }
+  for event in events {
+    invariant pacer.messages_in_flight().is_limited_through(id)
+    invariant pacer.messages_in_flight().last_id is some(last) and id <= last
+
+    _ = report(edit pacer, event)
+  }
+
+  before = pacer.model().delivery_rate
+  _ = report(edit pacer, :ack(id, at))
+  pacer.model().delivery_rate >= before
 }

@@ -4,7 +4,7 @@
 // acknowledged when this one left. Its rate is the lower of how fast that data was sent and how
 // fast acknowledgments came, since acknowledgments can be held up and then arrive together.
 
-import ./rates { ByteCount, MessageSize, Rate, rate_of }
+import ./rates { ByteCount, MessageSize, Rate, micros_per_second, rate_of }
 
 // Where the sender stood just after a message left.
 type Mark { at: MonotonicTime, sent: ByteCount, pauses: Int }
@@ -86,22 +86,38 @@ pub fn Flight.send(
   is_held_back: Bool = false,
 ) {
   proved require @last_id is not some(last) or id > last
+  claim every limit: Rate {
+    if (old self).was_sent_within(limit) and (old self).has_waited(size, at, limit) {
+      @was_sent_within(limit)
+    }
+  }
 
   sent = @newest_sent.sent.checked_add(size) else panic("under 2^63 bytes are ever sent")
   mark = Mark { at, sent, pauses: @pauses }
   is_first = @last_id is none
   if is_first {
-    @newest_acked = mark
+    @newest_acked = Mark { ..mark, pauses: @newest_acked.pauses }
     @last_ack = at
   }
 
   since = @newest_acked
+  send_rate: Rate? = if is_first { none } else { rate_of(mark.sent - since.sent, at - since.at) }
+  prove every limit: Rate {
+    if not is_first and (old self).has_waited(size, at, limit) {
+      mark.lead(limit) <= @newest_sent.lead(limit)
+    }
+  }
+
+  prove every limit: Rate {
+    if send_rate is some(rate) and mark.lead(limit) <= since.lead(limit) { rate <= limit }
+  }
+
   @messages[id] = Message {
     size,
     mark,
     was_alone: @bytes == 0,
     was_held_back: is_held_back,
-    send_rate: if is_first { none } else { rate_of(mark.sent - since.sent, at - since.at) },
+    send_rate,
     pauses_before: since.pauses,
     delivered_before: @delivered,
     ack_before: @last_ack,
@@ -160,4 +176,37 @@ pub fn Flight.lose(edit self, id: Int) -> Bool {
   message = @messages.swap_remove(id) else return false
   @bytes -= message.size
   true
+}
+
+// The rest is for proofs.
+
+// Whether every sample of the messages up to `last_id` will be limited.
+pub spec fn Flight.is_limited_through(self, last_id: Int) -> Bool {
+  every id, message in @messages { id > last_id or message.pauses_before < @pauses }
+}
+
+// Whether a message that's sent now will have a limited sample.
+pub spec fn Flight.has_just_paused(self) -> Bool { @newest_acked.pauses < @pauses }
+
+pub spec fn Flight.last_send(self) -> MonotonicTime? {
+  if @last_id is none { none } else { @newest_sent.at }
+}
+
+// Whether a message at `at` would keep to `limit`.
+pub spec fn Flight.has_waited(self, size: Int, at: MonotonicTime, limit: Int) -> Bool {
+  @last_send() is not some(last) or size * micros_per_second <= limit * (at - last).micros()
+}
+
+// Whether all the data that a sample may yet cover was sent no faster than `limit`.
+pub spec fn Flight.was_sent_within(self, limit: Int) -> Bool {
+  @newest_sent.lead(limit) <= @newest_acked.lead(limit) and every _, message in @messages {
+    @newest_sent.lead(limit) <= message.mark.lead(limit)
+      and (message.send_rate is not some(rate) or rate <= limit)
+  }
+}
+
+// How far the sender was ahead of a steady rate. It never grows while the sender keeps to that
+// rate.
+spec fn Mark.lead(self, rate: Int) -> Int {
+  @sent * micros_per_second - rate * (@at - MonotonicTime.distant_past()).micros()
 }

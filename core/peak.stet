@@ -27,6 +27,7 @@ pub fn Peak.new() -> Peak { Peak {} }
 pub fn Peak.record(edit self, sample: Sample, shown: Value?) {
   claim if sample.is_limited or shown is none { @highest >= old @highest }
   claim if shown is some(value) { @highest >= value }
+  claim @highest <= max(old @highest, shown else 0)
 
   if sample.ends_round { @is_round_over = true }
   value = shown else return
