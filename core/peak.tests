@@ -38,3 +38,19 @@ test "a limited sample can still raise it" {
   peak.see(901, is_limited: true)
   expect peak.highest == 901
 }
+
+test "it agrees with a search of the last ten busy rounds" (steps: List<(u8, Bool, Bool)>) {
+  var peak = Peak(), seen = List<(Int, Int)>(), round = 0, busy_round = 0, busy_rounds = 0
+  for (value, ends_round, is_limited) in steps + steps + steps {
+    if ends_round { round += 1 }
+    if not is_limited and round != busy_round {
+      busy_round = round
+      busy_rounds += 1
+    }
+
+    seen.push((busy_rounds, Int(value)))
+    peak.see(Int(value), ends_round, is_limited)
+    expect peak.highest
+      == seen.filter(((when, _)) => when > busy_rounds - 10).map(((_, shown)) => shown).max()
+  }
+}
