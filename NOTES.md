@@ -13,3 +13,15 @@
 5. The model shows the highest recent delivery rate and the lowest recent round trip, and forgets old ones.
 6. If I always have data, I fill the path and its queue stays short.
 7. A mistaken or repeated report changes nothing, and I'm never told to wait for an acknowledgment when nothing is in flight.
+
+## Other rules
+- A message that's sent ahead of its departure time is accepted, and those after it wait longer. So is one that's sent while the window is full.
+- A change of pace takes effect at the next send, so a departure time that has been given out stays good until then.
+- A departure time is given while less than the window is in flight, so the flight can pass the window by part of a message.
+- The window is ten messages until the first acknowledgment. After that it's twice what the path holds, twice the largest recent bunch of acknowledgments (up to 200 ms of them), and one burst. Outside a quiet spell it's at least four messages, or ten until the start is over.
+- Until the start is over, the pace goes by at least ten messages in each round trip.
+- A round also ends once it has lasted both four of the lowest round trips and 200 ms.
+- Messages that are sent in a quiet spell get no burst, and their samples never lower the rate.
+- A new lowest round trip, or one that was timed with nothing else in flight, puts the next quiet spell off by ten seconds.
+- An acknowledgment of a message that was reported lost is ignored.
+- Rates are whole bytes a second, up to 10^15. A message has up to 2^32 - 1 bytes, and a burst up to 2^24 messages.
