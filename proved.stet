@@ -57,16 +57,11 @@ pub fn bytes_sent_on_time(
   claim (result - burst) * micros_per_second <= highest_pace * (end - start).micros()
 
   var pacer = Pacer(settings), sent = 0
-  for event in history {
-    invariant pacer.bucket().burst == burst
-
-    _ = report(edit pacer, event)
-  }
+  for event in history { _ = report(edit pacer, event) }
 
   for event in events {
     spec bucket = pacer.bucket()
 
-    invariant bucket.burst == burst
     invariant sent == 0
       or (start <= bucket.last_send <= end and bucket.pace <= highest_pace and bucket.credit >= 0)
     invariant sent == 0
@@ -89,7 +84,6 @@ pub fn bytes_sent_on_time(
     spec gap = (at - bucket.last_send).micros()
     prove (pacer.bucket().credit + size * micros_per_second) <= bucket.credit + bucket.pace * gap
     prove if sent != 0 { bucket.pace * gap <= highest_pace * gap }
-    prove highest_pace * (at - start).micros() >= 0
     prove highest_pace * (at - start).micros()
       == highest_pace * (bucket.last_send - start).micros() + highest_pace * gap
     prove pacer.bucket().last_send == at
