@@ -3,7 +3,6 @@
 // Only rounds in which the sender was busy are counted. If the others were too, a long lull would
 // push out every good sample, and leave only those that measured the lull.
 
-import arrays
 import ./flight { Sample }
 import ./rates { max_rate }
 
@@ -33,7 +32,8 @@ pub fn Peak.record(edit self, sample: Sample, shown: Value?) {
   value = shown else return
 
   if @is_round_over and not sample.is_limited {
-    @rounds = arrays.filled_by(index => if index == 0 { 0 } else { @rounds[index - 1] })
+    for index in reverse 1..rounds_kept { @rounds[index] = @rounds[index - 1] }
+    @rounds[0] = 0
     @highest = @rounds.max() else panic("there are always rounds")
     @is_round_over = false
   }
