@@ -24,7 +24,9 @@ fn main() {
 }
 ```
 
-demo/simulation.stet has a whole sender's loop. `stet run demo/main.stet` runs it on a path that changes, and prints what the pacer makes of it.
+demo/simulation.stet has a whole sender's loop. The demo runs it on a path that changes, and prints what the pacer makes of it:
+
+    stet build demo/main.stet -o tmp/demo && tmp/demo
 
 | Call | What it does |
 |-|-|
@@ -53,9 +55,9 @@ A round is about one round trip. The rate is the highest of the last ten rounds 
 | `speeding_up` | 125% | one round |
 | `draining` | 75% | until the queue has gone, or three rounds |
 | `cruising` | 99% | six rounds, or less if the rate has just grown |
-| `quiet` | 50%, with two messages in flight | 200 ms or a round trip after the queue has gone, every ten seconds |
+| `quiet` | 50%, with two messages in flight | until the queue has gone, and then for the longer of 200 ms and a round trip. It comes every ten seconds |
 
-On simulated paths of 10 and 100 Mbit/s with delays of 20 to 100 ms, it uses at least 95% of the path, and the mean queue is under an eighth of the delay. When a path slows down, the queue is long for ten rounds, until the old rate is forgotten. When the round trip more than doubles, the path is underused for some 15 seconds. Sharing a path with other senders hasn't been tested.
+On simulated paths of 10 and 100 Mbit/s with delays of 20 to 100 ms, it uses at least 95% of the path, and the mean queue is under an eighth of the delay. When a path slows down, the queue is long for ten rounds, until the old rate is forgotten. When the round trip more than doubles, the path is underused for 10 to 15 seconds. Sharing a path with other senders hasn't been tested.
 
 Memory grows with the messages in flight, at about 120 bytes each.
 
@@ -67,7 +69,8 @@ These hold for every sequence of reports. The first four are in proved.stet.
 - If you keep to your departure times, then in any span of time you send at most one burst, plus what the highest pace at your sends allows in that span.
 - With nothing in flight, you always get a departure time.
 - Reports are refused in just the cases above, and one that's refused or ignored changes nothing.
-- No arithmetic overflows unnoticed. It would panic once 2^63 bytes had been sent.
+
+The total that's been sent is checked at run time, and the pacer would panic at 2^63 bytes.
 
 ## What's only tested
 - That a sender who sends in bursts also gets no estimate faster than some run of its messages left.
