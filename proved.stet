@@ -81,9 +81,13 @@ pub fn bytes_sent_on_time(
 
     if not report(edit pacer, event) { continue }
 
+    // The credit that was earned since the last send is no more than the bound has grown by.
     spec gap = (at - bucket.last_send).micros()
     prove (pacer.bucket().credit + size * micros_per_second) <= bucket.credit + bucket.pace * gap
     prove if sent != 0 { bucket.pace * gap <= highest_pace * gap }
+
+    // The first message is paid for by the burst alone, and the bound is never below that.
+    prove highest_pace * (at - start).micros() >= 0
     prove highest_pace * (at - start).micros()
       == highest_pace * (bucket.last_send - start).micros() + highest_pace * gap
     prove pacer.bucket().last_send == at
