@@ -1,6 +1,8 @@
 fn time(ms: Int) -> MonotonicTime { MonotonicTime.distant_past() + 1h + ms * 1ms }
 
 fn Flight.ack(edit self, id: Int, at: MonotonicTime) -> Sample? {
+  require @sent_at(id) is not some(sent_at) or sent_at <= at
+
   @acknowledge(id, at, longest_round: 1s)
 }
 
