@@ -91,3 +91,23 @@ test "a report of a message that isn't in flight is ignored" {
   expect not pacer.record_ack(id, time(60)) and not pacer.record_loss(id)
   expect pacer == before
 }
+
+// Each burst leaves at one instant, so its own send rate is endless. Acknowledgments stop for a
+// second, and then all come at once.
+test "bunched acknowledgments don't overrate a sender that uses its burst" {
+  var pacer = Pacer(Settings { max_message_size: 1000 })
+  for burst in 0..30 {
+    for id in burst * 10..burst * 10 + 10 { pacer.record_send(id, 1000, time(burst * 100)) }
+    if burst < 20 {
+      for id in burst * 10..burst * 10 + 10 { pacer.record_ack(id, time(burst * 100 + 100)) }
+    }
+  }
+
+  pacer.record_ack(289, time(3000))
+  for id in 300..310 { pacer.record_send(id, 1000, time(3000)) }
+  ids = List.filled_by(110, n => 200 + n)
+  for id in if each(false, true) { ids.reversed() } else { ids } {
+    pacer.record_ack(id, time(3100))
+    expect pacer.model().delivery_rate == 100_000
+  }
+}

@@ -5,13 +5,21 @@ import pacer { Pacer, Settings }
 // A step's number picks one of the messages that have been sent, whether or not it's in flight.
 type Step = send(u8) | ack(u8) | ack_all | loss(u8) | idle | wait(u8) | wait_long(u8)
 
-type Sent { size: Int, at: MonotonicTime, is_in_flight: Bool }
+type Sent {
+  size: Int,
+  at: MonotonicTime,
+  // How many acknowledgments had come when it left.
+  acks_before: Int,
+  is_in_flight: Bool = true,
+}
+
+type Ack { id: Int, at: MonotonicTime }
 
 type Run {
   pacer: Pacer,
   now: MonotonicTime,
   sent: List<Sent> = [],
-  round_trips: List<(MonotonicTime, Duration)> = [],
+  acks: List<Ack> = [],
   is_idle: Bool = false,
 }
 
@@ -21,27 +29,30 @@ fn Run.ack(edit self, id: Int) {
   expect @pacer.record_ack(id, @now) == message.is_in_flight
   if not message.is_in_flight { return }
   @sent[id].is_in_flight = false
-  @round_trips.push((@now, @now - message.at))
+  @acks.push(Ack { id, at: @now })
 
   model = @pacer.model()
-  recent = @round_trips.filter(((at, _)) => at >= @now - 10s)
-  expect model.round_trip == recent.map(((_, length)) => length).min()
+  recent = @acks.filter(ack => ack.at >= @now - 10s)
+  expect model.round_trip == recent.map(ack => ack.at - @sent[ack.id].at).min()
   if @is_idle { expect model.delivery_rate >= before }
-  if model.delivery_rate > before {
-    expect was_sent_as_fast(@sent[..id + 1], model.delivery_rate)
-  }
+  if model.delivery_rate > before { expect model.delivery_rate == @sample(id) }
 }
 
-// Whether some run of messages that ends with the last one left at `rate` or faster.
-fn was_sent_as_fast(sent: [Sent], rate: Int) -> Bool {
-  for first in 1..sent.size {
-    elapsed = sent[sent.size - 1].at - sent[first - 1].at
-    if sent[first..].sum(message => message.size) * 1_000_000 >= rate * elapsed.micros() {
-      return true
-    }
-  }
+// The rate that a message shows if it has just been acknowledged: the lower of how fast its data
+// left and how fast data has been acknowledged since. Its data is all that followed the newest
+// message that had been acknowledged when it left, so a burst is never judged by itself.
+fn Run.sample(self, id: Int) -> Int? {
+  message = @sent[id]
+  earlier = @acks[..message.acks_before]
+  newest_acked = earlier.map(ack => ack.id).max() else 0
+  ack_time = @now - (earlier.last()?.at else @sent[0].at)
+  if id == 0 or ack_time == 0s { return none }
 
-  false
+  acked = @acks[message.acks_before..].sum(ack => @sent[ack.id].size)
+  ack_rate = acked * 1_000_000 / ack_time.micros()
+  sent = @sent[newest_acked + 1..id + 1].sum(each => each.size)
+  send_time = message.at - @sent[newest_acked].at
+  if send_time == 0s { ack_rate } else { min(ack_rate, sent * 1_000_000 / send_time.micros()) }
 }
 
 fn Run.step(edit self, step: Step) {
@@ -49,7 +60,7 @@ fn Run.step(edit self, step: Step) {
     :send(extra) => {
       size = 1 + Int(extra)
       @pacer.record_send(@sent.size, size, @now)
-      @sent.push(Sent { size, at: @now, is_in_flight: true })
+      @sent.push(Sent { size, at: @now, acks_before: @acks.size })
       @is_idle = false
     }
     :ack(pick) => if @sent.size > 0 { @ack(Int(pick) % @sent.size) }
