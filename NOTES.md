@@ -16,6 +16,7 @@
 
 ## Other rules
 - A message that's sent ahead of its departure time is accepted, and those after it wait longer. So is one that's sent while the window is full.
+- A send may be reported after an acknowledgment that came later than it left. Its send rate is then measured up to that acknowledgment.
 - A change of pace takes effect at the next send, so a departure time that has been given out stays good until then.
 - A departure time is given while less than the window is in flight, so the flight can pass the window by part of a message.
 - The window is ten messages until the first acknowledgment. After that it's twice what the path holds, twice the largest recent bunch of acknowledgments (up to 200 ms of them), and one burst. Outside a quiet spell it's at least four messages, or ten until the start is over.

@@ -111,3 +111,15 @@ test "bunched acknowledgments don't overrate a sender that uses its burst" {
     expect pacer.model().delivery_rate == 100_000
   }
 }
+
+// A sender may read its clock, take in some acknowledgments, and only then report its send.
+test "a send that's reported after a later acknowledgment doesn't inflate the rate" {
+  var pacer = Pacer(Settings { max_message_size: 1000 })
+  for id in 0..100 { pacer.record_send(id, 1000, time(id * 10)) }
+  pacer.record_ack(99, time(1090))
+  pacer.record_send(100, 1000, time(990))
+  for id in 0..=100 {
+    pacer.record_ack(id, time(1091))
+    expect pacer.model().delivery_rate <= 100_000
+  }
+}

@@ -100,8 +100,11 @@ pub fn Flight.send(
     @last_ack = at
   }
 
+  // A send may be reported after an acknowledgment that came later. Going by `at` alone, its sample
+  // could then cover just one burst, and put no limit on a bunch of acknowledgments.
   since = @newest_acked
-  send_rate: Rate? = if is_first { none } else { rate_of(mark.sent - since.sent, at - since.at) }
+  elapsed = max(at, @last_ack) - since.at
+  send_rate: Rate? = if is_first { none } else { rate_of(mark.sent - since.sent, elapsed) }
   prove every limit: Rate {
     if not is_first and (old self).has_waited(size, at, limit) {
       mark.lead(limit) <= @newest_sent.lead(limit)

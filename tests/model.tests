@@ -3,7 +3,15 @@
 import pacer { Pacer, Settings }
 
 // A step's number picks one of the messages that have been sent, whether or not it's in flight.
-type Step = send(u8) | ack(u8) | ack_all | loss(u8) | idle | wait(u8) | wait_long(u8)
+type Step =
+  | send(u8)
+  | report_send_late(u8)
+  | ack(u8)
+  | ack_all
+  | loss(u8)
+  | idle
+  | wait(u8)
+  | wait_long(u8)
 
 type Sent {
   size: Int,
@@ -21,6 +29,12 @@ type Run {
   sent: List<Sent> = [],
   acks: List<Ack> = [],
   is_idle: Bool = false,
+}
+
+fn Run.send(edit self, size: Int, at: MonotonicTime) {
+  @pacer.record_send(@sent.size, size, at)
+  @sent.push(Sent { size, at, acks_before: @acks.size })
+  @is_idle = false
 }
 
 fn Run.ack(edit self, id: Int) {
@@ -45,24 +59,21 @@ fn Run.sample(self, id: Int) -> Int? {
   message = @sent[id]
   earlier = @acks[..message.acks_before]
   newest_acked = earlier.map(ack => ack.id).max() else 0
-  ack_time = @now - (earlier.last()?.at else @sent[0].at)
+  last_ack = earlier.last()?.at else @sent[0].at
+  ack_time = @now - last_ack
   if id == 0 or ack_time == 0s { return none }
 
   acked = @acks[message.acks_before..].sum(ack => @sent[ack.id].size)
   ack_rate = acked * 1_000_000 / ack_time.micros()
   sent = @sent[newest_acked + 1..id + 1].sum(each => each.size)
-  send_time = message.at - @sent[newest_acked].at
+  send_time = max(message.at, last_ack) - @sent[newest_acked].at
   if send_time == 0s { ack_rate } else { min(ack_rate, sent * 1_000_000 / send_time.micros()) }
 }
 
 fn Run.step(edit self, step: Step) {
   match step {
-    :send(extra) => {
-      size = 1 + Int(extra)
-      @pacer.record_send(@sent.size, size, @now)
-      @sent.push(Sent { size, at: @now, acks_before: @acks.size })
-      @is_idle = false
-    }
+    :send(extra) => @send(1 + Int(extra), @now)
+    :report_send_late(ms) => @send(256, max(@now - Int(ms) * 1ms, @sent.last()?.at else @now))
     :ack(pick) => if @sent.size > 0 { @ack(Int(pick) % @sent.size) }
     :ack_all => for id in 0..@sent.size { @ack(id) }
     :loss(pick) => if @sent.size > 0 {
