@@ -4,6 +4,7 @@
 - **How large is "one permitted burst"?** The spec doesn't say. It's a setting, and ten full messages by default.
 - **When is a sample "taken while the sender had nothing to send"?** It could mean when the data left, or when the acknowledgment came. Both count here, so a sender that runs dry in every round trip never sees its estimate fall.
 - **What does a loss do?** The spec doesn't say. A lost message stops counting as in flight, and the pace follows only what is delivered.
+- **When acknowledgments come unevenly, does a full path or a short queue matter more?** The spec asks for both. The queue wins here. With acknowledgments up to 20 ms late on a 40 ms path, that cuts the mean queue from 37 ms to 7 ms at 10 Mbit/s, but uses 90% of a 100 Mbit/s path instead of 95%.
 
 ## Rules that must always hold
 1. Having nothing to send never lowers my rate estimate.
@@ -21,6 +22,7 @@
 - A departure time is given while less than the window is in flight, so the flight can pass the window by part of a message.
 - The window is ten messages until the first acknowledgment. After that it's twice what the path holds, twice the largest recent bunch of acknowledgments (up to 200 ms of them), and one burst. Outside a quiet spell it's at least four messages, or ten until the start is over.
 - Until the start is over, the pace goes by at least ten messages in each round trip.
+- While draining or cruising with more in flight than the path and the largest recent bunch hold, the pace leaves out the bunch's share of those two, up to an eighth of the rate.
 - A round also ends once it has lasted both four of the lowest round trips and 200 ms.
 - Messages that are sent in a quiet spell get no burst, and their samples never lower the rate.
 - A new lowest round trip, or one that was timed with nothing else in flight, puts the next quiet spell off by ten seconds.

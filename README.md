@@ -57,7 +57,21 @@ A round is about one round trip. The rate is the highest of the last ten rounds 
 | `cruising` | 99% | six rounds, or less if the rate has just grown |
 | `quiet` | 50%, with two messages in flight | until the queue has gone, and then for the longer of 200 ms and a round trip. It comes every ten seconds |
 
+Acknowledgments that come unevenly make the highest sample too high. So while they do, and more is in flight than the path and the largest bunch hold, draining and cruising go up to an eighth slower.
+
 On simulated paths of 10 and 100 Mbit/s with delays of 20 to 100 ms, it uses at least 95% of the path, and the mean queue is under an eighth of the delay. When a path slows down, the queue is long for ten rounds, until the old rate is forgotten. When the round trip more than doubles, the path is underused for 10 to 15 seconds. Sharing a path with other senders hasn't been tested.
+
+If each acknowledgment is late by a random time but they stay in order, on a path with a delay of 40 ms, these are typical:
+
+| Path | Late by up to | Path used | Mean queue | Rate overrated by up to |
+|-|-|-|-|-|
+| 1 Mbit/s | 20 ms | 98% | 16 ms | 21% |
+| 10 Mbit/s | 10 ms | 97% | 6 ms | 15% |
+| 10 Mbit/s | 20 ms | 96% | 7 ms | 21% |
+| 100 Mbit/s | 10 ms | 93% | 2 ms | 6% |
+| 100 Mbit/s | 20 ms | 90% | 2 ms | 7% |
+
+A fast path is underused if they can be later than its whole delay: at 100 Mbit/s with a delay of 5 ms, about 80% is used when they're up to 20 ms late, and half when they're up to 50 ms late.
 
 Memory grows with the messages in flight, at about 120 bytes each.
 

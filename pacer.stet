@@ -12,7 +12,7 @@ import ./core/bunching { Bunching }
 import ./core/cycle { Cycle, Findings }
 import ./core/flight { Flight, Sample }
 import ./core/peak { Peak }
-import ./core/rates { ByteCount, Pace, bytes_in, max_rate, rate_of }
+import ./core/rates { ByteCount, Pace, Rate, bytes_in, max_rate, rate_of }
 import ./core/round_trips { RoundTrips }
 import ./core/schedule { Schedule }
 
@@ -217,8 +217,22 @@ fn Pacer.pace(self) -> Pace {
     rate = max(rate, rate_of(@messages(initial_window_messages), @round_trip()))
   }
 
+  if @cycle.phase is :draining | :cruising { rate -= @suspect_rate() }
+
   // Rounding up lets even the lowest rate grow.
   (rate * @cycle.phase.gain).ceil_div(100).clamp(1, max_rate)
+}
+
+// The part of the estimate to do without while a queue stands. If acknowledgments come unevenly,
+// the highest sample is one that caught a bunch too many, and cruising at that rate builds a queue
+// faster than draining clears it. A round trip that has grown looks like a queue too, so this is
+// never more than an eighth.
+fn Pacer.suspect_rate(self) -> Rate {
+  rate = @delivery_rate.highest
+  bunch = @bunching.largest()
+  with_no_queue = @path_size() + bunch
+  if bunch == 0 or @flight.bytes <= with_no_queue { return 0 }
+  Int(min(i128(rate) * bunch / with_no_queue, rate / 8))
 }
 
 // The bytes that the path holds with no queue, which is its bandwidth-delay product.

@@ -1,6 +1,7 @@
 // A sender that uses the pacer, on a simulated path with one bottleneck.
 
 import pacer { Pacer, Settings }
+import random
 
 pub const message_size = 1500
 
@@ -13,6 +14,8 @@ pub data Link {
   max_queue: Duration = 1h,
   // Acknowledgments are held, and released together this often.
   ack_interval: Duration = 1us,
+  // Each acknowledgment is late by a random time of up to this. They still come in order.
+  ack_jitter: Duration = 0s,
   // One message in this many is lost after the bottleneck.
   loss_interval: Int? = none,
 }
@@ -32,15 +35,16 @@ pub type Transfer {
   pub readonly pacer: Pacer,
   pub readonly now: MonotonicTime,
   start: MonotonicTime,
+  rng: random.Rng,
   next_id: Int = 0,
   // When the bottleneck will be free, in nanoseconds from the start.
   free_at: Int = 0,
   replies: Deque<Reply> = Deque(),
 }
 
-pub fn Transfer.new(link: Link, settings: Settings = Settings {}) -> Transfer {
+pub fn Transfer.new(link: Link, settings: Settings = Settings {}, seed: Int = 0) -> Transfer {
   start = MonotonicTime.distant_past() + 1h
-  Transfer { link, pacer: Pacer(settings), now: start, start }
+  Transfer { link, pacer: Pacer(settings), now: start, start, rng: random.new(seed) }
 }
 
 // Runs for `length`, with `messages` to send in that time, or else with no end of them.
@@ -104,7 +108,8 @@ fn Transfer.send(edit self) -> Duration? {
   }
 
   is_lost = is_dropped or (@link.loss_interval is some(interval) and (id + 1) % interval == 0)
-  back = (@free_at.ceil_div(1000) * 1us + @link.delay).round_up(@link.ack_interval)
+  jitter = @rng.between(0, @link.ack_jitter.micros()) * 1us
+  back = (@free_at.ceil_div(1000) * 1us + @link.delay + jitter).round_up(@link.ack_interval)
   @replies.push_back(Reply { id, at: @start + back, is_lost })
   if is_lost { none } else { queue }
 }

@@ -122,3 +122,23 @@ test "it fills a path whose acknowledgments come in bunches, without overrating 
   expect report.mean_queue <= (link.delay + link.ack_interval) / 4
   expect transfer.pacer.model().delivery_rate <= link.rate + link.rate / 20
 }
+
+// The limits held for each of 200 seeds, or 40 on the fastest path.
+test "it keeps the queue short when acknowledgments are late by a random amount" {
+  (rate, delay, ack_jitter, least_used, most_queue, most_overrated) = each(
+    (125_000, 40ms, 20ms, 97, 31ms, 21),
+    (1_250_000, 20ms, 10ms, 97, 11ms, 19),
+    (1_250_000, 40ms, 10ms, 97, 9ms, 15),
+    (1_250_000, 40ms, 20ms, 95, 12ms, 21),
+    (1_250_000, 100ms, 20ms, 96, 15ms, 10),
+    (12_500_000, 40ms, 10ms, 92, 3ms, 6),
+    (12_500_000, 40ms, 20ms, 89, 4ms, 7),
+  )
+
+  var transfer = Transfer(Link { rate, delay, ack_jitter }, seed: each(0..3))
+  _ = transfer.run(3s)
+  report = transfer.run(20s)
+  expect report.percent_used >= least_used
+  expect report.mean_queue <= most_queue
+  expect transfer.pacer.model().delivery_rate <= rate + rate * most_overrated / 100
+}
