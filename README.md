@@ -43,7 +43,7 @@ A report of a message that isn't in flight returns false. A report fails with a 
 | Setting | Default | |
 |-|-|-|
 | `max_message_size` | 1500 | The largest message, in bytes. |
-| `burst_messages` | 10 | How many full messages may leave at once. Make it last as long as your timer can be late: at 1 Gbit/s, 1 ms is 84 messages. |
+| `burst_messages` | 10 | How many full messages may leave at once. Make it last as long as your timer can be late: at 1 Gbit/s, 1 ms is 84 messages. A burst joins the queue all at once, so one that lasts many round trips makes the queue long. |
 | `initial_round_trip` | 100ms | A guess that sets the pace until the first acknowledgment. |
 
 ## The cycle

@@ -32,6 +32,8 @@ type Reply { id: Int, at: MonotonicTime, is_lost: Bool }
 
 pub type Transfer {
   pub link: Link,
+  // The sender only wakes this often, so it has to catch up with a burst.
+  pub timer_interval: Duration = 1us,
   pub readonly pacer: Pacer,
   pub readonly now: MonotonicTime,
   start: MonotonicTime,
@@ -68,7 +70,7 @@ pub fn Transfer.run(edit self, length: Duration, messages: Int? = none) -> Repor
       }
     }
 
-    @now = wake
+    @now = @start + (wake - @start).round_up(@timer_interval)
   }
 
   Report {

@@ -142,3 +142,46 @@ test "it keeps the queue short when acknowledgments are late by a random amount"
   expect report.mean_queue <= most_queue
   expect transfer.pacer.model().delivery_rate <= rate + rate * most_overrated / 100
 }
+
+test "a sender whose timer is late fills the path with a burst that lasts as long" {
+  (rate, timer_interval, burst_messages) =
+    each((1_250_000, 10ms, 10), (12_500_000, 1ms, 10), (12_500_000, 10ms, 84))
+  var transfer = Transfer(Link { ..broadband, rate }, Settings { burst_messages })
+  transfer.timer_interval = timer_interval
+  _ = transfer.run(3s)
+  report = transfer.run(20s)
+  expect report.percent_used >= 95
+  expect report.mean_queue <= broadband.delay / 8 + timer_interval
+  expect (transfer.pacer.model().delivery_rate - rate).abs() <= rate / 50
+}
+
+test "it fills the path again within a second of losing everything" {
+  var transfer = Transfer(broadband)
+  _ = transfer.run(each(1ms, 100ms, 3s, 10.2s))  // The last ends in a quiet spell.
+  transfer.link.loss_interval = 1
+  _ = transfer.run(each(200ms, 2s, 30s))
+  transfer.link.loss_interval = none
+  _ = transfer.run(1s)
+  report = transfer.run(5s)
+  expect report.percent_used >= 93
+  expect report.mean_queue <= broadband.delay / 8
+}
+
+test "the flood of acknowledgments after a stall doesn't raise the rate" {
+  var transfer = under_way(broadband)
+
+  // Replies stay in order, so a few that are late hold up all the rest.
+  stall = each(200ms, 2s, 30s)
+  transfer.link.delay = stall
+  _ = transfer.run(2ms)
+  transfer.link = broadband
+  _ = transfer.run(stall - 1ms)
+  for _ in 0..1000 {
+    _ = transfer.run(1ms)
+    expect transfer.pacer.model().delivery_rate <= broadband.rate + broadband.rate / 100
+  }
+
+  report = transfer.run(5s)
+  expect report.percent_used >= 95
+  expect report.mean_queue <= broadband.delay / 8
+}
