@@ -1,6 +1,7 @@
 // Compares the pacer with a plain log of everything that was reported to it.
 
 import pacer { Pacer, Settings }
+import random
 
 // A step's number picks one of the messages that have been sent, whether or not it's in flight.
 type Step =
@@ -18,6 +19,7 @@ type Sent {
   at: MonotonicTime,
   // How many acknowledgments had come when it left.
   acks_before: Int,
+  was_quiet: Bool,
   is_in_flight: Bool = true,
 }
 
@@ -29,27 +31,76 @@ type Run {
   sent: List<Sent> = [],
   acks: List<Ack> = [],
   is_idle: Bool = false,
+  sent_before_idle: Int = 0,
+  sent_before_round: Int = 0,
+  round_began: MonotonicTime = MonotonicTime.distant_past(),
+  has_round_ended: Bool = false,
+  // The samples of each round in which the sender was busy, and of the lull that followed it.
+  busy_rounds: List<List<Int>> = [[]],
+  latest_departure: MonotonicTime = MonotonicTime.distant_past(),
 }
 
+fn Run.new() -> Run {
+  Run { pacer: Pacer(Settings { max_message_size: 256 }), now: Clock.monotonic() }
+}
+
+fn Run.round_trip(self) -> Duration { @pacer.model().round_trip else 100ms }
+
 fn Run.send(edit self, size: Int, at: MonotonicTime) {
+  // Leaving the path empty for a round trip counts as saying that there was nothing to send.
+  if @pacer.model().in_flight == 0
+      and @pacer.next_departure(@acks.last()?.at else MonotonicTime.distant_past()) is some(free)
+      and at - free > @round_trip() {
+    @sent_before_idle = @sent.size
+  }
+
+  was_quiet = @pacer.model().phase == :quiet
   @pacer.record_send(@sent.size, size, at)
-  @sent.push(Sent { size, at, acks_before: @acks.size })
+  @sent.push(Sent { size, at, acks_before: @acks.size, was_quiet })
   @is_idle = false
 }
 
 fn Run.ack(edit self, id: Int) {
   before = @pacer.model().delivery_rate
+  longest_round = max(4 * @round_trip(), 200ms)
   message = @sent[id]
   expect @pacer.record_ack(id, @now) == message.is_in_flight
   if not message.is_in_flight { return }
   @sent[id].is_in_flight = false
   @acks.push(Ack { id, at: @now })
 
+  if id >= @sent_before_round or @now - @round_began >= longest_round {
+    @sent_before_round = @sent.size
+    @round_began = @now
+    @has_round_ended = true
+  }
+
+  if @sample(id) is some(rate) {
+    if @has_round_ended and @was_busy(id) {
+      @busy_rounds.push([])
+      @has_round_ended = false
+    }
+
+    @busy_rounds[@busy_rounds.size - 1].push(rate)
+  }
+
   model = @pacer.model()
   recent = @acks.filter(ack => ack.at >= @now - 10s)
   expect model.round_trip == recent.map(ack => ack.at - @sent[ack.id].at).min()
   if @is_idle { expect model.delivery_rate >= before }
   if model.delivery_rate > before { expect model.delivery_rate == @sample(id) }
+  expect model.delivery_rate == (@busy_rounds.last_items(10).flat_map(rates => rates).max() else 0)
+}
+
+// The newest message that had been acknowledged when this one left, or else the first.
+fn Run.sample_start(self, id: Int) -> Int {
+  @acks[..@sent[id].acks_before].map(ack => ack.id).max() else 0
+}
+
+// Whether the sender has had data ever since a message's sample began. A sample that goes back to
+// the first message takes in the lull before it.
+fn Run.was_busy(self, id: Int) -> Bool {
+  @sample_start(id) >= max(@sent_before_idle, 1) and not @sent[id].was_quiet
 }
 
 // The rate that a message shows if it has just been acknowledged: the lower of how fast its data
@@ -57,9 +108,8 @@ fn Run.ack(edit self, id: Int) {
 // message that had been acknowledged when it left, so a burst is never judged by itself.
 fn Run.sample(self, id: Int) -> Int? {
   message = @sent[id]
-  earlier = @acks[..message.acks_before]
-  newest_acked = earlier.map(ack => ack.id).max() else 0
-  last_ack = earlier.last()?.at else @sent[0].at
+  newest_acked = @sample_start(id)
+  last_ack = @acks[..message.acks_before].last()?.at else @sent[0].at
   ack_time = @now - last_ack
   if id == 0 or ack_time == 0s { return none }
 
@@ -70,37 +120,62 @@ fn Run.sample(self, id: Int) -> Int? {
   if send_time == 0s { ack_rate } else { min(ack_rate, sent * 1_000_000 / send_time.micros()) }
 }
 
+fn Run.lose(edit self, id: Int) {
+  expect @pacer.record_loss(id) == @sent[id].is_in_flight
+  @sent[id].is_in_flight = false
+}
+
 fn Run.step(edit self, step: Step) {
   match step {
     :send(extra) => @send(1 + Int(extra), @now)
     :report_send_late(ms) => @send(256, max(@now - Int(ms) * 1ms, @sent.last()?.at else @now))
     :ack(pick) => if @sent.size > 0 { @ack(Int(pick) % @sent.size) }
     :ack_all => for id in 0..@sent.size { @ack(id) }
-    :loss(pick) => if @sent.size > 0 {
-      id = Int(pick) % @sent.size
-      expect @pacer.record_loss(id) == @sent[id].is_in_flight
-      @sent[id].is_in_flight = false
-    }
+    :loss(pick) => if @sent.size > 0 { @lose(Int(pick) % @sent.size) }
     :idle => {
       @pacer.record_idle()
       @is_idle = true
+      @sent_before_idle = @sent.size
     }
     :wait(ms) => @now += Int(ms) * 1ms
     :wait_long(tenths) => @now += Int(tenths) * 100ms
   }
 }
 
+fn Run.check(edit self) {
+  in_flight = @sent.filter(message => message.is_in_flight).sum(message => message.size)
+  expect @pacer.model().in_flight == in_flight
+  if @pacer.next_departure(@now) is some(departure) {
+    expect departure >= @latest_departure
+    @latest_departure = departure
+  }
+}
+
 // The steps are repeated, so that even a short list lasts for many rounds.
 test "the model agrees with the log, whatever is reported" (steps: List<Step>) {
-  var run = Run { pacer: Pacer(Settings { max_message_size: 256 }), now: Clock.monotonic() }
-  var latest_departure = run.now
+  var run = Run()
   for n in 0..min(steps.size * 15, max(steps.size, 200)) {
     run.step(steps[n % steps.size])
-    in_flight = run.sent.filter(message => message.is_in_flight).sum(message => message.size)
-    expect run.pacer.model().in_flight == in_flight
-    if run.pacer.next_departure(run.now) is some(departure) {
-      expect departure >= latest_departure
-      latest_departure = departure
+    run.check()
+  }
+}
+
+// Generated steps seldom keep a sender busy for ten rounds. This one sends in bursts, and has its
+// messages acknowledged in bunches and a little out of order.
+test "the model agrees with the log over a long, busy run" (seed: u32) {
+  var run = Run(), rng = random.new(seed), answered = 0
+  longest_wait = rng.choice([5, 30, 150]) else panic("there are choices")
+  for _ in 0..150 {
+    for _ in 0..rng.below(4) { run.send(rng.between(1, 256), run.now) }
+    if rng.chance(0.02) { run.step(:idle) }
+    run.now += rng.below(if rng.chance(0.03) { 600 } else { longest_wait }) * 5ms
+
+    var bunch = List.filled_by(min(rng.below(5), run.sent.size - answered), n => answered + n)
+    answered += bunch.size
+    rng.shuffle(edit bunch)
+    for id in bunch {
+      if rng.chance(0.05) { run.lose(id) } else { run.ack(id) }
+      run.check()
     }
   }
 }
