@@ -123,3 +123,29 @@ test "a send that's reported after a later acknowledgment doesn't inflate the ra
     expect pacer.model().delivery_rate <= 100_000
   }
 }
+
+test "the README's example gives the rate that it says" {
+  var sender = Pacer(Settings { max_message_size: 1200 })
+  var now = Clock.monotonic()
+  for id in 0..10 {
+    now = sender.next_departure(now) else panic("ten messages fit in the first window")
+    sender.record_send(id, 1200, now)
+  }
+
+  sender.record_idle()
+  for id in 0..10 { sender.record_ack(id, now + 50ms) }
+  expect sender.model().delivery_rate == 240_000
+}
+
+test "on a tiny path the window is ten messages during the start, and then four" {
+  var pacer = Pacer(Settings { max_message_size: 1000, burst_messages: 1 })
+  var windows = List<Int>()
+  for id in 0..20 {
+    pacer.record_send(id, 100, time(id * 50))
+    pacer.record_ack(id, time(id * 50 + 50))
+    windows.push(pacer.model().window)
+  }
+
+  windows.dedup()
+  expect windows == [10_000, 4000]
+}

@@ -57,7 +57,8 @@ test "it cruises for six rounds, speeds up for one, and drains until the queue h
 }
 
 test "draining gives up after three rounds" {
-  var cycle = Cycle { ..cruising_cycle(), phase: :draining }
+  var cycle = Cycle { ..cruising_cycle(), phase: :speeding_up }
+  expect cycle.after(round_at(0), queued) == :draining
   for _ in 0..2 { expect cycle.after(round_at(0), queued) == :draining }
   expect cycle.after(round_at(0), queued) == :cruising
 }
@@ -65,6 +66,24 @@ test "draining gives up after three rounds" {
 test "a rate that has grown cuts cruising short" {
   var cycle = cruising_cycle()
   expect cycle.after(round_at(0), Findings { ..drained, rate: 1200 }) == :speeding_up
+}
+
+test "cruising is cut short only by growth of over an eighth since the last speeding up" {
+  var cycle = cruising_cycle()
+  expect cycle.after(round_at(0), Findings { ..drained, rate: 1125 }) == :cruising
+  grown = Findings { ..drained, rate: 1126 }
+  expect cycle.after(round_at(0), grown) == :speeding_up
+  expect cycle.after(round_at(0), grown) == :draining
+  for _ in 0..6 { expect cycle.after(round_at(0), grown) == :cruising }
+  expect cycle.after(round_at(0), grown) == :speeding_up
+}
+
+test "what the rate gained during the start doesn't cut the first cruise short" {
+  var cycle = Cycle()
+  for rate in [1000, 1200, 1200] { cycle.advance(round_at(0), Findings { ..drained, rate }) }
+  level = Findings { ..drained, rate: 1200 }
+  expect cycle.after(round_at(0), level) == :draining
+  for _ in 0..6 { expect cycle.after(round_at(0), level) == :cruising }
 }
 
 test "it goes quiet every ten seconds, for 200 ms after the queue empties" {

@@ -86,3 +86,11 @@ test "a message leaves the flight only once" {
   expect flight.ack(each(0, 25, 30), time(400)) is none
   expect flight.bytes == 9000
 }
+
+test "a message is alone only if nothing else was in flight when it left" {
+  var flight = Flight()
+  for id in 0..2 { flight.send(id, 1000, time(0)) }
+  expect [0, 1].map(id => flight.ack(id, time(100))?.was_alone == true) == [true, false]
+  flight.send(2, 1000, time(100))
+  expect flight.ack(2, time(200))?.was_alone == true
+}

@@ -1,7 +1,9 @@
 // Compares the pacer with a plain log of everything that was reported to it.
 
-import pacer { Pacer, Settings }
+import pacer { Pacer, Phase, Settings }
 import random
+
+const full_size = 256
 
 // A step's number picks one of the messages that have been sent, whether or not it's in flight.
 type Step =
@@ -37,11 +39,12 @@ type Run {
   has_round_ended: Bool = false,
   // The samples of each round in which the sender was busy, and of the lull that followed it.
   busy_rounds: List<List<Int>> = [[]],
+  is_start_over: Bool = false,
   latest_departure: MonotonicTime = MonotonicTime.distant_past(),
 }
 
 fn Run.new() -> Run {
-  Run { pacer: Pacer(Settings { max_message_size: 256 }), now: Clock.monotonic() }
+  Run { pacer: Pacer(Settings { max_message_size: full_size }), now: Clock.monotonic() }
 }
 
 fn Run.round_trip(self) -> Duration { @pacer.model().round_trip else 100ms }
@@ -87,6 +90,7 @@ fn Run.ack(edit self, id: Int) {
   model = @pacer.model()
   recent = @acks.filter(ack => ack.at >= @now - 10s)
   expect model.round_trip == recent.map(ack => ack.at - @sent[ack.id].at).min()
+  if model.phase == :draining { @is_start_over = true }
   if @is_idle { expect model.delivery_rate >= before }
   if model.delivery_rate > before { expect model.delivery_rate == @sample(id) }
   expect model.delivery_rate == (@busy_rounds.last_items(10).flat_map(rates => rates).max() else 0)
@@ -128,7 +132,7 @@ fn Run.lose(edit self, id: Int) {
 fn Run.step(edit self, step: Step) {
   match step {
     :send(extra) => @send(1 + Int(extra), @now)
-    :report_send_late(ms) => @send(256, max(@now - Int(ms) * 1ms, @sent.last()?.at else @now))
+    :report_send_late(ms) => @send(full_size, max(@now - Int(ms) * 1ms, @sent.last()?.at else @now))
     :ack(pick) => if @sent.size > 0 { @ack(Int(pick) % @sent.size) }
     :ack_all => for id in 0..@sent.size { @ack(id) }
     :loss(pick) => if @sent.size > 0 { @lose(Int(pick) % @sent.size) }
@@ -149,6 +153,43 @@ fn Run.check(edit self) {
     expect departure >= @latest_departure
     @latest_departure = departure
   }
+
+  @check_window_and_pace()
+}
+
+table percent_of_rate(phase: Phase) -> Int {
+  :starting    => 277
+  :speeding_up => 125
+  :draining    => 75
+  :cruising    => 99
+  :quiet       => 50
+}
+
+// These follow README.md and NOTES.md. The largest bunch isn't shown, so it's read off the window.
+fn Run.check_window_and_pace(self) {
+  model = @pacer.model()
+  ten_messages = 10 * full_size
+  path = model.delivery_rate * @round_trip().micros() / 1_000_000
+  bunch = (model.window - ten_messages) / 2 - path
+  if model.phase == :quiet {
+    expect model.window == 2 * full_size
+  } else if model.round_trip is none {
+    expect model.window == ten_messages
+  } else {
+    expect bunch >= 0 and model.window == 2 * (path + bunch) + ten_messages
+  }
+
+  var rate = model.delivery_rate
+  if not @is_start_over {
+    if @round_trip() == 0s { return }
+    rate = max(rate, ten_messages * 1_000_000 / @round_trip().micros())
+  }
+
+  if model.phase is :draining | :cruising and bunch > 0 and model.in_flight > path + bunch {
+    rate -= min(rate * bunch / (path + bunch), rate / 8)
+  }
+
+  expect model.pacing_rate == max((rate * percent_of_rate(model.phase)).ceil_div(100), 1)
 }
 
 // The steps are repeated, so that even a short list lasts for many rounds.
@@ -166,7 +207,7 @@ test "the model agrees with the log over a long, busy run" (seed: u32) {
   var run = Run(), rng = random.new(seed), answered = 0
   longest_wait = rng.choice([5, 30, 150]) else panic("there are choices")
   for _ in 0..150 {
-    for _ in 0..rng.below(4) { run.send(rng.between(1, 256), run.now) }
+    for _ in 0..rng.below(4) { run.send(rng.between(1, full_size), run.now) }
     if rng.chance(0.02) { run.step(:idle) }
     run.now += rng.below(if rng.chance(0.03) { 600 } else { longest_wait }) * 5ms
 
