@@ -113,6 +113,9 @@ pub fn Flight.send(
 
   prove every limit: Rate {
     if send_rate is some(rate) and mark.lead(limit) <= since.lead(limit) { rate <= limit }
+  } by {
+    prove limit * (at - since.at).micros() <= limit * elapsed.micros()
+    prove (mark.sent - since.sent) * micros_per_second <= limit * elapsed.micros()
   }
 
   @messages[id] = Message {
