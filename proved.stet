@@ -1,7 +1,8 @@
 // The rules that span many calls. Each function makes those calls on a real Pacer, and its claim is
 // proved for every run. The package's users can't import this file.
 
-import ./core/rates { Rate, micros_per_second }
+import ./core/flight { Allowance, send_keeps_to }
+import ./core/rates { ByteCount, Rate, micros_per_second }
 import ./pacer { Pacer, Settings }
 
 // Any report at all, including one that's refused.
@@ -116,6 +117,66 @@ pub fn rate_when_sent_within(settings: Settings, limit: Rate, events: [Event]) -
     is_too_soon = last_send is some(last)
       and i128(size) * micros_per_second > i128(limit) * (at - last).micros()
     if not is_too_soon and report(edit pacer, event) { last_send = at }
+  }
+
+  pacer.model().delivery_rate
+}
+
+// The sender may send any way that it likes, from `first_send` on, as long as it's never more than
+// `burst` bytes ahead of `limit`. If no round trip is under `round_trip`, the estimate never passes
+// `limit` plus one burst in that time, whenever and in whatever order the acknowledgments come.
+pub fn rate_when_sent_in_bursts(
+  settings: Settings,
+  limit: Rate,
+  burst: ByteCount,
+  round_trip: Duration,
+  first_send: MonotonicTime,
+  events: [Event],
+) -> Int {
+  require round_trip > 0s
+  spec ceiling = limit + burst * micros_per_second / round_trip.micros()
+
+  claim result <= ceiling
+
+  var pacer = Pacer(settings), sent_at = Map<Int, MonotonicTime>(), last_send: MonotonicTime? = none
+
+  // How far the sender is ahead of `limit`, in millionths of a byte.
+  var used: i128 = 0
+  for event in events {
+    spec flight = pacer.messages_in_flight()
+    spec allowance = Allowance {
+      rate: limit,
+      burst,
+      round_trip: round_trip.micros(),
+      ceiling,
+      first_send,
+      used,
+    }
+
+    invariant pacer.rate() <= ceiling and flight.has_kept_to(allowance)
+    invariant last_send == flight.last_send()
+    invariant every id: Int {
+      flight.sent_at(id) is none or flight.sent_at(id) == sent_at.get(id)
+    }
+
+    match event {
+      :send(id, size, at) => {
+        gap = at - (last_send else first_send)
+        if gap < 0s or (last_send is none and at != first_send) { continue }
+        ahead = max(used - i128(limit) * gap.micros(), 0) + i128(size) * micros_per_second
+        if ahead > i128(burst) * micros_per_second { continue }
+        pacer.record_send(id, size, at) catch _ { continue }
+        proof send_keeps_to(allowance, flight, pacer.messages_in_flight(), id, size, at)
+        used = ahead
+        last_send = at
+        sent_at[id] = at
+      }
+      :ack(id, at) => {
+        if sent_at.get(id) is some(sent) and at - sent < round_trip { continue }
+        _ = report(edit pacer, event)
+      }
+      else => _ = report(edit pacer, event)
+    }
   }
 
   pacer.model().delivery_rate

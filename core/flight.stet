@@ -4,6 +4,8 @@
 // acknowledged when this one left. Its rate is the lower of how fast that data was sent and how
 // fast acknowledgments came, since acknowledgments can be held up and then arrive together.
 
+part bursts
+
 import ./rates { ByteCount, MessageSize, Rate, micros_per_second, rate_of }
 
 // Where the sender stood just after a message left.
@@ -57,6 +59,10 @@ pub type Flight {
       and message.pauses_before <= @pauses
       and message.mark.pauses <= @pauses
   }
+  // No byte is counted twice, so no more is delivered than was sent up to the newest acknowledged.
+  claim every sent: ByteCount {
+    sent < @newest_acked.sent or @delivered + @bytes_through(sent) <= sent
+  }
 
 pub fn Flight.new() -> Flight {
   start = Mark { at: MonotonicTime.distant_past(), sent: 0, pauses: 0 }
@@ -91,6 +97,8 @@ pub fn Flight.send(
       @was_sent_within(limit)
     }
   }
+
+  claim @follows_send(old self, id, size, at)
 
   sent = @newest_sent.sent.checked_add(size) else panic("under 2^63 bytes are ever sent")
   mark = Mark { at, sent, pauses: @pauses }
@@ -145,6 +153,17 @@ pub fn Flight.acknowledge(
   longest_round: Duration,
 ) -> Sample? {
   proved require @sent_at(id) is not some(sent_at) or sent_at <= at
+  claim if result is some(sample) { @follows_ack(old self, id, at, sample.rate) }
+  claim every allowance: Allowance {
+    if (old self).has_kept_to(allowance)
+        and at >= old @last_ack
+        and result is some(sample)
+        and (at - sample.sent_at).micros() >= allowance.round_trip {
+      @has_kept_to(allowance) and (sample.rate else 0) <= allowance.ceiling
+    }
+  } by {
+    ack_keeps_to(allowance, old self, self, id, at, result?.rate)
+  }
 
   message = try @messages.swap_remove(id)
   @bytes -= message.size
@@ -215,4 +234,54 @@ pub spec fn Flight.was_sent_within(self, limit: Int) -> Bool {
 // rate.
 spec fn Mark.lead(self, rate: Int) -> Int {
   @sent * micros_per_second - rate * (@at - MonotonicTime.distant_past()).micros()
+}
+
+spec fn Flight.bytes_through(self, sent: Int) -> Int {
+  @messages.values().sum(message => if message.mark.sent <= sent { message.size } else { 0 })
+}
+
+// What a send changes of all that a rate is worked out from.
+pub spec fn Flight.follows_send(
+  self,
+  before: Flight,
+  id: Int,
+  size: Int,
+  at: MonotonicTime,
+) -> Bool {
+  message = @messages.get(id) else return false
+  is_first = before.last_id is none
+  (every other, each in @messages { other == id or before.messages.get(other) == each })
+    and @last_id == id
+    and @delivered == before.delivered
+    and @last_ack == (if is_first { at } else { before.last_ack })
+    and @newest_sent.at == at
+    and @newest_sent.sent == before.newest_sent.sent + size
+    and @newest_acked.at == (if is_first { at } else { before.newest_acked.at })
+    and @newest_acked.sent == (if is_first { @newest_sent.sent } else { before.newest_acked.sent })
+    and message.mark == @newest_sent
+    and message.ack_before == @last_ack
+    and (message.send_rate is not some(rate)
+      or rate * (max(at, @last_ack) - @newest_acked.at).micros()
+        <= (@newest_sent.sent - @newest_acked.sent) * micros_per_second)
+}
+
+// The same for an acknowledgment, whose sample showed `rate`.
+pub spec fn Flight.follows_ack(
+  self,
+  before: Flight,
+  id: Int,
+  at: MonotonicTime,
+  rate: Rate?,
+) -> Bool {
+  message = before.messages.get(id) else return false
+  (every other, each in @messages { before.messages.get(other) == each })
+    and @last_id == before.last_id
+    and @delivered > 0
+    and @last_ack == at
+    and @newest_sent == before.newest_sent
+    and (@newest_acked == message.mark or @newest_acked == before.newest_acked)
+    and (rate is not some(shown)
+      or (shown <= (message.send_rate else 0)
+        and at > message.ack_before
+        and shown * (at - message.ack_before).micros() <= @delivered * micros_per_second))
 }

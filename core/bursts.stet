@@ -1,0 +1,144 @@
+// Shows that no sample overrates a sender that keeps to a steady rate, apart from bursts. Nothing
+// here is built.
+
+part of flight
+
+pub spec data Allowance {
+  rate: Int,
+  burst: Int,
+  // No acknowledgment comes sooner after its message than this many microseconds.
+  round_trip: Int,
+  // The most that an estimate may be, which is the rate plus one burst in each round trip.
+  ceiling: Int,
+  first_send: MonotonicTime,
+  // How much of the burst was in use after the last send, in millionths of a byte.
+  used: Int,
+}
+
+pub spec fn Allowance.is_valid(self) -> Bool {
+  @rate >= 0
+    and 0 <= @used <= @burst * micros_per_second
+    and @round_trip > 0
+    and @ceiling >= @rate
+    and (@ceiling + 1 - @rate) * @round_trip > @burst * micros_per_second
+}
+
+// What it is once `size` bytes have been sent, `gap` after the last. It's no longer valid if those
+// were too many.
+pub spec fn Allowance.after(self, size: Int, gap: Duration) -> Allowance {
+  Allowance { ..self, used: max(@used - @rate * gap.micros(), 0) + size * micros_per_second }
+}
+
+// Over a round trip or more, what the allowance lets through can't be rated above the ceiling.
+proof fn stays_under_ceiling(allowance: Allowance, bytes: Int, micros: Int, rate: Int) {
+  require allowance.is_valid() and micros >= allowance.round_trip
+  require (bytes - allowance.burst) * micros_per_second <= allowance.rate * micros
+  require rate * micros <= bytes * micros_per_second
+
+  claim rate <= allowance.ceiling
+
+  spec over = allowance.ceiling + 1 - allowance.rate
+  prove over * micros >= over * allowance.round_trip
+  prove rate * micros < (allowance.ceiling + 1) * micros
+}
+
+// Whether everything was sent within the allowance, so that no sample to come can pass its ceiling.
+//
+// A message's send rate is measured over at least a round trip, which keeps it under the ceiling.
+// Those that left before any acknowledgment are the exception, and for them the acknowledgments'
+// own rate is measured from the first send.
+pub spec fn Flight.has_kept_to(self, allowance: Allowance) -> Bool {
+  if not allowance.is_valid() { return false }
+  if @last_id is none { return @newest_sent.sent == 0 }
+
+  lowest_lead = @newest_sent.lead(allowance.rate) - allowance.used
+  lowest_lead <= allowance.first_lead()
+    and @newest_sent.is_within(allowance, lowest_lead)
+    and @newest_acked.is_within(allowance, lowest_lead)
+    and @newest_acked.at <= @newest_sent.at
+    and (if @delivered == 0 {
+      @last_ack == allowance.first_send and @newest_acked.at == allowance.first_send
+    } else {
+      (@last_ack - @newest_acked.at).micros() >= allowance.round_trip
+    })
+    and every _, message in @messages {
+      message.mark.is_within(allowance, lowest_lead)
+        and message.mark.at <= @newest_sent.at
+        and ((message.send_rate else 0) <= allowance.ceiling
+          or message.ack_before == allowance.first_send)
+    }
+}
+
+spec fn Allowance.first_lead(self) -> Int {
+  0 - @rate * (@first_send - MonotonicTime.distant_past()).micros()
+}
+
+spec fn Mark.is_within(self, allowance: Allowance, lowest_lead: Int) -> Bool {
+  @at >= allowance.first_send
+    and lowest_lead <= @lead(allowance.rate)
+    and @lead(allowance.rate) <= allowance.first_lead() + allowance.burst * micros_per_second
+}
+
+pub proof fn send_keeps_to(
+  allowance: Allowance,
+  before: Flight,
+  after: Flight,
+  id: Int,
+  size: MessageSize,
+  at: MonotonicTime,
+) {
+  spec gap = at - (before.last_send() else allowance.first_send)
+  spec next = allowance.after(size, gap)
+
+  require before.has_kept_to(allowance) and after.follows_send(before, id, size, at)
+  require next.is_valid() and if before.last_id is none { gap == 0s } else { gap >= 0s }
+
+  claim after.has_kept_to(next)
+
+  spec lead = after.newest_sent.lead(allowance.rate)
+  if before.last_id is none {
+    prove lead == allowance.first_lead() + size * micros_per_second
+  } else {
+    prove lead
+      == before.newest_sent.lead(allowance.rate)
+        + size * micros_per_second
+        - allowance.rate * gap.micros()
+    prove lead - next.used <= before.newest_sent.lead(allowance.rate) - allowance.used
+    if before.delivered > 0 and after.messages.get(id)?.send_rate is some(rate) {
+      spec since = after.newest_acked
+      spec elapsed = (max(at, after.last_ack) - since.at).micros()
+      prove lead - since.lead(allowance.rate) <= allowance.burst * micros_per_second
+      prove allowance.rate * (at - since.at).micros() <= allowance.rate * elapsed
+      stays_under_ceiling(allowance, after.newest_sent.sent - since.sent, elapsed, rate)
+    }
+  }
+}
+
+proof fn ack_keeps_to(
+  allowance: Allowance,
+  before: Flight,
+  after: Flight,
+  id: Int,
+  at: MonotonicTime,
+  rate: Rate?,
+) {
+  require before.has_kept_to(allowance) and after.follows_ack(before, id, at, rate)
+  require at >= before.last_ack
+  require before.sent_at(id) is some(sent_at) and (at - sent_at).micros() >= allowance.round_trip
+
+  claim after.has_kept_to(allowance)
+  claim (rate else 0) <= allowance.ceiling
+
+  prove after.has_kept_to(allowance)
+
+  if rate is some(shown) and before.messages.get(id)?.ack_before == allowance.first_send {
+    spec newest = after.newest_acked
+    spec elapsed = (at - allowance.first_send).micros()
+    prove after.delivered + after.bytes_through(newest.sent) <= newest.sent
+    prove after.delivered <= newest.sent
+    prove (newest.sent - allowance.burst) * micros_per_second
+      <= allowance.rate * (newest.at - allowance.first_send).micros()
+    prove allowance.rate * (newest.at - allowance.first_send).micros() <= allowance.rate * elapsed
+    stays_under_ceiling(allowance, after.delivered, elapsed, shown)
+  }
+}

@@ -1,0 +1,16 @@
+// A law passes over the reports that don't meet its conditions. These show that real runs do meet
+// them, and come close to the bounds.
+
+fn time(ms: Int) -> MonotonicTime { MonotonicTime.distant_past() + 1h + ms * 1ms }
+
+const settings = Settings { max_message_size: 1000 }
+
+// The bound is 100,000 for the rate, and as much again for the burst.
+test "a burst on top of a steady rate is rated close to the bound" {
+  var events = List<Event>()
+  for id in 0..20 { events.push(:send(id, 1000, time(max(id - 9, 0) * 10))) }
+  events.push(:ack(0, time(100)))
+  events.push(:send(20, 1000, time(110)))
+  for id in 1..=20 { events.push(:ack(id, time(210))) }
+  expect rate_when_sent_in_bursts(settings, 100_000, 10_000, 100ms, time(0), events) == 181_818
+}
