@@ -76,13 +76,13 @@ A fast path is underused if they can be later than its whole delay: at 100 Mbit/
 Memory grows with the messages in flight, at about 120 bytes each.
 
 ## What's proved
-These hold for every sequence of reports. The first five are in proved.stet.
+These hold for every sequence of reports. The laws that say so are in proved.stet.
 - Once you call `record_idle`, the rate isn't lowered by acknowledging any message that was then in flight, or that you send before the next acknowledgment or loss.
 - If every message follows the last by at least its size over some rate, the estimate never passes that rate, however the acknowledgments are bunched or reordered.
 - If you send in bursts, but are never more than some number of bytes ahead of some rate, the estimate never passes that rate plus those bytes in the shortest round trip. That too holds however the acknowledgments are bunched or reordered.
 - Departure times never go backward, as long as your `now` doesn't. That holds even if you send early.
 - If you keep to your departure times, then in any span of time you send at most one burst, plus what the highest pace at your sends allows in that span.
-- With nothing in flight, you always get a departure time.
+- A message is in flight from its send until its own acknowledgment or loss, and with none in flight, you always get a departure time.
 - Reports are refused in just the cases above, and one that's refused or ignored changes nothing.
 
 The total that's been sent is checked at run time, and the pacer would panic at 2^63 bytes.

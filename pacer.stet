@@ -119,6 +119,11 @@ pub fn Pacer.record_send(edit self, id: Int, size: Int, at: MonotonicTime) fails
     @flight.sent_at(id) == at and @flight.bytes == old @flight.bytes + size
   }
 
+  claim if succeeds { @flight.last_id == id and @schedule.last_send == at }
+  claim every other: Int {
+    other == id or @flight.sent_at(other) == (old @flight).sent_at(other)
+  }
+
   if not (1 <= size <= @schedule.max_message_size) { fail :bad_size }
   if @flight.last_id is some(last) and id <= last { fail :id_out_of_order }
   if at < @schedule.last_send { fail :time_out_of_order }
@@ -144,6 +149,10 @@ pub fn Pacer.record_ack(edit self, id: Int, at: MonotonicTime) -> ignorable Bool
   }
 
   claim if fails or not result { identical(self, old self) }
+  claim if succeeds and result { @flight.last_ack == at }
+  claim every other: Int {
+    other == id or @flight.sent_at(other) == (old @flight).sent_at(other)
+  }
 
   sent_at = @flight.sent_at(id) else return false
   if at < sent_at or at < @flight.last_ack { fail :time_out_of_order }
@@ -158,6 +167,9 @@ pub fn Pacer.record_ack(edit self, id: Int, at: MonotonicTime) -> ignorable Bool
 pub fn Pacer.record_loss(edit self, id: Int) -> ignorable Bool {
   claim result == (old self).is_in_flight(id) and not @is_in_flight(id)
   claim if not result { identical(self, old self) }
+  claim every other: Int {
+    other == id or @flight.sent_at(other) == (old @flight).sent_at(other)
+  }
 
   @flight.lose(id)
 }

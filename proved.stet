@@ -1,7 +1,7 @@
 // The rules that span many calls. Each function makes those calls on a real Pacer, and its claim is
 // proved for every run. The package's users can't import this file.
 
-import ./core/flight { Allowance, send_keeps_to }
+import ./core/flight { Allowance, no_bytes_without_messages, send_keeps_to }
 import ./core/rates { ByteCount, Rate, micros_per_second }
 import ./pacer { Pacer, Settings }
 
@@ -212,4 +212,61 @@ pub fn idleness_never_lowers_rate(
   before = pacer.model().delivery_rate
   _ = report(edit pacer, :ack(id, at))
   pacer.model().delivery_rate >= before
+}
+
+// Keeps a plain record of the reports, and returns whether the pacer took each one as that record
+// says it should, agreed on what was in flight, and gave a departure time whenever nothing was.
+pub fn reports_agree_with_record(
+  settings: Settings,
+  events: [Event],
+  asked: Int,
+  now: MonotonicTime,
+) -> Bool {
+  claim result
+
+  var pacer = Pacer(settings), in_flight = Map<Int, MonotonicTime>(), last_id: Int? = none
+  var last_send = MonotonicTime.distant_past(), last_ack = MonotonicTime.distant_past()
+  for event in events {
+    spec flight = pacer.messages_in_flight()
+
+    invariant pacer.bucket().max_message_size == settings.max_message_size
+    invariant last_id == flight.last_id and last_send == pacer.bucket().last_send
+    invariant every id: Int { flight.sent_at(id) == in_flight.get(id) }
+
+    // Until the first acknowledgment, the pacer goes by the first send, which refuses no more.
+    invariant last_ack <= flight.last_ack
+    invariant last_id is not none or last_ack == MonotonicTime.distant_past()
+    invariant last_ack == flight.last_ack
+      or (flight.last_ack <= last_send and every _, sent in in_flight { sent >= flight.last_ack })
+
+    match event {
+      :send(id, size, at) => {
+        is_right = 1 <= size <= settings.max_message_size
+          and at >= last_send
+          and (last_id is not some(last) or id > last)
+        if report(edit pacer, event) != is_right { return false }
+        if is_right {
+          in_flight[id] = at
+          last_id = id
+          last_send = at
+        }
+      }
+      :ack(id, at) => {
+        is_right = in_flight.get(id) is not some(sent) or (at >= sent and at >= last_ack)
+        if report(edit pacer, event) != is_right { return false }
+        if is_right and in_flight.swap_remove(id) is not none { last_ack = at }
+      }
+      :loss(id) => if pacer.record_loss(id) != (in_flight.swap_remove(id) is not none) {
+        return false
+      }
+      :idle => pacer.record_idle()
+    }
+  }
+
+  if in_flight.is_empty() {
+    proof no_bytes_without_messages(pacer.messages_in_flight())
+  }
+
+  pacer.is_in_flight(asked) == in_flight.has(asked)
+    and (not in_flight.is_empty() or pacer.next_departure(now) is not none)
 }

@@ -285,3 +285,11 @@ pub spec fn Flight.follows_ack(
         and at > message.ack_before
         and shown * (at - message.ack_before).micros() <= @delivered * micros_per_second))
 }
+
+pub proof fn no_bytes_without_messages(flight: Flight) {
+  require every id: Int { flight.sent_at(id) is none }
+
+  claim flight.bytes == 0
+
+  if flight.messages.keys().first() is some(id) { prove flight.sent_at(id) is not none }
+}
