@@ -82,6 +82,7 @@ These hold for every sequence of reports. The laws that say so are in proved.ste
 - If you send in bursts, but are never more than some number of bytes ahead of some rate, the estimate never passes that rate plus those bytes in the shortest round trip. That too holds however the acknowledgments are bunched or reordered.
 - Departure times never go backward, as long as your `now` doesn't. That holds even if you send early.
 - If you keep to your departure times, then in any span of time you send at most one burst, plus what the highest pace at your sends allows in that span.
+- The round trip is the lowest of those that ended in the ten seconds up to the last acknowledgment.
 - A message is in flight from its send until its own acknowledgment or loss, and with none in flight, you always get a departure time.
 - Reports are refused in just the cases above, and one that's refused or ignored changes nothing.
 
@@ -90,5 +91,5 @@ The total that's been sent is checked at run time, and the pacer would panic at 
 ## What's only tested
 - That each sample is exactly the lower of how fast its own data left and how fast it was acknowledged.
 - That a lull you didn't report doesn't lower the rate, if it left the path empty for a round trip.
-- That the rate and the round trip are the highest and lowest recent ones, against plain searches.
+- That the rate is the highest sample of the last ten busy rounds, against a plain log of generated reports.
 - The phases, the pace and the window, and so that the path is filled and its queue is short. tests/paths.tests simulates paths that are slow, fast, lossy or changing, or that bunch acknowledgments.

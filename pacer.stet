@@ -272,3 +272,4 @@ fn Pacer.window(self) -> ByteCount {
 internal spec fn Pacer.bucket(self) -> Schedule { @schedule }
 internal spec fn Pacer.messages_in_flight(self) -> Flight { @flight }
 internal spec fn Pacer.rate(self) -> Int { @delivery_rate.highest }
+internal spec fn Pacer.readings(self) -> RoundTrips { @round_trips }

@@ -3,6 +3,7 @@
 
 import ./core/flight { Allowance, no_bytes_without_messages, send_keeps_to }
 import ./core/rates { ByteCount, Rate, micros_per_second }
+import ./core/round_trips { lowest_is }
 import ./pacer { Pacer, Settings }
 
 // Any report at all, including one that's refused.
@@ -212,6 +213,56 @@ pub fn idleness_never_lowers_rate(
   before = pacer.model().delivery_rate
   _ = report(edit pacer, :ack(id, at))
   pacer.model().delivery_rate >= before
+}
+
+// If the last acknowledgment comes at `end`, the round trip that's shown is the lowest of those
+// that ended in the ten seconds up to it.
+pub fn round_trip_is_lowest_recent(
+  settings: Settings,
+  events: [Event],
+  end: MonotonicTime,
+) -> Bool {
+  claim result
+
+  since = end - 10s
+  var pacer = Pacer(settings), sent_at = Map<Int, MonotonicTime>()
+  var lowest: Duration? = none, has_reached_end = false
+  for event in events {
+    spec flight = pacer.messages_in_flight()
+    spec readings = pacer.readings()
+
+    invariant every id: Int {
+      flight.sent_at(id) is none or flight.sent_at(id) == sent_at.get(id)
+    }
+
+    invariant lowest is not some(low)
+      or (flight.last_id is not none
+        and flight.last_ack >= since
+        and readings.has_as_low(low, since))
+    invariant every low: Duration {
+      (lowest is some(least) and least < low) or readings.has_none_under(low, since)
+    }
+
+    invariant not has_reached_end
+      or (lowest is not none and flight.last_ack == end and readings.is_fresh_at(end))
+
+    match event {
+      :send(id, _, at) => if report(edit pacer, event) { sent_at[id] = at }
+      :ack(id, at) => {
+        if at > end { continue }
+        was_in_flight = pacer.record_ack(id, at) catch _ { continue }
+        if not was_in_flight or at < since { continue }
+        sent = sent_at.get(id) else return false
+        lowest = min(lowest else at - sent, at - sent)
+        has_reached_end = at == end
+      }
+      else => _ = report(edit pacer, event)
+    }
+  }
+
+  if not has_reached_end { return true }
+  proof lowest_is(pacer.readings(), lowest else 0s, end)
+  pacer.model().round_trip == lowest
 }
 
 // Keeps a plain record of the reports, and returns whether the pacer took each one as that record
