@@ -77,7 +77,7 @@ Memory grows with the messages in flight, at about 120 bytes each.
 
 ## What's proved
 These hold for every sequence of reports. The laws that say so are in proved.stet.
-- Once you call `record_idle`, the rate isn't lowered by acknowledging any message that was then in flight, or that you send before the next acknowledgment or loss.
+- Once you call `record_idle`, the rate isn't lowered by acknowledging any message that was then in flight, or that you send before a newer one than those is acknowledged. Nothing but an acknowledgment changes the rate.
 - If every message follows the last by at least its size over some rate, the estimate never passes that rate, however the acknowledgments are bunched or reordered.
 - If you send in bursts, but are never more than some number of bytes ahead of some rate, the estimate never passes that rate plus those bytes in the shortest round trip. That too holds however the acknowledgments are bunched or reordered.
 - Departure times never go backward, as long as your `now` doesn't. That holds even if you send early.

@@ -12,6 +12,7 @@ pub type Event = send(Int, Int, MonotonicTime) | ack(Int, MonotonicTime) | loss(
 // Returns false if the report was refused.
 pub fn report(edit pacer: Pacer, event: Event) -> Bool {
   claim if event is not :send(_, _, _) { pacer.bucket() == (old pacer).bucket() }
+  claim if event is not :ack(_, _) { pacer.rate() == (old pacer).rate() }
 
   match event {
     :send(id, size, at) => pacer.record_send(id, size, at) catch _ { return false }
@@ -183,25 +184,35 @@ pub fn rate_when_sent_in_bursts(
   pacer.model().delivery_rate
 }
 
-// The sender runs dry, and then sends `resumed` before another acknowledgment comes. Whatever
-// happens next, acknowledging one of those messages or an earlier one doesn't lower the estimate.
+// The sender runs dry, and then sends more in `resumed`, until one of those new messages is
+// acknowledged. Whatever happens next, acknowledging one of them or an earlier one doesn't lower
+// the estimate. Those are all the messages whose samples take in the lull.
 pub fn idleness_never_lowers_rate(
   edit pacer: Pacer,
-  resumed: [(Int, Int, MonotonicTime)],
+  resumed: [Event],
   events: [Event],
   id: Int,
   at: MonotonicTime,
 ) -> Bool {
   claim result
 
+  rate = pacer.model().delivery_rate
   pacer.record_idle()
-  for (sent_id, size, sent_at) in resumed {
-    invariant pacer.messages_in_flight().has_just_paused()
-      and pacer.messages_in_flight().is_limited_through(id)
+  var first_new_id: Int? = none
+  for event in resumed {
+    spec flight = pacer.messages_in_flight()
 
-    _ = report(edit pacer, :send(sent_id, size, sent_at))
+    invariant flight.has_just_paused() and flight.has_paused_before(first_new_id)
+    invariant every last: Int { flight.is_limited_through(last) }
+    invariant pacer.rate() >= rate
+
+    if event is :ack(acked, _) and first_new_id is some(first) and acked >= first { continue }
+    if report(edit pacer, event) and event is :send(sent, _, _) and first_new_id is none {
+      first_new_id = sent
+    }
   }
 
+  if pacer.model().delivery_rate < rate { return false }
   if not pacer.is_in_flight(id) { return true }
   for event in events {
     invariant pacer.messages_in_flight().is_limited_through(id)

@@ -213,6 +213,14 @@ pub spec fn Flight.is_limited_through(self, last_id: Int) -> Bool {
 // Whether a message that's sent now will have a limited sample.
 pub spec fn Flight.has_just_paused(self) -> Bool { @newest_acked.pauses < @pauses }
 
+// Whether every message in flight, up to but not including `first_new_id`, left before a pause.
+pub spec fn Flight.has_paused_before(self, first_new_id: Int?) -> Bool {
+  (first_new_id is not some(first) or (@last_id is some(last) and first <= last))
+    and every id, message in @messages {
+      message.mark.pauses < @pauses or (first_new_id is some(first) and id >= first)
+    }
+}
+
 pub spec fn Flight.last_send(self) -> MonotonicTime? {
   if @last_id is none { none } else { @newest_sent.at }
 }
