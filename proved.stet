@@ -101,6 +101,26 @@ pub fn bytes_sent_on_time(
   sent
 }
 
+// The two laws above would hold if no message were ever let out. But after a send that's on time,
+// the next departure is no further off than a full message takes at the pace.
+pub fn wait_is_at_most_one_message(
+  settings: Settings,
+  history: [Event],
+  id: Int,
+  size: Int,
+  at: MonotonicTime,
+) -> Bool {
+  claim result
+
+  var pacer = Pacer(settings)
+  for event in history { _ = report(edit pacer, event) }
+  if pacer.next_departure(at) != at or not report(edit pacer, :send(id, size, at)) { return true }
+
+  departure = pacer.next_departure(at) else return true
+  pace = pacer.model().pacing_rate
+  i128(pace) * ((departure - at).micros() - 1) < settings.max_message_size * micros_per_second
+}
+
 // If each message leaves no sooner after the last than `limit` allows, the estimate never passes
 // `limit`, whenever and in whatever order the acknowledgments come.
 pub fn rate_when_sent_within(settings: Settings, limit: Rate, events: [Event]) -> Int {

@@ -51,6 +51,10 @@ pub fn Schedule.spend(
   keeps_burst: Bool = true,
 ) {
   proved require at >= @last_send
+  claim @pace == pace and @last_send == at
+  claim if at >= old @due and size <= @max_message_size {
+    pace * ((@due - at).micros() - 1) < @max_message_size * micros_per_second
+  }
 
   earned = i128(@pace) * (at - @last_send).micros()
   left = min(@credit + earned, i128(@burst) * micros_per_second) - i128(size) * micros_per_second
