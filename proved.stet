@@ -87,6 +87,8 @@ pub fn bytes_sent_on_time(
     // The credit that was earned since the last send is no more than the bound has grown by.
     spec gap = (at - bucket.last_send).micros()
     prove (pacer.bucket().credit + size * micros_per_second) <= bucket.credit + bucket.pace * gap
+
+    // After the first message, that credit was earned at a pace that the bound covers.
     prove if sent != 0 { bucket.pace * gap <= highest_pace * gap }
 
     // The first message is paid for by the burst alone, and the bound is never below that.

@@ -36,10 +36,6 @@ proof fn stays_under_ceiling(allowance: Allowance, bytes: Int, micros: Int, rate
   require rate * micros <= bytes * micros_per_second
 
   claim rate <= allowance.ceiling
-
-  spec over = allowance.ceiling + 1 - allowance.rate
-  prove over * micros >= over * allowance.round_trip
-  prove rate * micros < (allowance.ceiling + 1) * micros
 }
 
 // Whether everything was sent within the allowance, so that no sample to come can pass its ceiling.
@@ -96,14 +92,11 @@ pub proof fn send_keeps_to(
   claim after.has_kept_to(next)
 
   spec lead = after.newest_sent.lead(allowance.rate)
-  if before.last_id is none {
-    prove lead == allowance.first_lead() + size * micros_per_second
-  } else {
+  if before.last_id is not none {
     prove lead
       == before.newest_sent.lead(allowance.rate)
         + size * micros_per_second
         - allowance.rate * gap.micros()
-    prove lead - next.used <= before.newest_sent.lead(allowance.rate) - allowance.used
     if before.delivered > 0 and after.messages.get(id)?.send_rate is some(rate) {
       spec since = after.newest_acked
       spec elapsed = (max(at, after.last_ack) - since.at).micros()
@@ -135,10 +128,11 @@ proof fn ack_keeps_to(
     spec newest = after.newest_acked
     spec elapsed = (at - allowance.first_send).micros()
     prove after.delivered + after.bytes_through(newest.sent) <= newest.sent
+
+    // All that's been delivered left within the allowance, between the first send and now.
     prove after.delivered <= newest.sent
     prove (newest.sent - allowance.burst) * micros_per_second
       <= allowance.rate * (newest.at - allowance.first_send).micros()
-    prove allowance.rate * (newest.at - allowance.first_send).micros() <= allowance.rate * elapsed
     stays_under_ceiling(allowance, after.delivered, elapsed, shown)
   }
 }

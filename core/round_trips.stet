@@ -37,6 +37,8 @@ pub fn RoundTrips.record(edit self, round_trip: RoundTrip, at: MonotonicTime) ->
   while @readings.first() is some(oldest) and at - oldest.at > round_trip_lifetime {
     decreases @readings.size
     invariant @readings.size <= all.size and @readings.items() == all[all.size - @readings.size..]
+
+    // Only readings that are too old have been dropped.
     invariant every i in 0..all.size - @readings.size { at - all[i].at > round_trip_lifetime }
 
     @readings.pop_front()
@@ -85,7 +87,4 @@ pub proof fn lowest_is(round_trips: RoundTrips, low: Duration, now: MonotonicTim
   require round_trips.has_as_low(low, since) and round_trips.has_none_under(low, since)
 
   claim round_trips.lowest() == low
-
-  prove round_trips.readings.items()[0].at >= since
-  prove round_trips.readings.items()[0].round_trip == low
 }
