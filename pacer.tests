@@ -149,3 +149,9 @@ test "on a tiny path the window is ten messages during the start, and then four"
   windows.dedup()
   expect windows == [10_000, 4000]
 }
+
+test "the first window is ten messages, however large the burst" {
+  var pacer = Pacer(Settings { max_message_size: 1000, burst_messages: 100 })
+  for id in 0..10 { pacer.record_send(id, 1000, time(0)) }
+  expect pacer.model().window == 10_000 and pacer.next_departure(time(0)) is none
+}

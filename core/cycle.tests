@@ -99,6 +99,12 @@ test "it goes quiet every ten seconds, for 200 ms after the queue empties" {
   expect cycle.after(round_at(20_800), queued) == :quiet
 }
 
+test "a message that left just as the queue emptied can end the quiet spell" {
+  var cycle = cruising_cycle()
+  for ms in [10_000, 10_600] { expect cycle.after(round_at(ms), drained) == :quiet }
+  expect cycle.after(Sample { ..round_at(10_800), sent_at: time(10_600) }, drained) == :cruising
+}
+
 test "a round trip that met no queue puts the quiet spell off" {
   var cycle = cruising_cycle()
   expect cycle.after(Sample { ..round_at(60_000), was_alone: true }, queued) == :cruising
