@@ -59,7 +59,7 @@ A round is about one round trip. The rate is the highest of the last ten rounds 
 
 Acknowledgments that come unevenly make the highest sample too high. So while they do, and more is in flight than the path and the largest bunch hold, draining and cruising go up to an eighth slower.
 
-On simulated paths of 10 and 100 Mbit/s with delays of 20 to 100 ms, it uses at least 95% of the path, and the mean queue is under an eighth of the delay. When a path slows down, the queue is long for ten rounds, until the old rate is forgotten. When the round trip more than doubles, the path is underused for 10 to 15 seconds. Sharing a path with other senders hasn't been tested.
+On simulated paths of 10 and 100 Mbit/s with steady delays of 20 to 100 ms, it uses at least 95% of the path, and the mean queue is under an eighth of the delay. When a path slows down, the queue is long for ten rounds, until the old rate is forgotten. When the round trip more than doubles, the path is underused for 10 to 15 seconds.
 
 If each acknowledgment is late by a random time but they stay in order, on a path with a delay of 40 ms, these are typical:
 
@@ -71,12 +71,12 @@ If each acknowledgment is late by a random time but they stay in order, on a pat
 | 100 Mbit/s | 10 ms | 93% | 2 ms | 6% |
 | 100 Mbit/s | 20 ms | 90% | 2 ms | 7% |
 
-A fast path is underused if they can be later than its whole delay: at 100 Mbit/s with a delay of 5 ms, about 80% is used when they're up to 20 ms late, and half when they're up to 50 ms late.
+The later they can be for its delay, the less of a fast path is used. At 100 Mbit/s with a delay of 5 ms, about 80% is used when they're up to 20 ms late, and half when they're up to 50 ms late.
 
 Memory grows with the messages in flight, at about 120 bytes each.
 
 ## What's proved
-These hold for every sequence of reports. The laws that say so are in proved.stet.
+These hold for every sequence of reports. They're the laws in proved.stet, and the claims on the calls in pacer.stet.
 - Once you call `record_idle`, the rate isn't lowered by acknowledging any message that was then in flight, or that you send before a newer one than those is acknowledged. Nothing but an acknowledgment changes the rate.
 - If every message follows the last by at least its size over some rate, the estimate never passes that rate, however the acknowledgments are bunched or reordered.
 - If you send in bursts, but are never more than some number of bytes ahead of some rate, the estimate never passes that rate plus those bytes in the shortest round trip. That too holds however the acknowledgments are bunched or reordered.
@@ -87,10 +87,17 @@ These hold for every sequence of reports. The laws that say so are in proved.ste
 - A message is in flight from its send until its own acknowledgment or loss, and with none in flight, you always get a departure time.
 - Reports are refused in just the cases above, and one that's refused or ignored changes nothing.
 
+The laws on the rate only limit it, and those on departures go by the pace and the window that the pacer chose. That those three are right is only tested.
+
 The total that's been sent is checked at run time, and the pacer would panic at 2^63 bytes.
 
 ## What's only tested
-- That each sample is exactly the lower of how fast its own data left and how fast it was acknowledged.
-- That a lull you didn't report doesn't lower the rate, if it left the path empty for a round trip.
-- That the rate is the highest sample of the last ten busy rounds, against a plain log of generated reports.
-- The phases, the pace and the window, and so that the path is filled and its queue is short. tests/paths.tests simulates paths that are slow, fast, lossy or changing, or that bunch acknowledgments.
+tests/model.tests compares the pacer with a plain log of generated reports, for these:
+- Each sample is the lower of how fast its own data left and how fast it was acknowledged.
+- The rate is the highest sample of the last ten busy rounds.
+- A lull that you didn't report doesn't lower the rate, if it left the path empty for a round trip. Nor does a message that was sent in a quiet spell.
+- The pace and the window follow from the rate, the round trip and the phase.
+
+The phases and the size of a bunch are tested by examples. That the path is filled and its queue is short is tested in tests/paths.tests, on simulated paths that are slow, fast, lossy, changing or cut off for a time, with acknowledgments that are bunched or late by a random amount, and with a sender whose timer is late.
+
+Nothing tests how well it fills a path that it shares with other senders, or one that reorders acknowledgments.
