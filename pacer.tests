@@ -155,3 +155,53 @@ test "the first window is ten messages, however large the burst" {
   for id in 0..10 { pacer.record_send(id, 1000, time(0)) }
   expect pacer.model().window == 10_000 and pacer.next_departure(time(0)) is none
 }
+
+// Round trips take 90 ms, and `later_ms` for the messages that leave from five seconds on. Several
+// messages are always in flight, so only the first is timed alone.
+fn first_quiet_spell(later_ms: Int) -> MonotonicTime? {
+  var pacer = Pacer()
+  for id in 0..4 { pacer.record_send(id, 1000, time(id * 20)) }
+  for id in 0..1000 {
+    pacer.record_send(id + 4, 1000, time((id + 4) * 20))
+    acked_at = time(id * 20 + if id < 250 { 90 } else { later_ms })
+    pacer.record_ack(id, acked_at)
+    if pacer.model().phase == :quiet { return acked_at }
+  }
+
+  none
+}
+
+test "a lower round trip puts the quiet spell off, and an equal or higher one doesn't" {
+  expect first_quiet_spell(later_ms: 89) == time(15_089)
+  expect first_quiet_spell(later_ms: 90) == time(10_090)
+  expect first_quiet_spell(later_ms: 91) == time(10_091)
+}
+
+// Went quiet at 10,050 ms, and still has messages 7 to 9 in flight.
+fn after_going_quiet() -> Pacer {
+  var pacer = after_first_burst()
+  pacer.record_ack(0, time(50))
+  for id in 1..7 { pacer.record_ack(id, time(10_050)) }
+  expect pacer.model().phase == :quiet
+  pacer
+}
+
+test "a quiet spell's 200 ms begin when the flight is down to two messages" {
+  var pacer = after_going_quiet()
+  pacer.record_ack(7, time(10_100))
+  pacer.record_ack(8, time(10_150))
+  pacer.record_send(10, 1000, time(10_150))
+  (ms, is_quiet) = each((10_299, true), (10_300, false))
+  pacer.record_ack(10, time(ms))
+  expect (pacer.model().phase == :quiet) == is_quiet
+}
+
+test "a quiet spell allows no burst" {
+  var pacer = after_going_quiet()
+  now = time(10_100)
+  for id in 7..10 { pacer.record_ack(id, now) }
+  expect pacer.next_departure(now) == now
+  pacer.record_send(10, 1000, now)
+  message_time = (1000 * 1_000_000).ceil_div(pacer.model().pacing_rate) * 1us
+  expect pacer.next_departure(now) == now + message_time
+}
