@@ -79,7 +79,7 @@ Memory grows with the messages in flight, at about 120 bytes each.
 These hold for every sequence of reports. They're the laws in proved.stet, and the claims on the calls in pacer.stet.
 - Once you call `record_idle`, the rate isn't lowered by acknowledging any message that was then in flight, or that you send before a newer one than those is acknowledged. Nothing but an acknowledgment changes the rate.
 - If every message follows the last by at least its size over some rate, the estimate never passes that rate, however the acknowledgments are bunched or reordered.
-- If you send in bursts, but are never more than some number of bytes ahead of some rate, the estimate never passes that rate plus those bytes in the shortest round trip. That too holds however the acknowledgments are bunched or reordered.
+- If you send in bursts, but are never more than some number of bytes ahead of some rate, the estimate never passes that rate plus those bytes in the shortest round trip that you've ever had. That too holds however the acknowledgments are bunched or reordered.
 - Departure times never go backward, as long as your `now` doesn't. That holds even if you send early.
 - If you keep to your departure times, then in any span of time you send at most one burst, plus what the highest pace at your sends allows in that span.
 - After a send that's on time, the next departure is no further off than one full message takes at the pace, rounded up to a microsecond, unless the window is full.
