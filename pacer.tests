@@ -205,3 +205,14 @@ test "a quiet spell allows no burst" {
   message_time = (1000 * 1_000_000).ceil_div(pacer.model().pacing_rate) * 1us
   expect pacer.next_departure(now) == now + message_time
 }
+
+// A clock that counts milliseconds can't time a round trip within one machine.
+test "round trips that are too short to time don't stall the sender" {
+  var pacer = Pacer()
+  for id in 0..10 {
+    pacer.record_send(id, 1500, time(0))
+    pacer.record_ack(id, time(0))
+  }
+
+  expect pacer.next_departure(time(1)) == time(1)
+}
