@@ -74,9 +74,10 @@ fn Cycle.enter(edit self, phase: Phase) {
   @quiet_since = none
 }
 
-// The path is full once the rate stops growing by a quarter, though the sender has data.
+// The path is full once the rate stops growing by a quarter, though the sender has data. A round
+// that was too short to time says nothing about that.
 fn Cycle.start(edit self, sample: Sample, rate: Rate) {
-  if not sample.ends_round or sample.is_limited { return }
+  if not sample.ends_round or sample.is_limited or sample.rate is none { return }
   if rate > @baseline + @baseline / 4 {
     @baseline = rate
     @flat_rounds = 0

@@ -6,7 +6,7 @@ fn round_at(ms: Int) -> Sample {
     size: 1000,
     sent_at: time(ms - 100),
     acked_at: time(ms),
-    rate: none,
+    rate: 100,
     is_limited: false,
     was_alone: false,
     ends_round: true,

@@ -6,8 +6,9 @@ import random
 // Each message is acknowledged within a tick, so the path carries at least one in every tick.
 test "a path that answers within a tick never keeps the sender waiting for two" (seed: u32) {
   var rng = random.new(seed)
-  var pacer = Pacer(Settings { burst_messages: rng.between(1, 30) })
+  burst_messages = rng.between(1, 30)
   tick = rng.between(100, 20_000)
+  var pacer = Pacer(Settings { burst_messages, initial_round_trip: tick * 1us })
   longest_trip = rng.between(1, tick)
   start = Clock.monotonic()
   var micros = 0
