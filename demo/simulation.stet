@@ -3,8 +3,6 @@
 import pacer { Pacer, Settings }
 import random
 
-pub const message_size = 1500
-
 pub data Link {
   // Bytes per second.
   rate: Int,
@@ -32,6 +30,7 @@ type Reply { id: Int, at: MonotonicTime, is_lost: Bool }
 
 pub type Transfer {
   pub link: Link,
+  pub message_size: Int = 1500,
   // The sender only wakes this often, so it has to catch up with a burst.
   pub timer_interval: Duration = 1us,
   pub readonly pacer: Pacer,
@@ -74,7 +73,7 @@ pub fn Transfer.run(edit self, length: Duration, messages: Int? = none) -> Repor
   }
 
   Report {
-    percent_used: acked * message_size * 100_000 / (@link.rate * length.ms()),
+    percent_used: acked * @message_size * 100_000 / (@link.rate * length.ms()),
     mean_queue: if queued == 0 { 0s } else { total_queue / queued },
     longest_queue,
   }
@@ -100,13 +99,13 @@ fn Transfer.take_replies(edit self) -> Int {
 fn Transfer.send(edit self) -> Duration? {
   id = @next_id
   @next_id += 1
-  @pacer.record_send(id, message_size, @now)
+  @pacer.record_send(id, @message_size, @now)
 
   nanos = (@now - @start).micros() * 1000
   queue = max(@free_at - nanos, 0) / 1000 * 1us
   is_dropped = queue > @link.max_queue
   if not is_dropped {
-    @free_at = max(@free_at, nanos) + message_size * 1_000_000_000 / @link.rate
+    @free_at = max(@free_at, nanos) + @message_size * 1_000_000_000 / @link.rate
   }
 
   is_lost = is_dropped or (@link.loss_interval is some(interval) and (id + 1) % interval == 0)

@@ -185,3 +185,14 @@ test "the flood of acknowledgments after a stall doesn't raise the rate" {
   expect report.percent_used >= 95
   expect report.mean_queue <= broadband.delay / 8
 }
+
+// The start overshoots by ten of the largest messages, so the quiet spells have a queue to clear.
+test "it fills the path with messages that are far smaller than the largest" {
+  (rate, max_message_size) = each((125_000, 65_535), (12_500, 16_384))
+  var transfer = Transfer(Link { ..broadband, rate }, Settings { max_message_size })
+  transfer.message_size = each(100, 1200)
+  _ = transfer.run(60s)
+  report = transfer.run(60s)
+  expect report.percent_used >= 95
+  expect report.mean_queue <= 10ms
+}
