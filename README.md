@@ -82,7 +82,7 @@ These hold for every sequence of reports. They're the laws in proved.stet, and t
 - If you send in bursts, but are never more than some number of bytes ahead of some rate, the estimate never passes that rate plus those bytes in the shortest round trip that you've ever had. That too holds however the acknowledgments are bunched or reordered.
 - Departure times never go backward, as long as your `now` doesn't. That holds even if you send early.
 - If you keep to your departure times, then in any span of time you send at most one burst, plus what the highest pace at your sends allows in that span.
-- After a send that's on time, the next departure is no further off than one full message takes at the pace, rounded up to a microsecond, unless the window is full.
+- After a send that's on time, the next departure is no further off than that message takes at the pace, rounded up to a microsecond, unless the window is full.
 - The round trip is the lowest of those that ended in the ten seconds up to the last acknowledgment.
 - A message is in flight from its send until its own acknowledgment or loss, and with none in flight, you always get a departure time.
 - Reports are refused in just the cases above, and one that's refused or ignored changes nothing.

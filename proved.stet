@@ -104,7 +104,7 @@ pub fn bytes_sent_on_time(
 }
 
 // The two laws above would hold if no message were ever let out. But after a send that's on time,
-// the next departure is no further off than a full message takes at the pace.
+// the next departure is no further off than that message takes at the pace.
 pub fn wait_is_at_most_one_message(
   settings: Settings,
   history: [Event],
@@ -120,7 +120,7 @@ pub fn wait_is_at_most_one_message(
 
   departure = pacer.next_departure(at) else return true
   pace = pacer.model().pacing_rate
-  i128(pace) * ((departure - at).micros() - 1) < settings.max_message_size * micros_per_second
+  i128(pace) * ((departure - at).micros() - 1) < size * micros_per_second
 }
 
 // If each message leaves no sooner after the last than `limit` allows, the estimate never passes

@@ -53,7 +53,7 @@ pub fn Schedule.spend(
   proved require at >= @last_send
   claim @pace == pace and @last_send == at
   claim if at >= old @due and size <= @max_message_size {
-    pace * ((@due - at).micros() - 1) < @max_message_size * micros_per_second
+    pace * ((@due - at).micros() - 1) < size * micros_per_second
   }
 
   earned = i128(@pace) * (at - @last_send).micros()
