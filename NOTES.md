@@ -20,7 +20,7 @@
 - A send may be reported after an acknowledgment that came later than it left. Its send rate is then measured up to that acknowledgment.
 - A change of pace takes effect at the next send, so a departure time that has been given out stays good until then.
 - A departure time is given while less than the window is in flight, so the flight can pass the window by part of a message.
-- The window is ten messages until the first acknowledgment. After that it's twice what the path holds, twice the largest recent bunch of acknowledgments (up to 200 ms of them), and one burst. Outside a quiet spell it's at least four messages, or ten until the start is over.
+- The window is ten messages until the first acknowledgment. After that it's twice what the path holds, twice the largest recent bunch of acknowledgments (up to 200 ms of them), and one burst. Outside a quiet spell it's at least four messages, or ten until the start is over. Those are full messages, but a quiet spell allows two of any size, so its window is twice the mean size of those in flight.
 - Until the start is over, the pace goes by at least ten messages in each round trip. Only rounds in which the sender was busy, and that took time on its clock, count toward ending it.
 - While draining or cruising with more in flight than the path and the largest recent bunch hold, the pace leaves out the bunch's share of those two, up to an eighth of the rate.
 - A round also ends once it has lasted both four of the lowest round trips and 200 ms.

@@ -257,7 +257,10 @@ fn Pacer.drain_target(self) -> i128 {
 // The pace normally keeps the flight well under this. It's there to limit the queue when the path
 // slows down or stops, until the model catches up.
 fn Pacer.window(self) -> ByteCount {
-  if @cycle.phase == :quiet { return @messages(quiet_window_messages) }
+  // Room for two of the largest messages could hold a long queue of small ones.
+  if @cycle.phase == :quiet {
+    return quiet_window_messages * (@flight.mean_size() else @schedule.max_message_size)
+  }
 
   initial = @messages(initial_window_messages)
   if @round_trips.lowest() is none { return initial }

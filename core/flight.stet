@@ -83,6 +83,12 @@ pub fn Flight.new() -> Flight {
 // When a message was sent, or none if it isn't in flight.
 pub fn Flight.sent_at(self, id: Int) -> MonotonicTime? { @messages.get(id)?.mark.at }
 
+// The mean size of the messages in flight, if there are any.
+pub fn Flight.mean_size(self) -> MessageSize? {
+  if @messages.is_empty() { return none }
+  MessageSize.of(@bytes / @messages.size) else panic("a mean is within the range of sizes")
+}
+
 // `is_held_back` says that the sender is keeping well under the path's rate on purpose.
 pub fn Flight.send(
   edit self,

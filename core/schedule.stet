@@ -41,8 +41,8 @@ pub fn Schedule.new(max_message_size: MessageSize, burst: ByteCount) -> Schedule
   }
 }
 
-// Pays for a message, and earns credit at `pace` from then on. Unless `keeps_burst`, whatever is
-// left of the burst is given up.
+// Pays for a message, and earns credit at `pace` from then on. Unless `keeps_burst`, credit for
+// more than one full message is given up first.
 pub fn Schedule.spend(
   edit self,
   size: MessageSize,
@@ -57,9 +57,9 @@ pub fn Schedule.spend(
   }
 
   earned = i128(@pace) * (at - @last_send).micros()
-  left = min(@credit + earned, i128(@burst) * micros_per_second) - i128(size) * micros_per_second
-  @credit = Credit.of(if keeps_burst { left } else { min(left, 0) })
-    else panic("under 2^63 bytes are ever sent")
+  most = if keeps_burst { @burst } else { @max_message_size }
+  left = min(@credit + earned, i128(most) * micros_per_second) - i128(size) * micros_per_second
+  @credit = Credit.of(left) else panic("under 2^63 bytes are ever sent")
   @last_send = at
   @pace = pace
 

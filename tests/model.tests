@@ -172,7 +172,9 @@ fn Run.check_window_and_pace(self) {
   path = model.delivery_rate * @round_trip().micros() / 1_000_000
   bunch = (model.window - ten_messages) / 2 - path
   if model.phase == :quiet {
-    expect model.window == 2 * full_size
+    count = @sent.count(message => message.is_in_flight)
+    expect model.window == 2 * (if count == 0 { full_size } else { model.in_flight / count })
+    expect (@pacer.next_departure(@now) is none) == (count >= 2)
   } else if model.round_trip is none {
     expect model.window == ten_messages
   } else {
