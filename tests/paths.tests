@@ -196,3 +196,15 @@ test "it fills the path with messages that are far smaller than the largest" {
   expect report.percent_used >= 95
   expect report.mean_queue <= 10ms
 }
+
+// Fewer than six rounds fit between two quiet spells.
+test "it keeps up with a path whose round trip takes seconds" {
+  link = Link { rate: 125_000, delay: each(2s, 3s, 6s, 12s) }
+  var transfer = Transfer(link, Settings { burst_messages: 1 })
+  for _ in 0..2 {
+    _ = transfer.run(150 * link.delay)
+    rate = transfer.link.rate
+    expect (transfer.pacer.model().delivery_rate - rate).abs() <= rate / 50
+    transfer.link.rate *= 2
+  }
+}
