@@ -118,3 +118,23 @@ test "a start that a quiet spell interrupts carries on" {
   expect cycle.after(round_at(10_300), drained) == :starting
   expect cycle.after(round_at(10_400), drained) == :draining
 }
+
+// A step is an acknowledgment: the tenths of a second since the last, whether it ends a round, and
+// whether the queue has gone.
+test "it speeds up for a whole round in every ten that aren't quiet" (
+  steps: List<(u8, Bool, Bool)>,
+) {
+  var cycle = cruising_cycle(), ms = 0, rounds_without = 0
+  for (tenths, ends_round, is_drained) in steps + steps + steps {
+    ms += Int(tenths) * 100
+    before = cycle.phase
+    cycle.advance(Sample { ..round_at(ms), ends_round }, Findings { ..queued, is_drained })
+    if before == :speeding_up {
+      expect (cycle.phase != :speeding_up) == ends_round
+      rounds_without = 0
+    } else if before != :quiet and ends_round {
+      rounds_without += 1
+      expect rounds_without < 10
+    }
+  }
+}
