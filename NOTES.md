@@ -26,5 +26,6 @@
 - A round also ends once it has lasted both four of the lowest round trips and 200 ms.
 - Messages that are sent in a quiet spell get no burst, and their samples never lower the rate.
 - A new lowest round trip, or one that was timed with nothing else in flight, puts the next quiet spell off by ten seconds.
+- A quiet spell begins the six rounds of cruising again. But if there's been no whole round of speeding up since the last spell, the rounds so far still count, and the spell waits for a speeding up that's under way.
 - An acknowledgment of a message that was reported lost is ignored.
 - Rates are whole bytes a second, up to 10^15. A message has up to 2^32 - 1 bytes, and a burst up to 2^24 messages.

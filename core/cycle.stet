@@ -36,8 +36,12 @@ pub data Findings {
 pub type Cycle {
   pub readonly phase: Phase = :starting,
   pub readonly has_filled_path: Bool = false,
-  // Rounds since the phase began.
-  rounds: Int = 0,
+  // Rounds since draining began.
+  rounds_drained: Int = 0,
+  // Rounds of the present cruise. On a long path they span several quiet spells.
+  rounds_cruised: Int = 0,
+  // Whether there's been a whole round of speeding up since the last quiet spell.
+  has_sped_up: Bool = false,
   // Rounds of starting since the rate last grew. On a slow path they span several quiet spells.
   flat_rounds: Int = 0,
   // The rate that growth is measured from.
@@ -54,23 +58,20 @@ pub fn Cycle.advance(edit self, sample: Sample, findings: Findings) {
   // One sender's quiet spell shows the others a new low, so they all go quiet together next time.
   if findings.is_new_lowest_round_trip or sample.was_alone { @remeasured_at = sample.acked_at }
 
-  if @phase != :quiet and sample.acked_at - @remeasured_at >= round_trip_lifetime {
-    @enter(:quiet)
-    return
-  }
-
   match @phase {
     :starting => @start(sample, findings.rate)
-    :speeding_up => if sample.ends_round { @enter(:draining) }
+    :speeding_up => @speed_up(sample)
     :draining => @drain(sample, findings.is_drained)
     :cruising => @cruise(sample, findings.rate)
     :quiet => @stay_quiet(sample, findings.is_drained)
   }
+
+  if @phase != :quiet and sample.acked_at - @remeasured_at >= round_trip_lifetime { @go_quiet() }
 }
 
 fn Cycle.enter(edit self, phase: Phase) {
   @phase = phase
-  @rounds = 0
+  @rounds_drained = 0
   @quiet_since = none
 }
 
@@ -92,19 +93,35 @@ fn Cycle.start(edit self, sample: Sample, rate: Rate) {
   }
 }
 
+fn Cycle.speed_up(edit self, sample: Sample) {
+  if not sample.ends_round { return }
+  @has_sped_up = true
+  @enter(:draining)
+}
+
 fn Cycle.drain(edit self, sample: Sample, is_drained: Bool) {
-  if sample.ends_round { @rounds += 1 }
-  if is_drained or @rounds >= max_draining_rounds { @enter(:cruising) }
+  if sample.ends_round { @rounds_drained += 1 }
+  if is_drained or @rounds_drained >= max_draining_rounds { @enter(:cruising) }
 }
 
 // If the last speeding up found more room, there may be more still, so the next comes early.
 fn Cycle.cruise(edit self, sample: Sample, rate: Rate) {
   if not sample.ends_round { return }
-  @rounds += 1
-  if @rounds >= cruising_rounds or rate > @baseline + @baseline / 8 {
+  @rounds_cruised += 1
+  if @rounds_cruised >= cruising_rounds or rate > @baseline + @baseline / 8 {
+    @rounds_cruised = 0
     @baseline = rate
     @enter(:speeding_up)
   }
+}
+
+// A quiet spell begins the cycle again, so that senders that share a path speed up together, and
+// don't overrate it by taking turns. But on a long path, that could leave no time to speed up.
+fn Cycle.go_quiet(edit self) {
+  if @phase == :speeding_up and not @has_sped_up { return }
+  if @has_sped_up { @rounds_cruised = 0 }
+  @has_sped_up = false
+  @enter(:quiet)
 }
 
 // The spell lasts until a message that was sent after the queue emptied has been timed.

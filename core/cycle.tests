@@ -113,15 +113,15 @@ test "a round trip that met no queue puts the quiet spell off" {
 }
 
 test "a start that a quiet spell interrupts carries on" {
-  var cycle = Cycle { remeasured_at: time(0), baseline: 1000, flat_rounds: 2 }
+  var cycle = Cycle { remeasured_at: time(0), baseline: 1000, flat_rounds: 1 }
   for ms in [10_000, 10_100] { expect cycle.after(round_at(ms), drained) == :quiet }
   expect cycle.after(round_at(10_300), drained) == :starting
   expect cycle.after(round_at(10_400), drained) == :draining
 }
 
 // A step is an acknowledgment: the tenths of a second since the last, whether it ends a round, and
-// whether the queue has gone.
-test "it speeds up for a whole round in every ten that aren't quiet" (
+// whether the queue has gone. At worst it drains for three rounds, and cruises for six twice over.
+test "it speeds up for a whole round in every 16 that aren't quiet" (
   steps: List<(u8, Bool, Bool)>,
 ) {
   var cycle = cruising_cycle(), ms = 0, rounds_without = 0
@@ -129,12 +129,19 @@ test "it speeds up for a whole round in every ten that aren't quiet" (
     ms += Int(tenths) * 100
     before = cycle.phase
     cycle.advance(Sample { ..round_at(ms), ends_round }, Findings { ..queued, is_drained })
-    if before == :speeding_up {
-      expect (cycle.phase != :speeding_up) == ends_round
+    if before == :speeding_up and ends_round {
       rounds_without = 0
     } else if before != :quiet and ends_round {
       rounds_without += 1
-      expect rounds_without < 10
+      expect rounds_without < 16
     }
   }
+}
+
+test "a quiet spell begins the cruise again only if it has sped up since the last" {
+  (has_sped_up, rounds_left) = each((true, 6), (false, 2))
+  var cycle = Cycle { ..cruising_cycle(), rounds_cruised: 3, has_sped_up }
+  for ms in [10_000, 10_100] { expect cycle.after(round_at(ms), drained) == :quiet }
+  for _ in 0..rounds_left { expect cycle.after(round_at(10_300), drained) == :cruising }
+  expect cycle.after(round_at(10_300), drained) == :speeding_up
 }

@@ -39,7 +39,9 @@ type Run {
   has_round_ended: Bool = false,
   // The samples of each round in which the sender was busy, and of the lull that followed it.
   busy_rounds: List<List<Int>> = [[]],
-  is_start_over: Bool = false,
+  // The rate when it last grew by a quarter in the start, and the busy rounds since.
+  grown_rate: Int = 0,
+  flat_rounds: Int = 0,
   latest_departure: MonotonicTime = MonotonicTime.distant_past(),
 }
 
@@ -48,6 +50,8 @@ fn Run.new() -> Run {
 }
 
 fn Run.round_trip(self) -> Duration { @pacer.model().round_trip else 100ms }
+
+fn Run.is_start_over(self) -> Bool { @flat_rounds == 3 }
 
 fn Run.send(edit self, size: Int, at: MonotonicTime) {
   // Leaving the path empty for a round trip counts as saying that there was nothing to send.
@@ -66,13 +70,15 @@ fn Run.send(edit self, size: Int, at: MonotonicTime) {
 fn Run.ack(edit self, id: Int) {
   before = @pacer.model().delivery_rate
   longest_round = max(4 * @round_trip(), 200ms)
+  was_starting = @pacer.model().phase == :starting
   message = @sent[id]
   expect @pacer.record_ack(id, @now) == message.is_in_flight
   if not message.is_in_flight { return }
   @sent[id].is_in_flight = false
   @acks.push(Ack { id, at: @now })
 
-  if id >= @sent_before_round or @now - @round_began >= longest_round {
+  ends_round = id >= @sent_before_round or @now - @round_began >= longest_round
+  if ends_round {
     @sent_before_round = @sent.size
     @round_began = @now
     @has_round_ended = true
@@ -90,10 +96,19 @@ fn Run.ack(edit self, id: Int) {
   model = @pacer.model()
   recent = @acks.filter(ack => ack.at >= @now - 10s)
   expect model.round_trip == recent.map(ack => ack.at - @sent[ack.id].at).min()
-  if model.phase == :draining { @is_start_over = true }
   if @is_idle { expect model.delivery_rate >= before }
   if model.delivery_rate > before { expect model.delivery_rate == @sample(id) }
   expect model.delivery_rate == (@busy_rounds.last_items(10).flat_map(rates => rates).max() else 0)
+
+  if was_starting and ends_round and @was_busy(id) and @sample(id) is not none {
+    @flat_rounds += 1
+    if model.delivery_rate * 4 > @grown_rate * 5 {
+      @grown_rate = model.delivery_rate
+      @flat_rounds = 0
+    }
+  }
+
+  expect model.phase == :quiet or (model.phase != :starting) == @is_start_over()
 }
 
 // The newest message that had been acknowledged when this one left, or else the first.
@@ -182,7 +197,7 @@ fn Run.check_window_and_pace(self) {
   }
 
   var rate = model.delivery_rate
-  if not @is_start_over {
+  if not @is_start_over() {
     if @round_trip() == 0s { return }
     rate = max(rate, ten_messages * 1_000_000 / @round_trip().micros())
   }
