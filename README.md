@@ -100,4 +100,4 @@ tests/model.tests compares the pacer with a plain log of generated reports, for 
 
 The phases and the size of a bunch are tested by examples. That the path is filled and its queue is short is tested in tests/paths.tests, on simulated paths that are slow, fast, lossy, changing or cut off for a time, with acknowledgments that are bunched or late by a random amount, and with a sender whose timer is late.
 
-Nothing tests how well it fills a path that it shares with other senders, or one that reorders acknowledgments.
+tests/sharing.tests has paths that reorder acknowledgments, and paths that two or four pacers share. No test shares one with another kind of sender.
