@@ -42,7 +42,7 @@ A report of a message that isn't in flight returns false. A report fails with a 
 
 | Setting | Default | |
 |-|-|-|
-| `max_message_size` | 1500 | The largest message, in bytes. |
+| `max_message_size` | 1500 | The largest message, in bytes. The first window and the burst go by it, so one that's far above your usual size makes a long queue at the start. |
 | `burst_messages` | 10 | How many full messages may leave at once. Make it last as long as your timer can be late: at 1 Gbit/s, 1 ms is 84 messages. A burst joins the queue all at once, so one that lasts many round trips makes the queue long. |
 | `initial_round_trip` | 100ms | A guess that sets the pace until the first acknowledgment. |
 
@@ -59,7 +59,7 @@ A round is about one round trip. The rate is the highest of the last ten rounds 
 
 Acknowledgments that come unevenly make the highest sample too high. So while they do, and more is in flight than the path and the largest bunch hold, draining and cruising go up to an eighth slower.
 
-On simulated paths of 10 and 100 Mbit/s with steady delays of 20 to 100 ms, it uses at least 95% of the path, and the mean queue is under an eighth of the delay. When a path slows down, the queue is long for ten rounds, until the old rate is forgotten. When the round trip more than doubles, the path is underused for 10 to 15 seconds.
+On simulated paths of 10 and 100 Mbit/s with steady delays of 20 to 100 ms, it uses at least 95% of the path, and the mean queue is under an eighth of the delay. When a path slows down, the queue is long for ten rounds, until the old rate is forgotten. When the round trip more than doubles, the path is underused for ten seconds, and then until the rate has grown back. At 100 Mbit/s, that's about 12 seconds in all from 40 to 200 ms, and 30 from 20 to 600 ms.
 
 If each acknowledgment is late by a random time but they stay in order, on a path with a delay of 40 ms, these are typical:
 
@@ -72,6 +72,12 @@ If each acknowledgment is late by a random time but they stay in order, on a pat
 | 100 Mbit/s | 20 ms | 90% | 2 ms | 7% |
 
 The later they can be for its delay, the less of a fast path is used. At 100 Mbit/s with a delay of 5 ms, about 80% is used when they're up to 20 ms late, and half when they're up to 50 ms late.
+
+It has other limits, which NOTES.md gives figures for:
+- Your clock has to be finer than the round trip. If it isn't, the pace can settle at one message in each tick.
+- A path that several pacers share is filled, but its queue can be a round trip or more.
+- Quiet spells cost a long path more: 88% is used with a delay of 600 ms, and 70% with 2 s.
+- If more than a fifth of the messages are lost at random, the rate keeps falling.
 
 Memory grows with the messages in flight, at about 120 bytes each.
 
@@ -96,8 +102,9 @@ tests/model.tests compares the pacer with a plain log of generated reports, for 
 - Each sample is the lower of how fast its own data left and how fast it was acknowledged.
 - The rate is the highest sample of the last ten busy rounds.
 - A lull that you didn't report doesn't lower the rate, if it left the path empty for a round trip. Nor does a message that was sent in a quiet spell.
+- The start ends after three busy rounds in which the rate didn't grow by a quarter.
 - The pace and the window follow from the rate, the round trip and the phase.
 
-The phases and the size of a bunch are tested by examples. That the path is filled and its queue is short is tested in tests/paths.tests, on simulated paths that are slow, fast, lossy, changing or cut off for a time, with acknowledgments that are bunched or late by a random amount, and with a sender whose timer is late.
+The phases and the size of a bunch are tested by examples. That the path is filled and its queue is short is tested in tests/paths.tests, on simulated paths that are slow, fast, long, lossy, changing or cut off for a time, with acknowledgments that are bunched or late by a random amount, and with a sender whose timer is late or whose messages are small. tests/clocks.tests checks that a coarse clock doesn't stall the sender.
 
 tests/sharing.tests has paths that reorder acknowledgments, and paths that two or four pacers share. No test shares one with another kind of sender.
