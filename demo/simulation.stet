@@ -16,6 +16,8 @@ pub data Link {
   ack_jitter: Duration = 0s,
   // One message in this many is lost after the bottleneck.
   loss_interval: Int? = none,
+  // This share of the messages is lost there too, at random.
+  loss_percent: Int? = none,
 }
 
 pub data Report {
@@ -108,7 +110,9 @@ fn Transfer.send(edit self) -> Duration? {
     @free_at = max(@free_at, nanos) + @message_size * 1_000_000_000 / @link.rate
   }
 
-  is_lost = is_dropped or (@link.loss_interval is some(interval) and (id + 1) % interval == 0)
+  is_lost = is_dropped
+    or (@link.loss_interval is some(interval) and (id + 1) % interval == 0)
+    or (@link.loss_percent is some(percent) and @rng.below(100) < percent)
   jitter = @rng.between(0, @link.ack_jitter.micros()) * 1us
   back = (@free_at.ceil_div(1000) * 1us + @link.delay + jitter).round_up(@link.ack_interval)
   @replies.push_back(Reply { id, at: @start + back, is_lost })

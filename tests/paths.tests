@@ -167,6 +167,17 @@ test "it fills the path again within a second of losing everything" {
   expect report.mean_queue <= broadband.delay / 8
 }
 
+test "it fills the path again within five seconds of heavy loss ending" {
+  (loss_percent, length) = each((95, 600s), (90, 60s))
+  var transfer = Transfer(broadband, seed: each(0..8))
+  _ = transfer.run(5s)
+  transfer.link.loss_percent = loss_percent
+  _ = transfer.run(length)
+  transfer.link = broadband
+  _ = transfer.run(5s)
+  expect transfer.run(5s).percent_used >= 90
+}
+
 test "the flood of acknowledgments after a stall doesn't raise the rate" {
   var transfer = under_way(broadband)
 
