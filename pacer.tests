@@ -216,3 +216,23 @@ test "round trips that are too short to time don't stall the sender" {
 
   expect pacer.next_departure(time(1)) == time(1)
 }
+
+// Has sent messages 1 to 7 one at a time, and had each acknowledged 100 ms later, up to 700 ms.
+fn after_seven_round_trips() -> Pacer {
+  var pacer = Pacer()
+  for id in 1..=7 {
+    pacer.record_send(id, 1500, time(id * 100 - 100))
+    pacer.record_ack(id, time(id * 100))
+  }
+
+  pacer
+}
+
+// The path holds 15 bytes, and the second acknowledgment is 1,485 bytes ahead of the rate.
+test "short round trips don't hide a bunch of acknowledgments from the window" {
+  var pacer = after_seven_round_trips()
+  for id in [8, 9] { pacer.record_send(id, 1500, time(799)) }
+  pacer.record_ack(8, time(800))
+  pacer.record_ack(9, time(801))
+  expect pacer.model().delivery_rate == 15_075 and pacer.model().window == 18_000
+}

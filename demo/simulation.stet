@@ -28,11 +28,12 @@ pub data Report {
 }
 
 // What the sender will learn about a message, and when.
-type Reply { id: Int, at: MonotonicTime, is_lost: Bool }
+type Reply { id: Int, size: Int, at: MonotonicTime, is_lost: Bool }
 
 pub type Transfer {
   pub link: Link,
-  pub message_size: Int = 1500,
+  // The messages take these sizes in turn.
+  pub message_sizes: List<Int> = [1500],
   // The sender only wakes this often, so it has to catch up with a burst.
   pub timer_interval: Duration = 1us,
   pub readonly pacer: Pacer,
@@ -75,20 +76,20 @@ pub fn Transfer.run(edit self, length: Duration, messages: Int? = none) -> Repor
   }
 
   Report {
-    percent_used: acked * @message_size * 100_000 / (@link.rate * length.ms()),
+    percent_used: acked * 100_000 / (@link.rate * length.ms()),
     mean_queue: if queued == 0 { 0s } else { total_queue / queued },
     longest_queue,
   }
 }
 
-// Returns how many messages were acknowledged.
+// Returns how many bytes were acknowledged.
 fn Transfer.take_replies(edit self) -> Int {
   var acked = 0
   while @replies.first() is some(reply) and reply.at <= @now {
     if reply.is_lost {
       @pacer.record_loss(reply.id)
     } else if @pacer.record_ack(reply.id, @now) {
-      acked += 1
+      acked += reply.size
     }
 
     @replies.pop_front()
@@ -101,13 +102,14 @@ fn Transfer.take_replies(edit self) -> Int {
 fn Transfer.send(edit self) -> Duration? {
   id = @next_id
   @next_id += 1
-  @pacer.record_send(id, @message_size, @now)
+  size = @message_sizes[id % @message_sizes.size]
+  @pacer.record_send(id, size, @now)
 
   nanos = (@now - @start).micros() * 1000
   queue = max(@free_at - nanos, 0) / 1000 * 1us
   is_dropped = queue > @link.max_queue
   if not is_dropped {
-    @free_at = max(@free_at, nanos) + @message_size * 1_000_000_000 / @link.rate
+    @free_at = max(@free_at, nanos) + size * 1_000_000_000 / @link.rate
   }
 
   is_lost = is_dropped
@@ -115,6 +117,6 @@ fn Transfer.send(edit self) -> Duration? {
     or (@link.loss_percent is some(percent) and @rng.below(100) < percent)
   jitter = @rng.between(0, @link.ack_jitter.micros()) * 1us
   back = (@free_at.ceil_div(1000) * 1us + @link.delay + jitter).round_up(@link.ack_interval)
-  @replies.push_back(Reply { id, at: @start + back, is_lost })
+  @replies.push_back(Reply { id, size, at: @start + back, is_lost })
   if is_lost { none } else { queue }
 }

@@ -2,6 +2,7 @@
 // short.
 
 import pacer { Phase, Settings }
+import random
 import /demo/simulation { Link, Transfer }
 
 // 10 Mbit/s. With a message's 1.2 ms in the bottleneck, its round trip is 41.2 ms.
@@ -201,11 +202,43 @@ test "the flood of acknowledgments after a stall doesn't raise the rate" {
 test "it fills the path with messages that are far smaller than the largest" {
   (rate, max_message_size) = each((125_000, 65_535), (12_500, 16_384))
   var transfer = Transfer(Link { ..broadband, rate }, Settings { max_message_size })
-  transfer.message_size = each(100, 1200)
+  transfer.message_sizes = [each(100, 1200)]
   _ = transfer.run(60s)
   report = transfer.run(60s)
   expect report.percent_used >= 95
   expect report.mean_queue <= 10ms
+}
+
+// A full message in each round trip would be thirteen times this path's rate.
+test "a large limit on sizes doesn't make it flood a slow path" {
+  var transfer =
+    Transfer(Link { ..broadband, rate: 125_000 }, Settings { max_message_size: 65_536 })
+  transfer.message_sizes = [100]
+  _ = transfer.run(30s)
+  report = transfer.run(60s)
+  expect report.percent_used >= 95
+  expect report.mean_queue < 10ms
+}
+
+// The lowest round trip is a small message's, and a full one takes fifteen times as long.
+test "a few small messages don't make it flood a slow path" {
+  var transfer = Transfer(Link { rate: 12_500, delay: 5ms })
+  transfer.message_sizes = List.filled_by(10, n => if n == 0 { 40 } else { 1500 })
+  _ = transfer.run(30s)
+  report = transfer.run(60s)
+  expect report.percent_used >= 88
+  expect report.mean_queue < 20ms
+}
+
+test "a slow path's queue stays under a message, whatever their sizes" (seed: u32) {
+  var rng = random.new(seed)
+  largest = rng.between(100, 65_536)
+  sizes = [largest] + List.filled_by(rng.below(8), _ => max(largest >> rng.below(12), 1))
+  link = Link { rate: largest * rng.between(2, 25), delay: rng.between(100, 40_000) * 1us }
+  var transfer = Transfer(link, Settings { max_message_size: largest * rng.between(1, 3) })
+  transfer.message_sizes = sizes
+  _ = transfer.run(120s)
+  expect transfer.run(60s).mean_queue < largest * 1s / link.rate
 }
 
 // Fewer than six rounds fit between two quiet spells.
