@@ -270,8 +270,9 @@ fn Pacer.window(self) -> ByteCount {
   max(wanted, if @cycle.has_filled_path { @messages(min_window_messages) } else { initial })
 }
 
-// These let proved.stet state what its loops preserve.
+// These let proved.stet state its conditions, and what its loops preserve.
 
+internal spec fn Pacer.is_start_over(self) -> Bool { @cycle.has_filled_path }
 internal spec fn Pacer.bucket(self) -> Schedule { @schedule }
 internal spec fn Pacer.messages_in_flight(self) -> Flight { @flight }
 internal spec fn Pacer.rate(self) -> Int { @delivery_rate.highest }

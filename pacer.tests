@@ -228,6 +228,33 @@ fn after_seven_round_trips() -> Pacer {
   pacer
 }
 
+test "the pace is at least the last acknowledged message's size over its round trip" {
+  model = after_seven_round_trips().model()
+  expect model.phase == :cruising and model.delivery_rate == 15_000
+  expect model.pacing_rate == 15_000
+}
+
+test "a smaller message lowers the floor" {
+  var pacer = after_seven_round_trips()
+  pacer.record_send(8, 100, time(700))
+  pacer.record_ack(8, time(800))
+  expect pacer.model().pacing_rate == 14_850
+}
+
+test "sends, losses, idleness and round trips of no time leave the floor as it was" {
+  var pacer = after_seven_round_trips()
+  pacer.record_send(8, 1500, time(700))
+  expect pacer.model().pacing_rate == 15_000
+  pacer.record_ack(8, time(700))
+  expect pacer.model().pacing_rate == 15_000
+  pacer.record_send(9, 1500, time(700))
+  expect pacer.model().pacing_rate == 15_000
+  pacer.record_loss(9)
+  expect pacer.model().pacing_rate == 15_000
+  pacer.record_idle()
+  expect pacer.model().pacing_rate == 15_000
+}
+
 // The path holds 15 bytes, and the second acknowledgment is 1,485 bytes ahead of the rate.
 test "short round trips don't hide a bunch of acknowledgments from the window" {
   var pacer = after_seven_round_trips()

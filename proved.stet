@@ -2,7 +2,7 @@
 // proved for every run. The package's users can't import this file.
 
 import ./core/flight { Allowance, no_bytes_without_messages, send_keeps_to }
-import ./core/rates { ByteCount, Rate, micros_per_second }
+import ./core/rates { ByteCount, Pace, Rate, max_rate, micros_per_second }
 import ./core/round_trips { lowest_is }
 import ./pacer { Pacer, Settings }
 
@@ -121,6 +121,95 @@ pub fn wait_is_at_most_one_message(
   departure = pacer.next_departure(at) else return true
   pace = pacer.model().pacing_rate
   i128(pace) * ((departure - at).micros() - 1) < size * micros_per_second
+}
+
+// That law would hold however low the pace was. But it's never under the size of the last message
+// that was acknowledged, over that message's round trip, leaving out any that took no time.
+pub fn pace_is_never_under_floor(settings: Settings, events: [Event]) -> Bool {
+  claim result
+
+  var pacer = Pacer(settings), sent_at = Map<Int, MonotonicTime>(), sizes = Map<Int, Int>()
+  var floor: i128 = 0
+  for event in events {
+    spec flight = pacer.messages_in_flight()
+
+    invariant pacer.model().pacing_rate >= floor
+    invariant every id: Int {
+      flight.sent_at(id) is none
+        or (flight.sent_at(id) == sent_at.get(id) and flight.size_of(id) == sizes.get(id))
+    }
+
+    match event {
+      :send(id, size, at) => if report(edit pacer, event) {
+        sent_at[id] = at
+        sizes[id] = size
+      }
+      :ack(id, at) => {
+        was_in_flight = pacer.record_ack(id, at) catch _ { continue }
+        if not was_in_flight { continue }
+        sent = sent_at.get(id) else return false
+        size = sizes.get(id) else return false
+        if at > sent {
+          floor = min(i128(size) * micros_per_second / (at - sent).micros(), max_rate)
+        }
+      }
+      else => _ = report(edit pacer, event)
+    }
+  }
+
+  pacer.model().pacing_rate >= floor
+}
+
+// One message's send and acknowledgment, and all that's reported in between.
+pub data Trip {
+  id: Int,
+  size: Int,
+  sent_at: MonotonicTime,
+  meanwhile: List<Event>,
+  acked_at: MonotonicTime,
+}
+
+// Returns false if the send or the acknowledgment was refused or ignored.
+fn report_trip(edit pacer: Pacer, trip: Trip) -> Bool {
+  if not report(edit pacer, :send(trip.id, trip.size, trip.sent_at)) { return false }
+  for event in trip.meanwhile {
+    spec flight = pacer.messages_in_flight()
+
+    invariant flight.last_id is some(last) and trip.id <= last
+    invariant flight.sent_at(trip.id) is none
+      or (flight.sent_at(trip.id) == trip.sent_at and flight.size_of(trip.id) == trip.size)
+
+    _ = report(edit pacer, event)
+  }
+
+  pacer.record_ack(trip.id, trip.acked_at) catch _ { false }
+}
+
+// A path that answers never looks hung. Whatever was lost before, once a message has been
+// acknowledged, another of its size holds the sender up for at most two of its round trips. It
+// would be one, but rates are rounded down. Even at the highest rate, a message can take 5 us.
+pub fn wait_is_at_most_two_round_trips(edit pacer: Pacer, trip: Trip, next_id: Int) -> Bool {
+  claim if trip.sent_at < trip.acked_at { result }
+
+  if not report_trip(edit pacer, trip) { return true }
+  at = pacer.next_departure(trip.acked_at) else return true
+  if not report(edit pacer, :send(next_id, trip.size, at)) { return true }
+
+  departure = pacer.next_departure(at) else return true
+  departure - at <= max(2 * (trip.acked_at - trip.sent_at), 5us)
+}
+
+// Nor does the floor flood a slow path. If a message of any size took as long as `path_rate` needs
+// to carry it, then after the start, only speeding up outruns both that rate and the estimate.
+pub fn floor_never_outruns_path(edit pacer: Pacer, trip: Trip, path_rate: Pace) -> Bool {
+  spec micros = (trip.acked_at - trip.sent_at).micros()
+
+  claim if trip.size * micros_per_second <= path_rate * micros and pacer.is_start_over() { result }
+
+  if not report_trip(edit pacer, trip) { return true }
+  model = pacer.model()
+  model.phase is :starting | :speeding_up
+    or model.pacing_rate <= max(path_rate, model.delivery_rate)
 }
 
 // If each message leaves no sooner after the last than `limit` allows, the estimate never passes

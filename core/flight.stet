@@ -211,6 +211,9 @@ pub fn Flight.lose(edit self, id: Int) -> Bool {
 
 // The rest is for proofs.
 
+// A message's size, or none if it isn't in flight.
+pub spec fn Flight.size_of(self, id: Int) -> Int? { @messages.get(id)?.size }
+
 // Whether every sample of the messages up to `last_id` will be limited.
 pub spec fn Flight.is_limited_through(self, last_id: Int) -> Bool {
   every id, message in @messages { id > last_id or message.pauses_before < @pauses }

@@ -206,7 +206,15 @@ fn Run.check_window_and_pace(self) {
     rate -= min(rate * bunch / (path + bunch), rate / 8)
   }
 
-  expect model.pacing_rate == max((rate * percent_of_rate(model.phase)).ceil_div(100), 1)
+  pace = max((rate * percent_of_rate(model.phase)).ceil_div(100), 1)
+  expect model.pacing_rate == max(pace, @pace_floor())
+}
+
+// The last acknowledged message's size over its round trip, leaving out any that took no time.
+fn Run.pace_floor(self) -> Int {
+  last = @acks.last_where(ack => ack.at > @sent[ack.id].at) else return 0
+  message = @sent[last.id]
+  message.size * 1_000_000 / (last.at - message.at).micros()
 }
 
 // The steps are repeated, so that even a short list lasts for many rounds.

@@ -179,6 +179,21 @@ test "it fills the path again within five seconds of heavy loss ending" {
   expect transfer.run(5s).percent_used >= 90
 }
 
+// The paths hold from about two messages to a hundred.
+test "it fills a path within 80 round trips of any loss ending, however long it was" (seed: u32) {
+  var rng = random.new(seed)
+  size = rng.between(100, 1500)
+  link = Link { rate: size * rng.between(100, 1000), delay: rng.between(10, 100) * 1ms }
+  var transfer = Transfer(link, seed: seed)
+  transfer.message_sizes = [size]
+  _ = transfer.run(rng.below(5000) * 1ms)
+  transfer.link.loss_percent = rng.between(30, 100)
+  _ = transfer.run(rng.between(1, 1 << rng.below(11)) * 1s)
+  transfer.link = link
+  _ = transfer.run(80 * (link.delay + size * 1s / link.rate))
+  expect transfer.run(10s).percent_used >= 90
+}
+
 test "the flood of acknowledgments after a stall doesn't raise the rate" {
   var transfer = under_way(broadband)
 
