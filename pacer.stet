@@ -78,6 +78,8 @@ pub type Pacer {
   round_trips: RoundTrips,
   bunching: Bunching,
   cycle: Cycle,
+  // The least that the pace can be, which is 0 until a round trip has been timed.
+  pace_floor: Rate,
 }
 
 pub fn Pacer.new(settings: Settings = Settings {}) -> Pacer {
@@ -90,6 +92,7 @@ pub fn Pacer.new(settings: Settings = Settings {}) -> Pacer {
     round_trips: RoundTrips(),
     bunching: Bunching(),
     cycle: Cycle(),
+    pace_floor: 0,
   }
 }
 
@@ -195,10 +198,15 @@ fn Pacer.learn(edit self, sample: Sample) {
   @delivery_rate.record(sample, sample.rate)
 
   // While speeding up, acknowledgments can outrun the estimate with no bunching at all.
-  @bunching.record(sample, max(@delivery_rate.highest, @pace()))
+  @bunching.record(sample, max(@delivery_rate.highest, @phase_pace()))
+
+  // The path has just carried this message in this time, however many others it lost. Going by the
+  // largest size or the lowest round trip instead would flood a slow path.
+  round_trip = sample.acked_at - sample.sent_at
+  if round_trip > 0s { @pace_floor = rate_of(sample.size, round_trip) }
 
   before = @round_trips.lowest()
-  lowest = @round_trips.record(sample.acked_at - sample.sent_at, sample.acked_at)
+  lowest = @round_trips.record(round_trip, sample.acked_at)
 
   @cycle.advance(sample, Findings {
     rate: @delivery_rate.highest,
@@ -221,7 +229,12 @@ fn Pacer.longest_round(self) -> Duration { max(4 * @round_trip(), 200ms) }
 
 fn Pacer.messages(self, count: MessageCount) -> ByteCount { count * @schedule.max_message_size }
 
-fn Pacer.pace(self) -> Pace {
+// Heavy loss drags the estimate down without limit. The floor keeps messages going, and so keeps
+// rounds short enough for the estimate to grow back quickly.
+fn Pacer.pace(self) -> Pace { max(@phase_pace(), @pace_floor) }
+
+// The pace that the estimate and the phase call for.
+fn Pacer.phase_pace(self) -> Pace {
   var rate = @delivery_rate.highest
 
   // Early samples may cover only a message or two, so the start doesn't go by those alone.
@@ -276,4 +289,5 @@ internal spec fn Pacer.is_start_over(self) -> Bool { @cycle.has_filled_path }
 internal spec fn Pacer.bucket(self) -> Schedule { @schedule }
 internal spec fn Pacer.messages_in_flight(self) -> Flight { @flight }
 internal spec fn Pacer.rate(self) -> Int { @delivery_rate.highest }
+internal spec fn Pacer.floor(self) -> Int { @pace_floor }
 internal spec fn Pacer.readings(self) -> RoundTrips { @round_trips }

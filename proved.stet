@@ -2,7 +2,7 @@
 // proved for every run. The package's users can't import this file.
 
 import ./core/flight { Allowance, no_bytes_without_messages, send_keeps_to }
-import ./core/rates { ByteCount, Pace, Rate, max_rate, micros_per_second }
+import ./core/rates { ByteCount, MessageSize, Pace, Rate, max_rate, micros_per_second }
 import ./core/round_trips { lowest_is }
 import ./pacer { Pacer, Settings }
 
@@ -133,7 +133,7 @@ pub fn pace_is_never_under_floor(settings: Settings, events: [Event]) -> Bool {
   for event in events {
     spec flight = pacer.messages_in_flight()
 
-    invariant pacer.model().pacing_rate >= floor
+    invariant pacer.floor() == floor
     invariant every id: Int {
       flight.sent_at(id) is none
         or (flight.sent_at(id) == sent_at.get(id) and flight.size_of(id) == sizes.get(id))
@@ -171,6 +171,14 @@ pub data Trip {
 
 // Returns false if the send or the acknowledgment was refused or ignored.
 fn report_trip(edit pacer: Pacer, trip: Trip) -> Bool {
+  spec micros = (trip.acked_at - trip.sent_at).micros()
+
+  claim if result and micros > 0 {
+    pacer.floor() * micros <= trip.size * micros_per_second
+      and (pacer.floor() == max_rate
+        or (pacer.floor() + 1) * micros > trip.size * micros_per_second)
+  }
+
   if not report(edit pacer, :send(trip.id, trip.size, trip.sent_at)) { return false }
   for event in trip.meanwhile {
     spec flight = pacer.messages_in_flight()
@@ -189,14 +197,33 @@ fn report_trip(edit pacer: Pacer, trip: Trip) -> Bool {
 // acknowledged, another of its size holds the sender up for at most two of its round trips. It
 // would be one, but rates are rounded down. Even at the highest rate, a message can take 5 us.
 pub fn wait_is_at_most_two_round_trips(edit pacer: Pacer, trip: Trip, next_id: Int) -> Bool {
-  claim if trip.sent_at < trip.acked_at { result }
+  require trip.sent_at < trip.acked_at
+
+  claim result
 
   if not report_trip(edit pacer, trip) { return true }
   at = pacer.next_departure(trip.acked_at) else return true
   if not report(edit pacer, :send(next_id, trip.size, at)) { return true }
 
   departure = pacer.next_departure(at) else return true
-  departure - at <= max(2 * (trip.acked_at - trip.sent_at), 5us)
+  round_trip = trip.acked_at - trip.sent_at
+  proof wait_at_floor(pacer.bucket().pace, pacer.floor(), trip.size, round_trip, departure - at)
+  departure - at <= max(2 * round_trip, 5us)
+}
+
+proof fn wait_at_floor(
+  pace: Pace,
+  floor: Int,
+  size: MessageSize,
+  round_trip: Duration,
+  wait: Duration,
+) {
+  spec cost = size * micros_per_second
+
+  require pace >= floor and pace * (wait.micros() - 1) < cost
+  require round_trip > 0s and (floor == max_rate or (floor + 1) * round_trip.micros() > cost)
+
+  claim wait.micros() <= max(2 * round_trip.micros(), 5)
 }
 
 // Nor does the floor flood a slow path. If a message of any size took as long as `path_rate` needs

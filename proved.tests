@@ -28,3 +28,15 @@ test "an hour's idleness lets exactly one burst out on time" {
   events = List.filled_by(20, n => Event.send(2 + n, 1000, later))
   expect bytes_sent_on_time(settings, history, events, later, later, 1_000_000) == 10_000
 }
+
+test "a message's trip counts, though another was lost meanwhile" {
+  meanwhile: List<Event> = [:send(1, 1000, time(1)), :loss(1)]
+  var pacer = Pacer(settings)
+  expect report_trip(edit pacer, Trip {
+    id: 0,
+    size: 1000,
+    sent_at: time(0),
+    meanwhile,
+    acked_at: time(50),
+  })
+}
