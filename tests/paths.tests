@@ -186,7 +186,8 @@ test "it fills a path within 80 round trips of any loss ending, however long it 
   link = Link { rate: size * rng.between(100, 1000), delay: rng.between(10, 100) * 1ms }
   var transfer = Transfer(link, seed: seed)
   transfer.message_sizes = [size]
-  _ = transfer.run(rng.below(5000) * 1ms)
+  before_loss = rng.below(5000) * 1ms
+  if before_loss > 0s { _ = transfer.run(before_loss) }
   transfer.link.loss_percent = rng.between(30, 100)
   _ = transfer.run(rng.between(1, 1 << rng.below(11)) * 1s)
   transfer.link = link
