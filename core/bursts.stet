@@ -127,6 +127,8 @@ proof fn ack_keeps_to(
   if rate is some(shown) and before.messages.get(id)?.ack_before == allowance.first_send {
     spec newest = after.newest_acked
     spec elapsed = (at - allowance.first_send).micros()
+
+    // No byte is both delivered and in flight.
     prove after.delivered + after.bytes_through(newest.sent) <= newest.sent
 
     // All that's been delivered left within the allowance, between the first send and now.
