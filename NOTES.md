@@ -1,13 +1,8 @@
 # Notes
 
 ## Open questions
-- **How large is "one permitted burst"?** The spec doesn't say. It's a setting, and ten full messages by default.
-- **When is a sample "taken while the sender had nothing to send"?** It could mean when the data left, or when the acknowledgment came. Both count here, so a sender that runs dry in every round trip never sees its estimate fall. Nor does one whose batches each leave within a round trip: after a drop from 100 to 1 Mbit/s, batches of 375 kB go on queueing for 1.5 s.
-- **What does a loss do?** The spec doesn't say. A lost message stops counting as in flight, and the pace follows only what is delivered. Speeding up makes up for a fifth at most, so of 100 Mbit/s, 83% is used with 15% lost at random, and 3% with 25%. The pace has no useful floor, and took over a minute to recover from ten minutes of 95% loss. A floor of one message in each round trip would shorten that.
-- **When acknowledgments come unevenly, does a full path or a short queue matter more?** The spec asks for both. The queue wins here. With acknowledgments up to 20 ms late on a 40 ms path, that cuts the mean queue from 37 ms to 7 ms at 10 Mbit/s, but uses 90% of a 100 Mbit/s path instead of 95%.
-- **Does the queue have to stay short on a shared path?** The spec speaks of one sender, and it doesn't stay short here. At 10 Mbit/s and 40 ms, the mean queue is about 35 ms with two pacers, 75 ms with four and 155 ms with ten. Ten that join 1.3 s apart each take the queue for the path, and in an endless buffer drive it to 6 s for half a minute. With a buffer of 40 ms they lose 18% of their messages, and one pacer takes about 80% from a sender that halves its window at a loss. The alternative is to slow down at losses, as later versions of BBR do.
-- **Should a long path go quiet less often?** It's every ten seconds on any path, and costs about two round trips each time. Spacing the spells by rounds would fill a long path better, but leave a queue standing for longer.
-- **Does it have to work with a clock that's coarser than the round trip?** Here it keeps sending, but may not fill the path. With ticks of 1 ms and each message acknowledged in 20 us, it settles at one message a tick, where 50 would fit. Samples that span whole ticks would mend that, and rule 2 would need proving again.
+- **Is recovery from heavy loss soon enough after a tiny message?** The floor goes by the last message that was acknowledged, so one of a byte leaves almost none, and the next full one then costs a long wait. At 10 Mbit/s and 40 ms, after ten minutes of 95% loss, sizes of 1 and 1,500 bytes in turn took up to 127 s to recover, against rule 9. Sizes of 40 and 1,500 took up to 4.5 s. The highest floor of the last few acknowledgments should help, but then a smaller message wouldn't lower the floor at once.
+- **Is it soon enough on a long path?** The rate grows back from the floor by a quarter at a time, so it takes tens of round trips: about 5 s at 10 Mbit/s and 100 ms, and 40 s at 600 ms. Beginning the start again would be quicker, but would change the phases.
 
 ## Rules that must always hold
 1. Having nothing to send never lowers my rate estimate.
@@ -15,13 +10,18 @@
 3. My departure times never go backward.
 4. However long I was idle, I get at most one burst before I'm paced again.
 5. The model shows the highest recent delivery rate and the lowest recent round trip, and forgets old ones.
-6. If I always have data, I fill the path and its queue stays short.
+6. If I always have data, I fill the path and its queue stays short, within the limits that README.md gives.
 7. A mistaken or repeated report changes nothing, and I'm never told to wait for an acknowledgment when nothing is in flight.
+8. My pace is never below the size of my last acknowledged message over its own round trip, leaving out any that took no time.
+9. Once a path stops losing my messages, I fill it again soon, however long the loss lasted.
+10. The floor never floods a slow path, whatever the sizes of my messages.
+11. A clock that's coarser than the round trip never stalls me.
 
 ## Other rules
 - A message that's sent ahead of its departure time is accepted, and those after it wait longer. So is one that's sent while the window is full.
 - A send may be reported after an acknowledgment that came later than it left. Its send rate is then measured up to that acknowledgment.
 - A change of pace takes effect at the next send, so a departure time that has been given out stays good until then.
+- The floor doesn't affect the window, so a bunch of acknowledgments is measured against the pace without it.
 - A departure time is given while less than the window is in flight, so the flight can pass the window by part of a message.
 - The window is ten messages until the first acknowledgment. After that it's twice what the path holds, twice the largest recent bunch of acknowledgments (up to 200 ms of them), and one burst. Outside a quiet spell it's at least four messages, or ten until the start is over. Those are full messages, but a quiet spell allows two of any size, so its window is twice the mean size of those in flight.
 - Until the start is over, the pace goes by at least ten messages in each round trip. Only rounds in which the sender was busy, and that took time on its clock, count toward ending it.

@@ -59,6 +59,8 @@ A round is about one round trip. The rate is the highest of the last ten rounds 
 
 Acknowledgments that come unevenly make the highest sample too high. So while they do, and more is in flight than the path and the largest bunch hold, draining and cruising go up to an eighth slower.
 
+In every phase, the pace has a floor: the size of the last message that was acknowledged, over that message's own round trip, rounded down to whole bytes a second. An acknowledgment whose round trip took no time leaves the floor as it was, and there's none until one has set it. So heavy loss doesn't leave you stalled. After ten minutes of 95% loss, full messages fill a path of 10 Mbit/s and 40 ms again in about two seconds.
+
 On simulated paths of 10 and 100 Mbit/s with steady delays of 20 to 100 ms, it uses at least 95% of the path, and the mean queue is under an eighth of the delay. When a path slows down, the queue is long for ten rounds, until the old rate is forgotten. When the round trip more than doubles, the path is underused for ten seconds, and then until the rate has grown back. At 100 Mbit/s, that's about 12 seconds in all from 40 to 200 ms, and 30 from 20 to 600 ms.
 
 If each acknowledgment is late by a random time but they stay in order, on a path with a delay of 40 ms, these are typical:
@@ -73,11 +75,17 @@ If each acknowledgment is late by a random time but they stay in order, on a pat
 
 The later they can be for its delay, the less of a fast path is used. At 100 Mbit/s with a delay of 5 ms, about 80% is used when they're up to 20 ms late, and half when they're up to 50 ms late.
 
-It has other limits, which NOTES.md gives figures for:
-- Your clock has to be finer than the round trip. If it isn't, the pace can settle at one message in each tick.
-- A path that several pacers share is filled, but its queue can be a round trip or more.
-- Quiet spells cost a long path more: 88% is used with a delay of 600 ms, and 70% with 2 s.
-- If more than a fifth of the messages are lost at random, the rate keeps falling.
+## Limits
+- When acknowledgments come unevenly, a short queue comes before a full path, and the rate is overrated, as the table above shows.
+- A sample can't lower the rate if you had nothing to send, either when its data left or when it was acknowledged. So if you run dry in every round trip, or your batches each leave within one, you never learn that the path has slowed. After a drop from 100 to 1 Mbit/s, batches of 375 kB go on queueing for 1.5 s.
+- Your clock has to be finer than the round trip. A coarser one doesn't stall you, but the pace can settle at one message in each tick.
+- Quiet spells are ten seconds apart on any path, so they cost a long one more: 88% is used with a delay of 600 ms, and 70% with 2 s.
+- The path isn't filled while about a fifth or more of the messages are lost at random. At 100 Mbit/s and 40 ms, 71% of its rate is delivered with 15% lost, about half with 20%, and 3% with 25%.
+- Growing back from the floor takes tens of round trips. At 10 Mbit/s that's about 5 s with a delay of 100 ms, and 40 s with 600 ms.
+- A tiny message sets a tiny floor. If you mix messages of a byte with full ones, recovering from heavy loss can still take minutes.
+- On a path that holds only one message, the floor is close to its rate, so draining does less. At 100 kbit/s and 5 ms, the mean queue is about 35 ms, where a message takes 120.
+- It doesn't slow down at losses. With a buffer of 40 ms, it takes about 80% of the path from a sender that halves its window at a loss.
+- A path that several pacers share is filled, but its queue is long. At 10 Mbit/s and 40 ms, the mean is about 35 ms with two pacers and 155 ms with ten. In an endless buffer, ten that join in turn drive it to 6 s for a while, and to 40 s at 100 kbit/s.
 
 Memory grows with the messages in flight, at about 120 bytes each.
 
@@ -89,11 +97,14 @@ These hold for every sequence of reports. They're the laws in proved.stet, and t
 - Departure times never go backward, as long as your `now` doesn't. That holds even if you send early.
 - If you keep to your departure times, then in any span of time you send at most one burst, plus what the highest pace at your sends allows in that span.
 - After a send that's on time, the next departure is no further off than that message takes at the pace, rounded up to a microsecond, unless the window is full.
+- The pace is never under the floor, up to the highest rate of 10^15 bytes a second.
+- Just after an acknowledgment whose round trip took some time, if you send another message of that size on time, the next departure is at most two of those round trips off, or 5 microseconds if that's longer, unless the window is full.
+- Once the start is over, just after an acknowledgment, the pace outside speeding up is no higher than the estimate or the path's rate, whichever is higher. That holds for a message of any size, as long as its round trip was no shorter than the path needs to carry it.
 - The round trip is the lowest of those that ended in the ten seconds up to the last acknowledgment.
 - A message is in flight from its send until its own acknowledgment or loss, and with none in flight, you always get a departure time.
 - Reports are refused in just the cases above, and one that's refused or ignored changes nothing.
 
-The laws on the rate only limit it, and those on departures go by the pace and the window that the pacer chose. That those three are right is only tested.
+The laws on the rate and the pace only limit them, and those on departures go by the pace and the window that the pacer chose. That those three are right is only tested.
 
 The total that's been sent is checked at run time, and the pacer would panic at 2^63 bytes.
 
@@ -103,8 +114,8 @@ tests/model.tests compares the pacer with a plain log of generated reports, for 
 - The rate is the highest sample of the last ten busy rounds.
 - A lull that you didn't report doesn't lower the rate, if it left the path empty for a round trip. Nor does a message that was sent in a quiet spell.
 - The start ends after three busy rounds in which the rate didn't grow by a quarter.
-- The pace and the window follow from the rate, the round trip and the phase.
+- The pace and the window follow from the rate, the round trip and the phase, and the pace is raised to exactly the floor if it would be under it.
 
-The phases and the size of a bunch are tested by examples. That the path is filled and its queue is short is tested in tests/paths.tests, on simulated paths that are slow, fast, long, lossy, changing or cut off for a time, with acknowledgments that are bunched or late by a random amount, and with a sender whose timer is late or whose messages are small. tests/clocks.tests checks that a coarse clock doesn't stall the sender.
+The phases and the size of a bunch are tested by examples. That the path is filled and its queue is short is tested in tests/paths.tests, on simulated paths that are slow, fast, long, lossy, changing or cut off for a time, with acknowledgments that are bunched or late by a random amount, and with a sender whose timer is late or whose messages are small or of mixed sizes. So is how soon the path is filled again after heavy loss. tests/clocks.tests checks that a coarse clock doesn't stall the sender.
 
 tests/sharing.tests has paths that reorder acknowledgments, and paths that two or four pacers share. No test shares one with another kind of sender.
