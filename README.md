@@ -98,7 +98,7 @@ These hold for every sequence of reports. They're the laws in proved.stet, and t
 - If you keep to your departure times, then in any span of time you send at most one burst, plus what the highest pace at your sends allows in that span.
 - After a send that's on time, the next departure is no further off than that message takes at the pace, rounded up to a microsecond, unless the window is full.
 - The pace is never under the floor, up to the highest rate of 10^15 bytes a second.
-- Just after an acknowledgment whose round trip took some time, if you send another message of that size on time, the next departure is at most two of those round trips off, or 5 microseconds if that's longer, unless the window is full.
+- Just after an acknowledgment whose round trip took some time, if you send another message of that size as soon as you may, the departure after it is at most two of those round trips off, or 5 microseconds if that's longer, unless the window is full.
 - Once the start is over, just after an acknowledgment, the pace outside speeding up is no higher than the estimate or the path's rate, whichever is higher. That holds for a message of any size, as long as its round trip was no shorter than the path needs to carry it.
 - The round trip is the lowest of those that ended in the ten seconds up to the last acknowledgment.
 - A message is in flight from its send until its own acknowledgment or loss, and with none in flight, you always get a departure time.
