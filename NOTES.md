@@ -1,8 +1,7 @@
 # Notes
 
 ## Open questions
-- **Is recovery from heavy loss soon enough after a tiny message?** The floor goes by the last message that was acknowledged, so one of a byte leaves almost none, and the next full one then costs a long wait. At 10 Mbit/s and 40 ms, after ten minutes of 95% loss, sizes of 1 and 1,500 bytes in turn took up to 127 s to recover, against rule 9. Sizes of 40 and 1,500 took up to 4.5 s. The highest floor of the last few acknowledgments should help, but then a smaller message wouldn't lower the floor at once.
-- **Is it soon enough on a long path?** The rate grows back from the floor by a quarter at a time, so it takes tens of round trips: about 5 s at 10 Mbit/s and 100 ms, and 40 s at 600 ms. Beginning the start again would be quicker, but would change the phases.
+- **May the ceiling be lifted during a quiet spell?** I read "outside a quiet spell" as no. A message from before the spell can still end a busy round in it, and the ceiling then grows, but it stays until it next grows outside one. The other reading would lift it in the spell, on reaching the window that I'd have outside one.
 
 ## Rules that must always hold
 1. Having nothing to send never lowers my rate estimate.
@@ -13,9 +12,12 @@
 6. If I always have data, I fill the path and its queue stays short, within the limits that README.md gives.
 7. A mistaken or repeated report changes nothing, and I'm never told to wait for an acknowledgment when nothing is in flight.
 8. My pace is never below the size of my last acknowledged message over its own round trip, leaving out any that took no time.
-9. Once a path stops losing my messages, I fill it again soon, however long the loss lasted.
+9. Once a path stops losing my messages, I fill it again soon, however long the loss lasted, within the limits that README.md gives.
 10. The floor never floods a slow path, whatever the sizes of my messages.
 11. A clock that's coarser than the round trip never stalls me.
+12. My window is never above my ceiling, and only a busy round without congestion raises or lifts it.
+13. Backing off never stalls me. Once congestion ends, I fill the path again soon.
+14. With a loss tolerance of 100 and no marks, there's never a ceiling, and no loss ends the start.
 
 ## Other rules
 - A message that's sent ahead of its departure time is accepted, and those after it wait longer. So is one that's sent while the window is full.
@@ -23,7 +25,7 @@
 - A change of pace takes effect at the next send, so a departure time that has been given out stays good until then.
 - The floor doesn't affect the window, so a bunch of acknowledgments is measured against the pace without it.
 - A departure time is given while less than the window is in flight, so the flight can pass the window by part of a message.
-- The window is ten messages until the first acknowledgment. After that it's twice what the path holds, twice the largest recent bunch of acknowledgments (up to 200 ms of them), and one burst. Outside a quiet spell it's at least four messages, or ten until the start is over. Those are full messages, but a quiet spell allows two of any size, so its window is twice the mean size of those in flight.
+- Without a ceiling, the window is ten messages until the first acknowledgment. After that it's twice what the path holds, twice the largest recent bunch of acknowledgments (up to 200 ms of them), and one burst. Outside a quiet spell it's at least four messages, or ten until the start is over. Those are full messages, but a quiet spell allows two of any size, so its window is twice the mean size of those in flight.
 - Until the start is over, the pace goes by at least ten messages in each round trip. Only rounds in which the sender was busy, and that took time on its clock, count toward ending it.
 - While draining or cruising with more in flight than the path and the largest recent bunch hold, the pace leaves out the bunch's share of those two, up to an eighth of the rate.
 - A send into a path that's been empty for a round trip counts as following a lull. A loss has no time, so that goes by the last acknowledgment or departure time, and a flight that timed out looks like a lull too.
@@ -32,4 +34,9 @@
 - A new lowest round trip, or one that was timed with nothing else in flight, puts the next quiet spell off by ten seconds.
 - A quiet spell begins the six rounds of cruising again. But if there's been no whole round of speeding up since the last spell, the rounds so far still count, and the spell waits for a speeding up that's under way.
 - An acknowledgment of a message that was reported lost is ignored.
+- A loss is congestion if its toll is more than the tolerated share of its flight, and never at a tolerance of 100. It's heavy if the toll is at least four full messages.
+- A marked acknowledgment does all that any does, and then is congestion. But if the phase is then starting, its round trip has to be over one and a half times the model's.
+- Congestion lowers the ceiling to a proposal, but not under four full messages. A mark proposes the path's size, and a loss the higher of that and its flight less its toll. A heavy loss of over half its flight proposes just its flight less its toll.
+- While the phase is starting, congestion by a mark or a heavy loss ends the start, if the path's size is at least four full messages.
+- The ceiling grows by one full message, then two, four and so on, when a busy acknowledgment ends a round that had no congestion. It's lifted when that takes it up to the window, outside a quiet spell.
 - Rates are whole bytes a second, up to 10^15. A message has up to 2^32 - 1 bytes, and a burst up to 2^24 messages.
