@@ -174,7 +174,7 @@ pub fn Pacer.record_loss(edit self, id: Int) -> ignorable Bool {
     other == id or @flight.sent_at(other) == (old @flight).sent_at(other)
   }
 
-  @flight.lose(id)
+  @flight.lose(id) is not none
 }
 
 // Reports that the sender has nothing to send, so that the lull isn't mistaken for a slow path.

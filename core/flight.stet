@@ -14,8 +14,10 @@ type Mark { at: MonotonicTime, sent: ByteCount, pauses: Int }
 type Message {
   size: MessageSize,
   mark: Mark,
-  was_alone: Bool,
   was_held_back: Bool,
+  // The bytes in flight just after it left, and all that had been lost by then.
+  flight: ByteCount,
+  lost_before: ByteCount,
   // The rest say where its sample begins. The very first message has no send rate.
   send_rate: Rate?,
   pauses_before: Int,
@@ -37,6 +39,14 @@ pub data Sample {
   ends_round: Bool,
 } where sent_at <= acked_at
 
+pub data Loss {
+  // The bytes that were in flight just after the message left.
+  flight: ByteCount,
+  // The bytes that have been lost since then, its own included. Later messages count too, so this
+  // can be more than `flight`.
+  toll: ByteCount,
+}
+
 pub type Flight {
   pub readonly bytes: ByteCount,
   pub readonly last_id: Int?,
@@ -45,17 +55,19 @@ pub type Flight {
   newest_sent: Mark,
   newest_acked: Mark,
   delivered: ByteCount,
+  lost: ByteCount,
   sent_before_round: ByteCount,
   round_began: MonotonicTime,
   pauses: Int,
 }
   claim @bytes == @messages.values().sum(message => message.size)
   claim every id, _ in @messages { @last_id is some(last) and id <= last }
-  claim @bytes + @delivered <= @newest_sent.sent and @newest_acked.sent <= @newest_sent.sent
+  claim @bytes + @delivered + @lost <= @newest_sent.sent and @newest_acked.sent <= @newest_sent.sent
   claim @newest_acked.pauses <= @pauses
   claim every _, message in @messages {
     message.mark.sent <= @newest_sent.sent
       and message.delivered_before <= @delivered
+      and message.lost_before <= @lost
       and message.pauses_before <= @pauses
       and message.mark.pauses <= @pauses
   }
@@ -74,6 +86,7 @@ pub fn Flight.new() -> Flight {
     newest_sent: start,
     newest_acked: start,
     delivered: 0,
+    lost: 0,
     sent_before_round: 0,
     round_began: start.at,
     pauses: 0,
@@ -135,8 +148,9 @@ pub fn Flight.send(
   @messages[id] = Message {
     size,
     mark,
-    was_alone: @bytes == 0,
     was_held_back: is_held_back,
+    flight: @bytes + size,
+    lost_before: @lost,
     send_rate,
     pauses_before: since.pauses,
     delivered_before: @delivered,
@@ -189,7 +203,7 @@ pub fn Flight.acknowledge(
     acked_at: at,
     rate: message.delivery_rate(@delivered, at),
     is_limited: message.was_held_back or message.pauses_before != @pauses,
-    was_alone: message.was_alone,
+    was_alone: message.flight == message.size,
     ends_round,
   }
 }
@@ -202,11 +216,12 @@ fn Message.delivery_rate(self, delivered: ByteCount, at: MonotonicTime) -> Rate?
   min(send_rate, rate_of(delivered - @delivered_before, at - @ack_before))
 }
 
-// Returns false if the message wasn't in flight.
-pub fn Flight.lose(edit self, id: Int) -> Bool {
-  message = @messages.swap_remove(id) else return false
+// Returns none if the message wasn't in flight.
+pub fn Flight.lose(edit self, id: Int) -> Loss? {
+  message = try @messages.swap_remove(id)
   @bytes -= message.size
-  true
+  @lost += message.size
+  Loss { flight: message.flight, toll: @lost - message.lost_before }
 }
 
 // The rest is for proofs.

@@ -82,7 +82,7 @@ test "holding a message back limits only its own sample" {
 
 test "a message leaves the flight only once" {
   var flight = steady_flight()
-  expect flight.lose(25) and not flight.lose(25) and not flight.lose(0)
+  expect flight.lose(25) is not none and flight.lose(25) is none and flight.lose(0) is none
   expect flight.ack(each(0, 25, 30), time(400)) is none
   expect flight.bytes == 9000
 }
@@ -93,4 +93,15 @@ test "a message is alone only if nothing else was in flight when it left" {
   expect [0, 1].map(id => flight.ack(id, time(100))?.was_alone == true) == [true, false]
   flight.send(2, 1000, time(100))
   expect flight.ack(2, time(200))?.was_alone == true
+}
+
+test "a loss gives the flight that its message left with, and all that's been lost since" {
+  var flight = Flight()
+  for id in 1..=3 { flight.send(id, id * 100, time(0)) }
+  expect flight.lose(2) == Loss { flight: 300, toll: 200 }
+  flight.send(4, 400, time(0))
+  _ = flight.ack(3, time(100))
+  expect flight.lose(4) == Loss { flight: 800, toll: 400 }
+  expect flight.lose(4) is none
+  expect flight.lose(1) == Loss { flight: 100, toll: 700 }
 }
