@@ -9,8 +9,9 @@ pub module
 must only panic explicitly
 
 import ./core/bunching { Bunching }
+import ./core/ceiling { Ceiling }
 import ./core/cycle { Cycle, Findings }
-import ./core/flight { Flight, Sample }
+import ./core/flight { Flight, Loss, Sample }
 import ./core/peak { Peak }
 import ./core/rates { ByteCount, Pace, Rate, bytes_in, max_rate, rate_of }
 import ./core/round_trips { RoundTrips }
@@ -31,7 +32,12 @@ pub data Settings {
   burst_messages: MessageCount = 10,
   // A guess that sets the pace until the first acknowledgment.
   initial_round_trip: RoundTrip = 100ms,
+  // Losing more than this share of a flight is congestion, and at 100 no loss is. Random loss looks
+  // the same, so a lossy link needs more than it loses.
+  loss_tolerance: Percent = 5,
 }
+
+pub type Percent = Int where 0 <= it <= 100
 
 // Even the largest burst of the largest messages fits in an Int, with room to spare.
 pub type MessageCount = Int where 1 <= it <= 1 << 24
@@ -47,6 +53,8 @@ pub data Model {
   // No departure time is given while `in_flight` has reached `window`. Both are in bytes.
   window: Int,
   in_flight: Int,
+  // The limit that congestion has put on the window, if there is one.
+  ceiling: Int? = none,
 }
 
 // A report that can't be right. It changes nothing.
@@ -69,15 +77,19 @@ const min_window_messages = 4
 // Just enough to keep acknowledgments coming from a receiver that answers every other message.
 const quiet_window_messages = 2
 
+const heavy_loss_messages = 4
+
 // Paces one sender over one path.
 pub type Pacer {
   initial_round_trip: RoundTrip,
+  loss_tolerance: Percent,
   schedule: Schedule,
   flight: Flight,
   delivery_rate: Peak,
   round_trips: RoundTrips,
   bunching: Bunching,
   cycle: Cycle,
+  ceiling: Ceiling,
   // The least that the pace can be, which is 0 until a round trip has been timed.
   pace_floor: Rate,
 }
@@ -86,12 +98,14 @@ pub fn Pacer.new(settings: Settings = Settings {}) -> Pacer {
   size = settings.max_message_size
   Pacer {
     initial_round_trip: settings.initial_round_trip,
+    loss_tolerance: settings.loss_tolerance,
     schedule: Schedule(size, size * settings.burst_messages),
     flight: Flight(),
     delivery_rate: Peak(),
     round_trips: RoundTrips(),
     bunching: Bunching(),
     cycle: Cycle(),
+    ceiling: Ceiling(size),
     pace_floor: 0,
   }
 }
@@ -162,11 +176,12 @@ pub fn Pacer.record_ack(edit self, id: Int, at: MonotonicTime) -> ignorable Bool
 
   sample = @flight.acknowledge(id, at, @longest_round()) else panic("the message was found above")
   @learn(sample)
+  if sample.ends_round { @end_round(sample) }
   true
 }
 
-// Reports that the sender has given up on a message, which makes room for another. Returns false,
-// and changes nothing, if the message isn't in flight.
+// Reports that the sender has given up on a message, which takes it out of the flight. Losses past
+// the tolerance are congestion. Returns false, and changes nothing, if the message isn't in flight.
 pub fn Pacer.record_loss(edit self, id: Int) -> ignorable Bool {
   claim result == (old self).is_in_flight(id) and not @is_in_flight(id)
   claim if not result { identical(self, old self) }
@@ -174,7 +189,9 @@ pub fn Pacer.record_loss(edit self, id: Int) -> ignorable Bool {
     other == id or @flight.sent_at(other) == (old @flight).sent_at(other)
   }
 
-  @flight.lose(id) is not none
+  loss = @flight.lose(id) else return false
+  if @is_past_tolerance(loss) { @back_off_at_loss(loss) }
+  true
 }
 
 // Reports that the sender has nothing to send, so that the lull isn't mistaken for a slow path.
@@ -191,6 +208,7 @@ pub fn Pacer.model(self) -> Model {
     pacing_rate: @pace(),
     window: @window(),
     in_flight: @flight.bytes,
+    ceiling: @ceiling.bytes,
   }
 }
 
@@ -213,6 +231,34 @@ fn Pacer.learn(edit self, sample: Sample) {
     is_new_lowest_round_trip: before is not some(previous) or lowest < previous,
     is_drained: @flight.bytes <= @drain_target(),
   })
+}
+
+// A toll can be more than its flight, so 100% wouldn't cover every loss by itself.
+fn Pacer.is_past_tolerance(self, loss: Loss) -> Bool {
+  @loss_tolerance < 100 and i128(loss.toll) * 100 > i128(loss.flight) * @loss_tolerance
+}
+
+// The path had room for what it didn't lose. The model's size for it usually stands too, but not
+// once most of a flight has been lost, since the path may have shrunk.
+fn Pacer.back_off_at_loss(edit self, loss: Loss) {
+  is_heavy = loss.toll >= @messages(heavy_loss_messages)
+  carried = loss.flight - loss.toll
+  is_mostly_lost = is_heavy and loss.toll > carried
+  @ceiling.lower(if is_mostly_lost { carried } else { max(carried, @path_size()) })
+  if is_heavy { @cut_start_short() }
+}
+
+// If the start ended with hardly any estimate, it would take tens of rounds to find the rate.
+fn Pacer.cut_start_short(edit self) {
+  if @cycle.phase == :starting and @path_size() >= @messages(min_window_messages) {
+    @cycle.end_start(@delivery_rate.highest)
+  }
+}
+
+// Reaching a quiet spell's small window would say nothing about what the path can take.
+fn Pacer.end_round(edit self, sample: Sample) {
+  lift_at: ByteCount? = if @cycle.phase == :quiet { none } else { @phase_window() }
+  @ceiling.end_round(is_busy: not sample.is_limited, lift_at)
 }
 
 // Whether the sender could have sent into an empty path for a whole round trip, and didn't. Then it
@@ -267,9 +313,15 @@ fn Pacer.drain_target(self) -> i128 {
   if @cycle.phase == :quiet { @window() } else { @path_size() }
 }
 
-// The pace normally keeps the flight well under this. It's there to limit the queue when the path
-// slows down or stops, until the model catches up.
 fn Pacer.window(self) -> ByteCount {
+  window = @phase_window()
+  min(window, @ceiling.bytes else window)
+}
+
+// The window that the estimate and the phase call for. The pace normally keeps the flight well
+// under this. It's there to limit the queue when the path slows down or stops, until the model
+// catches up.
+fn Pacer.phase_window(self) -> ByteCount {
   // Room for two of the largest messages could hold a long queue of small ones.
   if @cycle.phase == :quiet {
     return quiet_window_messages * (@flight.mean_size() else @schedule.max_message_size)

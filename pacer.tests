@@ -40,8 +40,9 @@ test "the first round of acknowledgments gives a model" {
   }
 }
 
-test "a full window waits for an acknowledgment or a loss" {
+test "a full window waits for an acknowledgment, or a loss that isn't congestion" {
   var pacer = after_first_burst()
+  pacer.loss_tolerance = 25
   expect pacer.next_departure(time(50)) is none
   expect if each(true, false) { pacer.record_ack(3, time(50)) } else { pacer.record_loss(3) }
   expect pacer.next_departure(time(50)) == time(50)

@@ -86,11 +86,14 @@ fn Cycle.start(edit self, sample: Sample, rate: Rate) {
   }
 
   @flat_rounds += 1
-  if @flat_rounds >= flat_rounds_to_fill_path {
-    @has_filled_path = true
-    @baseline = rate
-    @enter(:draining)
-  }
+  if @flat_rounds >= flat_rounds_to_fill_path { @end_start(rate) }
+}
+
+// Concludes that the path is full at `rate`.
+pub fn Cycle.end_start(edit self, rate: Rate) {
+  @has_filled_path = true
+  @baseline = rate
+  @enter(:draining)
 }
 
 fn Cycle.speed_up(edit self, sample: Sample) {

@@ -1,9 +1,11 @@
 // Compares the pacer with a plain log of everything that was reported to it.
 
-import pacer { Pacer, Phase, Settings }
+import pacer { Pacer, Percent, Phase, Settings }
 import random
 
 const full_size = 256
+const ten_messages = 10 * full_size
+const max_rate = 1_000_000_000_000_000
 
 // A step's number picks one of the messages that have been sent, whether or not it's in flight.
 type Step =
@@ -22,6 +24,9 @@ type Sent {
   // How many acknowledgments had come when it left.
   acks_before: Int,
   was_quiet: Bool,
+  // The bytes in flight just after it left, and how many losses had been reported.
+  flight: Int,
+  losses_before: Int,
   is_in_flight: Bool = true,
 }
 
@@ -29,9 +34,11 @@ type Ack { id: Int, at: MonotonicTime }
 
 type Run {
   pacer: Pacer,
+  loss_tolerance: Percent,
   now: MonotonicTime,
   sent: List<Sent> = [],
   acks: List<Ack> = [],
+  lost_sizes: List<Int> = [],
   is_idle: Bool = false,
   sent_before_idle: Int = 0,
   sent_before_round: Int = 0,
@@ -39,19 +46,36 @@ type Run {
   has_round_ended: Bool = false,
   // The samples of each round in which the sender was busy, and of the lull that followed it.
   busy_rounds: List<List<Int>> = [[]],
+  // How far acknowledgments have run ahead of the rate, and the furthest in each busy round.
+  surplus: Int = 0,
+  bunches: List<Int> = [0],
+  has_bunch_round_ended: Bool = false,
   // The rate when it last grew by a quarter in the start, and the busy rounds since.
   grown_rate: Int = 0,
   flat_rounds: Int = 0,
+  was_start_cut_short: Bool = false,
+  ceiling: Int? = none,
+  growths_since_congestion: Int = 0,
+  is_round_congested: Bool = false,
   latest_departure: MonotonicTime = MonotonicTime.distant_past(),
 }
 
-fn Run.new() -> Run {
-  Run { pacer: Pacer(Settings { max_message_size: full_size }), now: Clock.monotonic() }
+fn Run.new(loss_tolerance: Percent) -> Run {
+  pacer = Pacer(Settings { max_message_size: full_size, loss_tolerance })
+  Run { pacer, loss_tolerance, now: Clock.monotonic() }
 }
 
 fn Run.round_trip(self) -> Duration { @pacer.model().round_trip else 100ms }
 
-fn Run.is_start_over(self) -> Bool { @flat_rounds == 3 }
+fn Run.is_start_over(self) -> Bool { @flat_rounds == 3 or @was_start_cut_short }
+
+fn Run.path_size(self) -> Int {
+  @pacer.model().delivery_rate * @round_trip().micros() / 1_000_000
+}
+
+fn Run.in_flight(self) -> Int {
+  @sent.filter(message => message.is_in_flight).sum(message => message.size)
+}
 
 fn Run.send(edit self, size: Int, at: MonotonicTime) {
   // Leaving the path empty for a round trip counts as saying that there was nothing to send.
@@ -63,14 +87,16 @@ fn Run.send(edit self, size: Int, at: MonotonicTime) {
 
   was_quiet = @pacer.model().phase == :quiet
   @pacer.record_send(@sent.size, size, at)
-  @sent.push(Sent { size, at, acks_before: @acks.size, was_quiet })
+  flight = @in_flight() + size
+  losses_before = @lost_sizes.size
+  @sent.push(Sent { size, at, acks_before: @acks.size, was_quiet, flight, losses_before })
   @is_idle = false
 }
 
 fn Run.ack(edit self, id: Int) {
-  before = @pacer.model().delivery_rate
+  before = @pacer.model()
   longest_round = max(4 * @round_trip(), 200ms)
-  was_starting = @pacer.model().phase == :starting
+  was_starting = before.phase == :starting
   message = @sent[id]
   expect @pacer.record_ack(id, @now) == message.is_in_flight
   if not message.is_in_flight { return }
@@ -82,6 +108,7 @@ fn Run.ack(edit self, id: Int) {
     @sent_before_round = @sent.size
     @round_began = @now
     @has_round_ended = true
+    @has_bunch_round_ended = true
   }
 
   if @sample(id) is some(rate) {
@@ -96,9 +123,13 @@ fn Run.ack(edit self, id: Int) {
   model = @pacer.model()
   recent = @acks.filter(ack => ack.at >= @now - 10s)
   expect model.round_trip == recent.map(ack => ack.at - @sent[ack.id].at).min()
-  if @is_idle { expect model.delivery_rate >= before }
-  if model.delivery_rate > before { expect model.delivery_rate == @sample(id) }
+  if @is_idle { expect model.delivery_rate >= before.delivery_rate }
+  if model.delivery_rate > before.delivery_rate { expect model.delivery_rate == @sample(id) }
   expect model.delivery_rate == (@busy_rounds.last_items(10).flat_map(rates => rates).max() else 0)
+
+  // The phase and the round trip haven't yet changed when a bunch is measured.
+  pace = @pace_without_floor(before.phase, before.round_trip else 100ms)
+  @measure_bunch(id, max(model.delivery_rate, pace))
 
   if was_starting and ends_round and @was_busy(id) and @sample(id) is not none {
     @flat_rounds += 1
@@ -108,7 +139,42 @@ fn Run.ack(edit self, id: Int) {
     }
   }
 
-  expect model.phase == :quiet or (model.phase != :starting) == @is_start_over()
+  if ends_round {
+    if @was_busy(id) and not @is_round_congested { @grow_ceiling() }
+    @is_round_congested = false
+  }
+}
+
+fn Run.measure_bunch(edit self, id: Int, rate: Int) {
+  gap = if @acks.size == 1 { 0s } else { @now - @acks[@acks.size - 2].at }
+  ahead = Int(max(min(@surplus - i128(rate) * gap.micros() / 1_000_000, rate / 5), 0))
+  @surplus = ahead + @sent[id].size
+  if @has_bunch_round_ended and @was_busy(id) {
+    @bunches.push(0)
+    @has_bunch_round_ended = false
+  }
+
+  @bunches[@bunches.size - 1] = max(@bunches[@bunches.size - 1], ahead)
+}
+
+fn Run.largest_bunch(self) -> Int { @bunches.last_items(10).max() else 0 }
+
+fn Run.grow_ceiling(edit self) {
+  ceiling = @ceiling else return
+  grown = ceiling + full_size * Int(2).pow(@growths_since_congestion)
+  @growths_since_congestion += 1
+  is_lifted = @pacer.model().phase != :quiet and grown >= @window_without_ceiling()
+  @ceiling = if is_lifted { none } else { grown }
+}
+
+fn Run.congest(edit self, proposal: Int, ends_start: Bool) {
+  @ceiling = max(min(@ceiling else proposal, proposal), 4 * full_size)
+  @growths_since_congestion = 0
+  @is_round_congested = true
+  if ends_start and @path_size() >= 4 * full_size {
+    @was_start_cut_short = true
+    expect @pacer.model().phase == :draining
+  }
 }
 
 // The newest message that had been acknowledged when this one left, or else the first.
@@ -140,8 +206,19 @@ fn Run.sample(self, id: Int) -> Int? {
 }
 
 fn Run.lose(edit self, id: Int) {
-  expect @pacer.record_loss(id) == @sent[id].is_in_flight
+  was_starting = @pacer.model().phase == :starting
+  message = @sent[id]
+  expect @pacer.record_loss(id) == message.is_in_flight
+  if not message.is_in_flight { return }
   @sent[id].is_in_flight = false
+  @lost_sizes.push(message.size)
+
+  toll = @lost_sizes[message.losses_before..].sum()
+  if @loss_tolerance == 100 or toll * 100 <= message.flight * @loss_tolerance { return }
+  is_heavy = toll >= 4 * full_size
+  var proposal = max(@path_size(), message.flight - toll)
+  if is_heavy and toll * 2 > message.flight { proposal = message.flight - toll }
+  @congest(proposal, ends_start: was_starting and is_heavy)
 }
 
 fn Run.step(edit self, step: Step) {
@@ -162,8 +239,9 @@ fn Run.step(edit self, step: Step) {
 }
 
 fn Run.check(edit self) {
-  in_flight = @sent.filter(message => message.is_in_flight).sum(message => message.size)
-  expect @pacer.model().in_flight == in_flight
+  expect @pacer.model().in_flight == @in_flight() and @pacer.model().ceiling == @ceiling
+  phase = @pacer.model().phase
+  expect phase == :quiet or (phase != :starting) == @is_start_over()
   if @pacer.next_departure(@now) is some(departure) {
     expect departure >= @latest_departure
     @latest_departure = departure
@@ -180,34 +258,45 @@ table percent_of_rate(phase: Phase) -> Int {
   :quiet       => 50
 }
 
-// These follow README.md and NOTES.md. The largest bunch isn't shown, so it's read off the window.
+// These follow README.md and NOTES.md.
 fn Run.check_window_and_pace(self) {
   model = @pacer.model()
-  ten_messages = 10 * full_size
-  path = model.delivery_rate * @round_trip().micros() / 1_000_000
-  bunch = (model.window - ten_messages) / 2 - path
+  window = @window_without_ceiling()
+  expect model.window == min(window, @ceiling else window)
   if model.phase == :quiet {
-    count = @sent.count(message => message.is_in_flight)
-    expect model.window == 2 * (if count == 0 { full_size } else { model.in_flight / count })
-    expect (@pacer.next_departure(@now) is none) == (count >= 2)
-  } else if model.round_trip is none {
-    expect model.window == ten_messages
-  } else {
-    expect bunch >= 0 and model.window == 2 * (path + bunch) + ten_messages
+    expect (@pacer.next_departure(@now) is none) == (@count_in_flight() >= 2)
   }
 
-  var rate = model.delivery_rate
+  expect model.pacing_rate == max(@pace_without_floor(model.phase, @round_trip()), @pace_floor())
+}
+
+fn Run.count_in_flight(self) -> Int { @sent.count(message => message.is_in_flight) }
+
+fn Run.window_without_ceiling(self) -> Int {
+  model = @pacer.model()
+  if model.phase == :quiet {
+    count = @count_in_flight()
+    return 2 * (if count == 0 { full_size } else { model.in_flight / count })
+  }
+
+  if model.round_trip is none { return ten_messages }
+  2 * (@path_size() + @largest_bunch()) + ten_messages
+}
+
+fn Run.pace_without_floor(self, phase: Phase, round_trip: Duration) -> Int {
+  var rate = @pacer.model().delivery_rate
+  path = rate * round_trip.micros() / 1_000_000
+  bunch = @largest_bunch()
   if not @is_start_over() {
-    if @round_trip() == 0s { return }
-    rate = max(rate, ten_messages * 1_000_000 / @round_trip().micros())
+    least = if round_trip == 0s { max_rate } else { ten_messages * 1_000_000 / round_trip.micros() }
+    rate = max(rate, least)
   }
 
-  if model.phase is :draining | :cruising and bunch > 0 and model.in_flight > path + bunch {
+  if phase is :draining | :cruising and bunch > 0 and @in_flight() > path + bunch {
     rate -= min(rate * bunch / (path + bunch), rate / 8)
   }
 
-  pace = max((rate * percent_of_rate(model.phase)).ceil_div(100), 1)
-  expect model.pacing_rate == max(pace, @pace_floor())
+  (rate * percent_of_rate(phase)).ceil_div(100).clamp(1, max_rate)
 }
 
 // The last acknowledged message's size over its round trip, leaving out any that took no time.
@@ -218,8 +307,8 @@ fn Run.pace_floor(self) -> Int {
 }
 
 // The steps are repeated, so that even a short list lasts for many rounds.
-test "the model agrees with the log, whatever is reported" (steps: List<Step>) {
-  var run = Run()
+test "the model agrees with the log, whatever is reported" (steps: List<Step>, tolerance: Percent) {
+  var run = Run(tolerance)
   for n in 0..min(steps.size * 15, max(steps.size, 200)) {
     run.step(steps[n % steps.size])
     run.check()
@@ -227,11 +316,13 @@ test "the model agrees with the log, whatever is reported" (steps: List<Step>) {
 }
 
 // Generated steps seldom keep a sender busy for ten rounds. This one sends in bursts, and has its
-// messages acknowledged in bunches and a little out of order.
+// messages acknowledged in bunches and a little out of order. Most runs have a spell of heavy loss.
 test "the model agrees with the log over a long, busy run" (seed: u32) {
-  var run = Run(), rng = random.new(seed), answered = 0
+  var rng = random.new(seed), answered = 0
+  var run = Run(rng.choice([0, 5, 30, 100]) else panic("there are choices"))
+  lossy_from = rng.below(200)
   longest_wait = rng.choice([5, 30, 150]) else panic("there are choices")
-  for _ in 0..150 {
+  for turn in 0..150 {
     for _ in 0..rng.below(4) { run.send(rng.between(1, full_size), run.now) }
     if rng.chance(0.02) { run.step(:idle) }
     run.now += rng.below(if rng.chance(0.03) { 600 } else { longest_wait }) * 5ms
@@ -239,8 +330,9 @@ test "the model agrees with the log over a long, busy run" (seed: u32) {
     var bunch = List.filled_by(min(rng.below(5), run.sent.size - answered), n => answered + n)
     answered += bunch.size
     rng.shuffle(edit bunch)
+    loss_chance = if lossy_from <= turn < lossy_from + 15 { 0.8 } else { 0.05 }
     for id in bunch {
-      if rng.chance(0.05) { run.lose(id) } else { run.ack(id) }
+      if rng.chance(loss_chance) { run.lose(id) } else { run.ack(id) }
       run.check()
     }
   }
