@@ -155,7 +155,14 @@ pub fn Pacer.record_send(edit self, id: Int, size: Int, at: MonotonicTime) fails
 
 // Reports that a message's acknowledgment arrived at `at`. If one covers several messages, report
 // each. Returns false, and changes nothing, if the message isn't in flight.
-pub fn Pacer.record_ack(edit self, id: Int, at: MonotonicTime) -> ignorable Bool fails Refusal {
+//
+// `is_marked` says that a router put a congestion mark (ECN) on the message.
+pub fn Pacer.record_ack(
+  edit self,
+  id: Int,
+  at: MonotonicTime,
+  is_marked: Bool = false,
+) -> ignorable Bool fails Refusal {
   claim match (old self).flight.sent_at(id) {
     some(sent_at) => fails == (at < sent_at or at < old @flight.last_ack)
     none => succeeds
@@ -176,6 +183,9 @@ pub fn Pacer.record_ack(edit self, id: Int, at: MonotonicTime) -> ignorable Bool
 
   sample = @flight.acknowledge(id, at, @longest_round()) else panic("the message was found above")
   @learn(sample)
+
+  // A mark belongs to the round that its acknowledgment ends, so it comes first.
+  if is_marked and not @is_start_burst(sample) { @back_off_at_mark() }
   if sample.ends_round { @end_round(sample) }
   true
 }
@@ -246,6 +256,18 @@ fn Pacer.back_off_at_loss(edit self, loss: Loss) {
   is_mostly_lost = is_heavy and loss.toll > carried
   @ceiling.lower(if is_mostly_lost { carried } else { max(carried, @path_size()) })
   if is_heavy { @cut_start_short() }
+}
+
+// The start's own bursts draw marks long before the path is full. A queue that stands shows in the
+// round trip too.
+fn Pacer.is_start_burst(self, sample: Sample) -> Bool {
+  @cycle.phase == :starting
+    and 2 * (sample.acked_at - sample.sent_at).micros() <= 3 * @round_trip().micros()
+}
+
+fn Pacer.back_off_at_mark(edit self) {
+  @ceiling.lower(@path_size())
+  @cut_start_short()
 }
 
 // If the start ended with hardly any estimate, it would take tens of rounds to find the rate.

@@ -78,7 +78,7 @@ test "a report that can't be right is refused, and changes nothing" {
   expect pacer.record_send(11, each(-1, 0, 1001), time(60)) fails :bad_size
   expect pacer.record_send(each(0, 10), 1000, time(60)) fails :id_out_of_order
   expect pacer.record_send(11, 1000, time(59)) fails :time_out_of_order
-  expect pacer.record_ack(1, time(49)) fails :time_out_of_order
+  expect pacer.record_ack(1, time(49), is_marked: each(false, true)) fails :time_out_of_order
   expect pacer.record_ack(10, time(59)) fails :time_out_of_order
   expect pacer == before
 }
@@ -89,7 +89,8 @@ test "a report of a message that isn't in flight is ignored" {
   pacer.record_loss(1)
   before = pacer
   id = each(-1, 0, 1, 10)
-  expect not pacer.record_ack(id, time(60)) and not pacer.record_loss(id)
+  expect not pacer.record_ack(id, time(160), is_marked: each(false, true))
+  expect not pacer.record_loss(id)
   expect pacer == before
 }
 

@@ -106,3 +106,44 @@ test "the ceiling grows in a quiet spell, but is only lifted after it" {
   pacer.record_ack(9, time(11_002))
   expect pacer.model().ceiling is none
 }
+
+test "a mark ends the start only if its round trip is over one and a half of the model's" {
+  var pacer = Pacer(Settings { loss_tolerance: each(5, 100) })
+  for id in 1..=10 { pacer.record_send(id, 1500, time(0)) }
+  for id in 1..=9 { pacer.record_ack(id, time(100)) }
+  is_late = each(false, true)
+  expect pacer.record_ack(10, time(if is_late { 151 } else { 150 }), is_marked: true)
+
+  model = pacer.model()
+  expect model.delivery_rate == 135_000 and model.in_flight == 0
+  if is_late {
+    expect model.ceiling == 13_500 and model.window == 13_500 and model.phase == :draining
+  } else {
+    expect model.ceiling is none and model.phase == :starting
+  }
+}
+
+// Sends a message at `ms`, and has it acknowledged 100 ms later. Returns the ceiling.
+fn lone_round(edit pacer: Pacer, ms: Int, is_marked: Bool = false) -> Int? {
+  pacer.record_send(ms, 1500, time(ms))
+  pacer.record_ack(ms, time(ms + 100), is_marked)
+  pacer.model().ceiling
+}
+
+// The sixth round ends the start, and the mark on its acknowledgment comes after that.
+test "after the start any mark is congestion, and belongs to the round that it ends" {
+  var pacer = Pacer()
+  for ms in 0..500 by 100 { expect lone_round(edit pacer, ms, is_marked: true) is none }
+  expect lone_round(edit pacer, 500, is_marked: true) == 6000
+  expect lone_round(edit pacer, 600) == 7500
+  expect lone_round(edit pacer, 700, is_marked: true) == 6000
+  expect lone_round(edit pacer, 800) == 7500
+}
+
+test "a mark that isn't congestion doesn't keep the ceiling from growing" {
+  var pacer = Pacer()
+  pacer.record_send(-1, 1500, time(0))
+  pacer.record_loss(-1)
+  expect lone_round(edit pacer, 0) == 6000
+  expect lone_round(edit pacer, 100, is_marked: true) == 7500
+}

@@ -12,6 +12,7 @@ type Step =
   | send(u8)
   | report_send_late(u8)
   | ack(u8)
+  | marked_ack(u8)
   | ack_all
   | loss(u8)
   | idle
@@ -93,12 +94,12 @@ fn Run.send(edit self, size: Int, at: MonotonicTime) {
   @is_idle = false
 }
 
-fn Run.ack(edit self, id: Int) {
+fn Run.ack(edit self, id: Int, is_marked: Bool = false) {
   before = @pacer.model()
   longest_round = max(4 * @round_trip(), 200ms)
   was_starting = before.phase == :starting
   message = @sent[id]
-  expect @pacer.record_ack(id, @now) == message.is_in_flight
+  expect @pacer.record_ack(id, @now, is_marked) == message.is_in_flight
   if not message.is_in_flight { return }
   @sent[id].is_in_flight = false
   @acks.push(Ack { id, at: @now })
@@ -137,6 +138,13 @@ fn Run.ack(edit self, id: Int) {
       @grown_rate = model.delivery_rate
       @flat_rounds = 0
     }
+  }
+
+  // A quiet spell begins after the start's round is counted, and a mark comes after both.
+  is_quiet = model.phase == :quiet
+  is_starting = not is_quiet and not @is_start_over()
+  if is_marked and (not is_starting or (@now - message.at) * 2 > @round_trip() * 3) {
+    @congest(@path_size(), ends_start: is_starting)
   }
 
   if ends_round {
@@ -226,6 +234,7 @@ fn Run.step(edit self, step: Step) {
     :send(extra) => @send(1 + Int(extra), @now)
     :report_send_late(ms) => @send(full_size, max(@now - Int(ms) * 1ms, @sent.last()?.at else @now))
     :ack(pick) => if @sent.size > 0 { @ack(Int(pick) % @sent.size) }
+    :marked_ack(pick) => if @sent.size > 0 { @ack(Int(pick) % @sent.size, is_marked: true) }
     :ack_all => for id in 0..@sent.size { @ack(id) }
     :loss(pick) => if @sent.size > 0 { @lose(Int(pick) % @sent.size) }
     :idle => {
@@ -320,6 +329,7 @@ test "the model agrees with the log, whatever is reported" (steps: List<Step>, t
 test "the model agrees with the log over a long, busy run" (seed: u32) {
   var rng = random.new(seed), answered = 0
   var run = Run(rng.choice([0, 5, 30, 100]) else panic("there are choices"))
+  mark_chance = rng.choice([0.0, 0.02, 0.3]) else panic("there are choices")
   lossy_from = rng.below(200)
   longest_wait = rng.choice([5, 30, 150]) else panic("there are choices")
   for turn in 0..150 {
@@ -332,7 +342,7 @@ test "the model agrees with the log over a long, busy run" (seed: u32) {
     rng.shuffle(edit bunch)
     loss_chance = if lossy_from <= turn < lossy_from + 15 { 0.8 } else { 0.05 }
     for id in bunch {
-      if rng.chance(loss_chance) { run.lose(id) } else { run.ack(id) }
+      if rng.chance(loss_chance) { run.lose(id) } else { run.ack(id, rng.chance(mark_chance)) }
       run.check()
     }
   }
@@ -344,9 +354,13 @@ test "the largest messages, ids and times are all handled" {
   var pacer =
     Pacer(Settings { max_message_size: size, burst_messages: each(1, 1 << 24), initial_round_trip })
   first = MonotonicTime.distant_past()
+  is_marked = each(false, true)
   last = each(first, first + 1us, MonotonicTime.distant_future())
   for id in 0..3000 { pacer.record_send(Int.min_value() + id, size, first) }
-  for id in 0..3000 { expect pacer.record_ack(Int.min_value() + id, last) }
+  for id in 0..3000 {
+    expect pacer.record_ack(Int.min_value() + id, last, is_marked)
+  }
+
   pacer.record_send(Int.max_value(), size, last)
   expect pacer.model().round_trip == last - first and pacer.model().in_flight == size
   expect pacer.next_departure(first) is some(departure) and departure >= last
