@@ -10,6 +10,8 @@ pub data Link {
   delay: Duration,
   // A message that would have to queue for longer is dropped.
   max_queue: Duration = 1h,
+  // A message that has to queue for longer is marked.
+  mark_queue: Duration? = none,
   // Acknowledgments are held, and released together this often.
   ack_interval: Duration = 1us,
   // Each acknowledgment is late by a random time of up to this. They still come in order.
@@ -23,12 +25,16 @@ pub data Link {
 pub data Report {
   // What was acknowledged, out of what the link could have carried.
   percent_used: Int,
+  // Of the messages that were acknowledged or lost.
+  percent_lost: Int,
   mean_queue: Duration,
   longest_queue: Duration,
 }
 
 // What the sender will learn about a message, and when.
-type Reply { id: Int, size: Int, at: MonotonicTime, is_lost: Bool }
+type Reply { id: Int, size: Int, at: MonotonicTime, is_lost: Bool, is_marked: Bool }
+
+type ReplyCounts { all: Int = 0, lost: Int = 0, acked_bytes: Int = 0 }
 
 pub type Transfer {
   pub link: Link,
@@ -55,10 +61,10 @@ pub fn Transfer.new(link: Link, settings: Settings = Settings {}, seed: Int = 0)
 pub fn Transfer.run(edit self, length: Duration, messages: Int? = none) -> Report {
   end = @now + length
   first_id = @next_id
-  var acked = 0, queued = 0, total_queue = 0s, longest_queue = 0s
+  var replies = ReplyCounts {}, queued = 0, total_queue = 0s, longest_queue = 0s
 
   while @now < end {
-    acked += @take_replies()
+    @take_replies(edit replies)
     var wake = min(end, @replies.first()?.at else end)
 
     if @next_id - first_id == messages {
@@ -76,26 +82,25 @@ pub fn Transfer.run(edit self, length: Duration, messages: Int? = none) -> Repor
   }
 
   Report {
-    percent_used: acked * 100_000 / (@link.rate * length.ms()),
+    percent_used: replies.acked_bytes * 100_000 / (@link.rate * length.ms()),
+    percent_lost: if replies.all == 0 { 0 } else { replies.lost * 100 / replies.all },
     mean_queue: if queued == 0 { 0s } else { total_queue / queued },
     longest_queue,
   }
 }
 
-// Returns how many bytes were acknowledged.
-fn Transfer.take_replies(edit self) -> Int {
-  var acked = 0
+fn Transfer.take_replies(edit self, edit counts: ReplyCounts) {
   while @replies.first() is some(reply) and reply.at <= @now {
+    counts.all += 1
     if reply.is_lost {
       @pacer.record_loss(reply.id)
-    } else if @pacer.record_ack(reply.id, @now) {
-      acked += reply.size
+      counts.lost += 1
+    } else if @pacer.record_ack(reply.id, @now, reply.is_marked) {
+      counts.acked_bytes += reply.size
     }
 
     @replies.pop_front()
   }
-
-  acked
 }
 
 // Returns how long the message will queue, or none if it will be lost.
@@ -115,8 +120,9 @@ fn Transfer.send(edit self) -> Duration? {
   is_lost = is_dropped
     or (@link.loss_interval is some(interval) and (id + 1) % interval == 0)
     or (@link.loss_percent is some(percent) and @rng.below(100) < percent)
+  is_marked = @link.mark_queue is some(longest) and queue > longest
   jitter = @rng.between(0, @link.ack_jitter.micros()) * 1us
   back = (@free_at.ceil_div(1000) * 1us + @link.delay + jitter).round_up(@link.ack_interval)
-  @replies.push_back(Reply { id, size, at: @start + back, is_lost })
+  @replies.push_back(Reply { id, size, at: @start + back, is_lost, is_marked })
   if is_lost { none } else { queue }
 }

@@ -275,3 +275,32 @@ test "it keeps up with a path whose round trip takes seconds" {
     transfer.link.rate *= 2
   }
 }
+
+// The buffer has 10 kB at either rate.
+test "it loses little when a path with a small buffer gets far slower" {
+  var transfer = Transfer(Link { ..broadband, max_queue: 8ms })
+  _ = transfer.run(5s)
+  transfer.link = Link { ..broadband, rate: 125_000, max_queue: 80ms }
+  expect transfer.run(5s).percent_lost < 25
+}
+
+// The buffer has 20 kB, and a batch has 90.
+test "a sender of batches stops overflowing a small buffer" {
+  var transfer = Transfer(Link { ..broadband, max_queue: 16ms })
+  for _ in 0..5 { _ = transfer.run(1s, messages: 60) }
+  for _ in 5..30 { expect transfer.run(1s, messages: 60).percent_lost < 2 }
+}
+
+test "it fills a long path that marks" {
+  var transfer = Transfer(Link { ..broadband, delay: 600ms, mark_queue: 5ms })
+  _ = transfer.run(10s)
+  expect transfer.run(20s).percent_used >= 80
+}
+
+test "it keeps most of a path whose random loss is within the tolerance" {
+  (loss_percent, loss_tolerance, least_used) = each((1, 5, 95), (5, 5, 88), (15, 30, 70))
+  link = Link { ..broadband, loss_percent }
+  var transfer = Transfer(link, Settings { loss_tolerance }, seed: each(0..3))
+  _ = transfer.run(5s)
+  expect transfer.run(25s).percent_used >= least_used
+}

@@ -5,75 +5,115 @@ import random
 
 const message_size = 1500
 
-type Ack { at: MonotonicTime, id: Int, sender: Int }
+// A loss is reported when its acknowledgment would have come.
+type Reply { at: MonotonicTime, id: Int, sender: Int, is_lost: Bool, is_marked: Bool }
 
-fn is_earlier(a: Ack, b: Ack) -> Bool { (a.at, a.id) < (b.at, b.id) }
+fn is_earlier(a: Reply, b: Reply) -> Bool { (a.at, a.id) < (b.at, b.id) }
 
-type Outcome { percents_used: List<Int>, mean_queue: Duration }
+type Outcome {
+  percents_used: List<Int>,
+  total_percent_used: Int,
+  percent_lost: Int,
+  mean_queue: Duration,
+}
 
 type Trial {
   rate: Int,
   delay: Duration,
   senders: Int = 1,
+  // How far apart the senders begin.
+  stagger: Duration = 1.3s,
+  // A message that would have to queue for longer is dropped.
+  max_queue: Duration = 1h,
+  // A message that has to queue for longer is marked.
+  mark_queue: Duration = 1h,
   // Each acknowledgment is late by a random time of up to this.
   ack_jitter: Duration = 0s,
 }
 
-// The senders begin 1.3 seconds apart. They get `length` to settle, and are measured for as long.
-fn Trial.run(self, length: Duration, seed: Int = 0) -> Outcome {
+// The senders get until `from` to settle, and are measured from then until `to`.
+fn Trial.run(self, from: Duration, to: Duration, seed: Int = 0) -> Outcome {
   start = Clock.monotonic()
-  end = start + 2 * length
-  var pacers = List.filled(@senders, Pacer()), acks = Heap<Ack>(), rng = random.new(seed)
+  end = start + to
+  var pacers = List.filled(@senders, Pacer()), replies = Heap<Reply>(), rng = random.new(seed)
   var now = start, free_at = start, id = 0
-  var sent = List.filled(@senders, 0), total_queue = 0s
+  var carried = List.filled(@senders, 0), lost = 0, total_queue = 0s
 
   while now < end {
-    while acks.peek() is some(ack) and ack.at <= now {
-      expect pacers[ack.sender].record_ack(ack.id, now)
-      _ = acks.pop(is_earlier)
+    while replies.peek() is some(reply) and reply.at <= now {
+      edit pacer = pacers[reply.sender]
+      if reply.is_lost {
+        expect pacer.record_loss(reply.id)
+      } else {
+        expect pacer.record_ack(reply.id, now, reply.is_marked)
+      }
+
+      _ = replies.pop(is_earlier)
     }
 
     var wake = end
     for sender in 0..@senders {
-      departure = pacers[sender].next_departure(max(now, start + sender * 1.3s)) else continue
+      departure = pacers[sender].next_departure(max(now, start + sender * @stagger)) else continue
       wake = min(wake, departure)
       if departure > now { continue }
 
       id += 1
       pacers[sender].record_send(id, message_size, now)
-      if now >= start + length {
-        sent[sender] += 1
-        total_queue += max(free_at - now, 0s)
+      queue = max(free_at - now, 0s)
+      is_lost = queue > @max_queue
+      if now >= start + from {
+        if is_lost {
+          lost += 1
+        } else {
+          carried[sender] += 1
+          total_queue += queue
+        }
       }
 
-      free_at = max(free_at, now) + message_size * 1s / @rate
+      if not is_lost { free_at = now + queue + message_size * 1s / @rate }
       at = free_at + @delay + rng.between(0, @ack_jitter.micros()) * 1us
-      acks.push(Ack { at, id, sender }, is_earlier)
+      replies.push(Reply { at, id, sender, is_lost, is_marked: queue > @mark_queue }, is_earlier)
     }
 
-    now = min(wake, acks.peek()?.at else end)
+    now = min(wake, replies.peek()?.at else end)
   }
 
+  capacity = @rate * (to - from).ms() / 1000
   Outcome {
-    percents_used: sent.map(count => count * message_size * 100_000 / (@rate * length.ms())),
-    mean_queue: total_queue / sent.sum(),
+    percents_used: carried.map(count => count * message_size * 100 / capacity),
+    total_percent_used: carried.sum() * message_size * 100 / capacity,
+    percent_lost: lost * 100 / (lost + carried.sum()),
+    mean_queue: total_queue / carried.sum(),
   }
 }
 
 test "it fills a path that reorders acknowledgments, with little queue" {
   (rate, ack_jitter, least_used, most_queue) =
     each((1_250_000, 5ms, 97, 7ms), (1_250_000, 20ms, 93, 7ms), (12_500_000, 20ms, 90, 3ms))
-  outcome = Trial { rate, delay: 40ms, ack_jitter }.run(10s, seed: each(0..3))
+  outcome = Trial { rate, delay: 40ms, ack_jitter }.run(10s, 20s, seed: each(0..3))
   expect outcome.percents_used[0] >= least_used
   expect outcome.mean_queue <= most_queue
 }
 
-// These queues are longer than one sender's. NOTES.md asks whether that will do.
+// These queues are longer than one sender's, since the path neither drops nor marks.
 test "senders that share a path fill it, and each gets over half of an even share" {
   (senders, rate, delay, most_queue) =
     each((2, 5_000_000, 100ms, 20ms), (2, 1_250_000, 40ms, 50ms), (4, 1_250_000, 40ms, 85ms))
-  outcome = Trial { rate, delay, senders }.run(100s)
+  outcome = Trial { rate, delay, senders }.run(100s, 200s)
   expect outcome.percents_used.sum() >= 94
   expect outcome.percents_used.all(percent => percent * senders > 50)
   expect outcome.mean_queue <= most_queue
+}
+
+// The buffer has 25 kB.
+test "senders that share a small buffer lose little, and each gets its share" {
+  trial = Trial { rate: 1_250_000, delay: 40ms, senders: 4, stagger: 1s, max_queue: 20ms }
+  outcome = trial.run(20s, 60s)
+  expect outcome.percent_lost < 8 and outcome.total_percent_used >= 95
+  expect outcome.percents_used.all(percent => percent >= 18)
+}
+
+test "ten senders keep the queue short on a path that marks" {
+  outcome = Trial { rate: 1_250_000, delay: 40ms, senders: 10, mark_queue: 5ms }.run(30s, 50s)
+  expect outcome.total_percent_used >= 95 and outcome.mean_queue < 20ms
 }
