@@ -31,3 +31,18 @@ test "a path that answers within a tick never keeps the sender waiting for two" 
     }
   }
 }
+
+// The path's size is 0 by this clock, so congestion takes the ceiling as low as it goes.
+test "rounds that are too short to time still lift the ceiling" {
+  var pacer = Pacer()
+  now = Clock.monotonic()
+  pacer.record_send(0, 1500, now)
+  pacer.record_loss(0)
+  expect pacer.model().ceiling == 6000
+  for id in 1..=5 {
+    pacer.record_send(id, 1500, now)
+    pacer.record_ack(id, now)
+  }
+
+  expect pacer.model().ceiling is none
+}

@@ -304,3 +304,18 @@ test "it keeps most of a path whose random loss is within the tolerance" {
   _ = transfer.run(5s)
   expect transfer.run(25s).percent_used >= least_used
 }
+
+// A transfer may begin in the congestion, and the paths hold from about two messages to a hundred.
+test "it fills a path within 20 round trips of its marks ending" (seed: u32) {
+  var rng = random.new(seed)
+  link = Link { rate: 1500 * rng.between(100, 1000), delay: rng.between(10, 100) * 1ms }
+  var transfer = Transfer(link)
+  before_marks = rng.below(1 << rng.below(13)) * 1ms
+  if before_marks > 0s { _ = transfer.run(before_marks) }
+  transfer.link.mark_queue = -1us  // Every message is marked.
+  _ = transfer.run(rng.between(1, 1 << rng.below(7)) * 1s)
+  expect transfer.pacer.model().ceiling is not none or transfer.pacer.model().phase == :starting
+  transfer.link = link
+  _ = transfer.run(20 * (link.delay + 1500s / link.rate))
+  expect transfer.run(10s).percent_used >= 90
+}
