@@ -6,17 +6,17 @@ import ./core/rates { ByteCount, MessageSize, Pace, Rate, max_rate, micros_per_s
 import ./core/round_trips { lowest_is }
 import ./pacer { Pacer, Settings }
 
-// Any report at all, including one that's refused.
-pub type Event = send(Int, Int, MonotonicTime) | ack(Int, MonotonicTime) | loss(Int) | idle
+// Any report at all, including one that's refused. An acknowledgment says whether it's marked.
+pub type Event = send(Int, Int, MonotonicTime) | ack(Int, MonotonicTime, Bool) | loss(Int) | idle
 
 // Returns false if the report was refused.
 pub fn report(edit pacer: Pacer, event: Event) -> Bool {
   claim if event is not :send(_, _, _) { pacer.bucket() == (old pacer).bucket() }
-  claim if event is not :ack(_, _) { pacer.rate() == (old pacer).rate() }
+  claim if event is not :ack(_, _, _) { pacer.rate() == (old pacer).rate() }
 
   match event {
     :send(id, size, at) => pacer.record_send(id, size, at) catch _ { return false }
-    :ack(id, at) => _ = pacer.record_ack(id, at) catch _ { return false }
+    :ack(id, at, is_marked) => _ = pacer.record_ack(id, at, is_marked) catch _ { return false }
     :loss(id) => pacer.record_loss(id)
     :idle => pacer.record_idle()
   }
@@ -144,8 +144,8 @@ pub fn pace_is_never_under_floor(settings: Settings, events: [Event]) -> Bool {
         sent_at[id] = at
         sizes[id] = size
       }
-      :ack(id, at) => {
-        was_in_flight = pacer.record_ack(id, at) catch _ { continue }
+      :ack(id, at, is_marked) => {
+        was_in_flight = pacer.record_ack(id, at, is_marked) catch _ { continue }
         if not was_in_flight { continue }
         sent = sent_at.get(id) else return false
         size = sizes.get(id) else return false
@@ -167,6 +167,7 @@ pub data Trip {
   sent_at: MonotonicTime,
   meanwhile: List<Event>,
   acked_at: MonotonicTime,
+  is_marked: Bool = false,
 }
 
 // Returns false if the send or the acknowledgment was refused or ignored.
@@ -190,7 +191,7 @@ fn report_trip(edit pacer: Pacer, trip: Trip) -> Bool {
     _ = report(edit pacer, event)
   }
 
-  pacer.record_ack(trip.id, trip.acked_at) catch _ { false }
+  pacer.record_ack(trip.id, trip.acked_at, trip.is_marked) catch _ { false }
 }
 
 // A path that answers never looks hung. Whatever was lost before, once a message has been
@@ -311,7 +312,7 @@ pub fn rate_when_sent_in_bursts(
         last_send = at
         sent_at[id] = at
       }
-      :ack(id, at) => {
+      :ack(id, at, _) => {
         if sent_at.get(id) is some(sent) and at - sent < round_trip { continue }
         _ = report(edit pacer, event)
       }
@@ -331,6 +332,7 @@ pub fn idleness_never_lowers_rate(
   events: [Event],
   id: Int,
   at: MonotonicTime,
+  is_marked: Bool,
 ) -> Bool {
   claim result
 
@@ -344,7 +346,7 @@ pub fn idleness_never_lowers_rate(
     invariant every last: Int { flight.is_limited_through(last) }
     invariant pacer.rate() >= rate
 
-    if event is :ack(acked, _) and first_new_id is some(first) and acked >= first { continue }
+    if event is :ack(acked, _, _) and first_new_id is some(first) and acked >= first { continue }
     if report(edit pacer, event) and event is :send(sent, _, _) and first_new_id is none {
       first_new_id = sent
     }
@@ -360,7 +362,7 @@ pub fn idleness_never_lowers_rate(
   }
 
   before = pacer.model().delivery_rate
-  _ = report(edit pacer, :ack(id, at))
+  _ = report(edit pacer, :ack(id, at, is_marked))
   pacer.model().delivery_rate >= before
 }
 
@@ -397,9 +399,9 @@ pub fn round_trip_is_lowest_recent(
 
     match event {
       :send(id, _, at) => if report(edit pacer, event) { sent_at[id] = at }
-      :ack(id, at) => {
+      :ack(id, at, is_marked) => {
         if at > end { continue }
-        was_in_flight = pacer.record_ack(id, at) catch _ { continue }
+        was_in_flight = pacer.record_ack(id, at, is_marked) catch _ { continue }
         if not was_in_flight or at < since { continue }
         sent = sent_at.get(id) else return false
         lowest = min(lowest else at - sent, at - sent)
@@ -451,7 +453,7 @@ pub fn reports_agree_with_record(
           last_send = at
         }
       }
-      :ack(id, at) => {
+      :ack(id, at, _) => {
         is_right = in_flight.get(id) is not some(sent) or (at >= sent and at >= last_ack)
         if report(edit pacer, event) != is_right { return false }
         if is_right and in_flight.swap_remove(id) is not none { last_ack = at }

@@ -9,21 +9,25 @@ const settings = Settings { max_message_size: 1000 }
 test "a burst on top of a steady rate is rated close to the bound" {
   var events = List<Event>()
   for id in 0..20 { events.push(:send(id, 1000, time(max(id - 9, 0) * 10))) }
-  events.push(:ack(0, time(100)))
+  events.push(:ack(0, time(100), false))
   events.push(:send(20, 1000, time(110)))
-  for id in 1..=20 { events.push(:ack(id, time(210))) }
+  for id in 1..=20 { events.push(:ack(id, time(210), false)) }
   expect rate_when_sent_in_bursts(settings, 100_000, 10_000, 100ms, time(0), events) == 181_818
 }
 
 test "an evenly paced sender is rated at exactly its limit" {
   var events = List<Event>()
   for id in 0..20 { events.push(:send(id, 1000, time(id * 10))) }
-  for id in 0..20 { events.push(:ack(id, time(190))) }
+  for id in 0..20 { events.push(:ack(id, time(190), false)) }
   expect rate_when_sent_within(settings, 100_000, events) == 100_000
 }
 
 test "an hour's idleness lets exactly one burst out on time" {
-  history: List<Event> = [:send(0, 1000, time(0)), :send(1, 1000, time(0)), :ack(1, time(50))]
+  history: List<Event> = [
+    :send(0, 1000, time(0)),
+    :send(1, 1000, time(0)),
+    :ack(1, time(50), false),
+  ]
   later = time(3_600_000)
   events = List.filled_by(20, n => Event.send(2 + n, 1000, later))
   expect bytes_sent_on_time(settings, history, events, later, later, 1_000_000) == 10_000
