@@ -365,3 +365,16 @@ internal spec fn Pacer.messages_in_flight(self) -> Flight { @flight }
 internal spec fn Pacer.rate(self) -> Int { @delivery_rate.highest }
 internal spec fn Pacer.floor(self) -> Int { @pace_floor }
 internal spec fn Pacer.readings(self) -> RoundTrips { @round_trips }
+internal spec fn Pacer.limit(self) -> Ceiling { @ceiling }
+
+// Whether it has kept these settings, and has no rate before it has a round trip.
+internal spec fn Pacer.is_valid_for(self, settings: Settings) -> Bool {
+  @schedule.max_message_size == settings.max_message_size
+    and @ceiling.full_size == settings.max_message_size
+    and @loss_tolerance == settings.loss_tolerance
+    and (@round_trips.lowest() is not none or @delivery_rate.highest == 0)
+}
+
+internal spec fn Pacer.ends_round(self, id: Int, at: MonotonicTime) -> Bool {
+  @flight.ends_round(id, at, @longest_round())
+}

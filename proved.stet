@@ -4,7 +4,7 @@
 import ./core/flight { Allowance, no_bytes_without_messages, send_keeps_to }
 import ./core/rates { ByteCount, MessageSize, Pace, Rate, max_rate, micros_per_second }
 import ./core/round_trips { lowest_is }
-import ./pacer { Pacer, Settings }
+import ./pacer { Model, Pacer, Settings }
 
 // Any report at all, including one that's refused. An acknowledgment says whether it's marked.
 pub type Event = send(Int, Int, MonotonicTime) | ack(Int, MonotonicTime, Bool) | loss(Int) | idle
@@ -471,4 +471,197 @@ pub fn reports_agree_with_record(
 
   pacer.is_in_flight(asked) == in_flight.has(asked)
     and (not in_flight.is_empty() or pacer.next_departure(now) is not none)
+}
+
+fn after_history(settings: Settings, history: [Event]) -> Pacer {
+  claim result.is_valid_for(settings)
+
+  var pacer = Pacer(settings)
+  for event in history {
+    invariant pacer.is_valid_for(settings)
+
+    _ = report(edit pacer, event)
+  }
+
+  pacer
+}
+
+// The window is never above the ceiling, and the ceiling always leaves room for four full messages.
+pub fn window_is_within_ceiling(settings: Settings, history: [Event]) -> Bool {
+  claim result
+
+  model = after_history(settings, history).model()
+  ceiling = model.ceiling else return true
+  model.window <= ceiling and ceiling >= 4 * settings.max_message_size
+}
+
+// With a tolerance of 100 and no marks, there's never a ceiling, and a loss leaves the phase alone.
+pub fn full_tolerance_never_backs_off(settings: Settings, events: [Event]) -> Bool {
+  require settings.loss_tolerance == 100
+
+  claim result
+
+  var pacer = Pacer(settings)
+  for event in events {
+    invariant pacer.is_valid_for(settings) and pacer.limit().bytes is none
+
+    if event is :ack(_, _, true) { continue }
+    phase = pacer.model().phase
+    _ = report(edit pacer, event)
+    if event is :loss(_) and pacer.model().phase != phase { return false }
+  }
+
+  pacer.model().ceiling is none
+}
+
+// Whatever is reported, only a busy acknowledgment that ends a round without congestion raises or
+// lifts the ceiling. The two laws that follow show that congestion is always noted.
+pub fn only_clear_round_raises_ceiling(edit pacer: Pacer, event: Event) -> Bool {
+  spec ceiling = (old pacer).limit().bytes
+
+  claim if has_risen(ceiling, pacer.limit().bytes) { ends_clear_round(old pacer, event) }
+
+  // Such a round always does, if there's a ceiling with any room above it.
+  claim if result and event is :ack(_, _, false) and ends_clear_round(old pacer, event) {
+    has_risen(ceiling, pacer.limit().bytes) or ceiling is none or ceiling == Int.max_value()
+  }
+
+  // Congestion is remembered until its round ends, and no longer.
+  claim if (old pacer).limit().is_round_congested {
+    pacer.limit().is_round_congested != (result and ends_round(old pacer, event))
+  }
+
+  report(edit pacer, event)
+}
+
+spec fn has_risen(before: Int?, after: Int?) -> Bool {
+  before is some(was) and (after is not some(ceiling) or ceiling > was)
+}
+
+spec fn ends_round(pacer: Pacer, event: Event) -> Bool {
+  event is :ack(id, at, _) and pacer.ends_round(id, at)
+}
+
+spec fn ends_clear_round(pacer: Pacer, event: Event) -> Bool {
+  event is :ack(id, at, _)
+    and pacer.ends_round(id, at)
+    and pacer.messages_in_flight().is_busy(id)
+    and not pacer.limit().is_round_congested
+}
+
+// A message is sent and later lost, with any reports before and in between. Its flight and toll are
+// counted here from what the model shows, and they settle the ceiling and the phase.
+pub fn loss_sets_ceiling(
+  settings: Settings,
+  history: [Event],
+  id: Int,
+  size: Int,
+  at: MonotonicTime,
+  meanwhile: [Event],
+) -> Bool {
+  claim result
+
+  var pacer = after_history(settings, history)
+  if not report(edit pacer, :send(id, size, at)) { return true }
+  flight = pacer.model().in_flight
+  var toll: i128 = size
+  for event in meanwhile {
+    spec messages = pacer.messages_in_flight()
+
+    invariant pacer.is_valid_for(settings)
+    invariant messages.last_id is some(last) and id <= last
+    invariant messages.sent_at(id) is none or messages.would_lose(id, flight, toll)
+
+    in_flight = pacer.model().in_flight
+    _ = report(edit pacer, event)
+    if event is :loss(_) { toll += in_flight - pacer.model().in_flight }
+  }
+
+  spec limit = pacer.limit()
+  before = pacer.model()
+  if not pacer.record_loss(id) { return true }
+  if settings.loss_tolerance == 100 or toll * 100 <= i128(flight) * settings.loss_tolerance {
+    // The round and the step are left alone too.
+    prove pacer.limit() == limit
+    return pacer.model().ceiling == before.ceiling and pacer.model().phase == before.phase
+  }
+
+  // The law above relies on this.
+  prove pacer.limit().is_round_congested
+  is_heavy = toll >= 4 * settings.max_message_size
+  var proposal = flight - toll
+  if not (is_heavy and toll * 2 > flight) { proposal = max(proposal, path_size(before)) }
+  has_backed_off(before, pacer.model(), settings, proposal, may_end_start: is_heavy)
+}
+
+// A trip ends with a mark, and a copy of the pacer gets the same acknowledgment with none. The mark
+// leaves the estimates and the flight as they'd have been, and settles the ceiling and the phase.
+pub fn mark_sets_ceiling(settings: Settings, history: [Event], trip: Trip) -> Bool {
+  claim result
+
+  var pacer = after_history(settings, history)
+  if not report(edit pacer, :send(trip.id, trip.size, trip.sent_at)) { return true }
+  for event in trip.meanwhile {
+    spec flight = pacer.messages_in_flight()
+
+    invariant pacer.is_valid_for(settings)
+    invariant flight.last_id is some(last) and trip.id <= last
+    invariant flight.sent_at(trip.id) is none or flight.sent_at(trip.id) == trip.sent_at
+
+    _ = report(edit pacer, event)
+  }
+
+  spec is_round_over = pacer.ends_round(trip.id, trip.acked_at)
+  ceiling = pacer.model().ceiling
+  unmarked = acknowledged(pacer, trip, is_marked: false) else return true
+  marked = acknowledged(pacer, trip, is_marked: true) else return false
+  before = unmarked.model()
+  after = marked.model()
+  lowest = before.round_trip else return false
+  is_delayed = (trip.acked_at - trip.sent_at).micros() * 2 > lowest.micros() * 3
+  if before.phase == :starting and not is_delayed { return after == before }
+
+  // The law on raising the ceiling relies on this.
+  prove marked.limit().is_round_congested != is_round_over
+  prove after.delivery_rate == before.delivery_rate
+  prove after.round_trip == lowest
+  prove after.in_flight == before.in_flight
+  prove path_size(after) == path_size(before)
+  prove if before.phase != :starting { after.phase == before.phase }
+  prove if path_size(after) < 4 * settings.max_message_size { after.phase == before.phase }
+  prove after.phase == before.phase or after.phase == :draining
+  prove if path_size(after) >= 4 * settings.max_message_size { after.phase != :starting }
+  prove if before.phase == :starting and path_size(after) >= 4 * settings.max_message_size {
+    after.phase == :draining
+  }
+
+  after.delivery_rate == before.delivery_rate
+    and after.round_trip == lowest
+    and after.in_flight == before.in_flight
+    and has_backed_off(Model { ..before, ceiling }, after, settings, path_size(before), true)
+}
+
+// Returns none if the acknowledgment is refused or ignored.
+fn acknowledged(take pacer: Pacer, trip: Trip, is_marked: Bool) -> Pacer? {
+  was_in_flight = pacer.record_ack(trip.id, trip.acked_at, is_marked) catch _ { false }
+  if was_in_flight { pacer } else { none }
+}
+
+fn path_size(model: Model) -> i128 {
+  i128(model.delivery_rate) * (model.round_trip else 0s).micros() / micros_per_second
+}
+
+// Whether the ceiling and the phase have changed as congestion should change them.
+fn has_backed_off(
+  before: Model,
+  after: Model,
+  settings: Settings,
+  proposal: i128,
+  may_end_start: Bool,
+) -> Bool {
+  four_messages = 4 * settings.max_message_size
+  ends_start = may_end_start and before.phase == :starting and path_size(before) >= four_messages
+  ceiling = after.ceiling else return false
+  ceiling == max(min(proposal, before.ceiling else Int.max_value()), four_messages)
+    and after.phase == if ends_start { :draining } else { before.phase }
 }

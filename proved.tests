@@ -44,3 +44,14 @@ test "a message's trip counts, though another was lost meanwhile" {
     acked_at: time(50),
   })
 }
+
+test "a marked acknowledgment counts, and backs off from what an unmarked one shows" {
+  var history = List.filled_by(10, id => Event.send(id, 1000, time(0)))
+  for id in 0..9 { history.push(:ack(id, time(100), false)) }
+  pacer = after_history(settings, history)
+  trip = Trip { id: 9, size: 1000, sent_at: time(0), meanwhile: [], acked_at: time(151) }
+  before = acknowledged(pacer, trip, is_marked: false)?.model() else panic("it's in flight")
+  after = acknowledged(pacer, trip, is_marked: true)?.model() else panic("it's in flight")
+  expect has_backed_off(before, after, settings, 9000, may_end_start: true)
+  expect not has_backed_off(before, after, settings, 9000, may_end_start: false)
+}

@@ -10,7 +10,7 @@ pub type Ceiling {
   pub readonly bytes: ByteCount?,
   // What the next growth adds.
   step: ByteCount,
-  is_round_congested: Bool,
+  pub readonly is_round_congested: Bool,
 }
   claim @bytes is not some(bytes) or bytes >= min_messages * @full_size
   claim @step >= @full_size

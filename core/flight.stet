@@ -229,6 +229,26 @@ pub fn Flight.lose(edit self, id: Int) -> Loss? {
 // A message's size, or none if it isn't in flight.
 pub spec fn Flight.size_of(self, id: Int) -> Int? { @messages.get(id)?.size }
 
+// Whether a message is in flight, and its sample won't be limited.
+pub spec fn Flight.is_busy(self, id: Int) -> Bool {
+  @messages.get(id) is some(message)
+    and not message.was_held_back
+    and message.pauses_before == @pauses
+}
+
+// Whether a message is in flight, and acknowledging it at `at` would end the round.
+pub spec fn Flight.ends_round(self, id: Int, at: MonotonicTime, longest_round: Duration) -> Bool {
+  @messages.get(id) is some(message)
+    and (message.mark.sent > @sent_before_round or at - @round_began >= longest_round)
+}
+
+// Whether a message is in flight, and losing it now would show this flight and toll.
+pub spec fn Flight.would_lose(self, id: Int, flight: Int, toll: Int) -> Bool {
+  @messages.get(id) is some(message)
+    and message.flight == flight
+    and @lost - message.lost_before + message.size == toll
+}
+
 // Whether every sample of the messages up to `last_id` will be limited.
 pub spec fn Flight.is_limited_through(self, last_id: Int) -> Bool {
   every id, message in @messages { id > last_id or message.pauses_before < @pauses }
