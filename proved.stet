@@ -623,6 +623,8 @@ pub fn mark_sets_ceiling(settings: Settings, history: [Event], trip: Trip) -> Bo
 
   // The law on raising the ceiling relies on this.
   prove marked.limit().is_round_congested != is_round_over
+
+  // The two pacers learned the same before the mark, which is shown a part at a time.
   prove after.delivery_rate == before.delivery_rate
   prove after.round_trip == lowest
   prove after.in_flight == before.in_flight
