@@ -1,6 +1,8 @@
 # Notes
 
 ## Open questions
+- **Should a buffer that's smaller than a burst cost this much?** The burst after each quiet spell overflows it and loses over half its flight, so the ceiling drops to about four messages. With a buffer of 3 ms at 10 Mbit/s, use of the path fell from 95% to 91%, and with three messages at 100 Mbit/s it's 81%. It's congestion as defined, so I made it a limit on rule 6. A smaller `burst_messages` avoids it. Earning no burst during a quiet spell should too, but would change departure times at a tolerance of 100.
+- **Is the default tolerance enough for random loss just under 5%?** At 100 Mbit/s and 40 ms, 4% of loss leaves about 35% of the path, since nearly every round has some loss that's past the tolerance. That too is congestion as defined, and a limit on rule 6. README.md says to set twice the link's loss.
 - **May the ceiling be lifted during a quiet spell?** I read "outside a quiet spell" as no. A message from before the spell can still end a busy round in it, and the ceiling then grows, but it stays until it next grows outside one. The other reading would lift it in the spell, on reaching the window that I'd have outside one.
 
 ## Rules that must always hold
@@ -34,9 +36,6 @@
 - A new lowest round trip, or one that was timed with nothing else in flight, puts the next quiet spell off by ten seconds.
 - A quiet spell begins the six rounds of cruising again. But if there's been no whole round of speeding up since the last spell, the rounds so far still count, and the spell waits for a speeding up that's under way.
 - An acknowledgment of a message that was reported lost is ignored.
-- A loss is congestion if its toll is more than the tolerated share of its flight, and never at a tolerance of 100. It's heavy if the toll is at least four full messages.
-- A marked acknowledgment does all that any does, and then is congestion. But if the phase is then starting, its round trip has to be over one and a half times the model's.
-- Congestion lowers the ceiling to a proposal, but not under four full messages. A mark proposes the path's size, and a loss the higher of that and its flight less its toll. A heavy loss of over half its flight proposes just its flight less its toll.
-- While the phase is starting, congestion by a mark or a heavy loss ends the start, if the path's size is at least four full messages.
-- The ceiling grows by one full message, then two, four and so on, when a busy acknowledgment ends a round that had no congestion. It's lifted when that takes it up to the window, outside a quiet spell.
-- Rates are whole bytes a second, up to 10^15. A message has up to 2^32 - 1 bytes, and a burst up to 2^24 messages.
+- A round's congestion is forgotten when it ends, even if the sender wasn't busy. A busy round grows the ceiling even if it took no time on the clock.
+- While a quiet spell interrupts the start, any mark is congestion, and no congestion ends the start.
+- Rates are whole bytes a second, up to 10^15. A message has up to 2^32 - 1 bytes, and a burst up to 2^24 messages. The window and the ceiling stop at 2^63 - 1 bytes.

@@ -1,5 +1,5 @@
 # pacer
-Tells a bulk sender when to send each message, so that it fills the path without filling the path's queue. It works as BBR does: from your send and acknowledgment times, it tracks the highest recent delivery rate and the lowest recent round trip, and paces by those instead of waiting for losses. It reads no clock, does no I/O and never waits.
+Tells a bulk sender when to send each message, so that it fills the path without filling the path's queue. It works as BBR does: from your send and acknowledgment times, it tracks the highest recent delivery rate and the lowest recent round trip, and paces by those instead of waiting for losses. When losses or routers' marks (ECN) show congestion, it also puts a ceiling on the flight. It reads no clock, does no I/O and never waits.
 
 Add it with `stet add DIR net/pacer`, where DIR is this folder.
 
@@ -32,26 +32,27 @@ demo/simulation.stet has a whole sender's loop. The demo runs it on a path that 
 |-|-|
 | `next_departure(now)` | Returns when the next message may leave, or none while too much is in flight. Asking reserves nothing. |
 | `record_send(id, size, at)` | Reports a send. Ids have to rise, so a message that's sent again needs a new one. |
-| `record_ack(id, at)` | Reports an acknowledgment. They may come in any order of ids. |
-| `record_loss(id)` | Gives up on a message. Finding losses, and backing off when nothing answers, are your job. |
+| `record_ack(id, at, is_marked)` | Reports an acknowledgment. They may come in any order of ids. Pass `is_marked: true` if it carries a congestion mark. |
+| `record_loss(id)` | Gives up on a message. Finding losses, and waiting longer between tries when nothing answers, are your job. |
 | `record_idle()` | Reports that you have nothing to send. Without it, a slow sender looks like a slow path. |
 | `is_in_flight(id)` | Says whether a message is still waiting for an acknowledgment or a loss. |
-| `model()` | Returns the `phase`, `delivery_rate`, `round_trip`, `pacing_rate`, `window` and `in_flight`. Sizes are in bytes, and rates in bytes a second. |
+| `model()` | Returns the `phase`, `delivery_rate`, `round_trip`, `pacing_rate`, `window`, `in_flight` and `ceiling`. Sizes are in bytes, and rates in bytes a second. |
 
 A report of a message that isn't in flight returns false. A report fails with a `Refusal` if its size is out of range, its id doesn't rise, or its time is out of order: a send before the last send, or an acknowledgment before its own send or the last acknowledgment.
 
 | Setting | Default | |
 |-|-|-|
 | `max_message_size` | 1500 | The largest message, in bytes. The first window and the burst go by it, so one that's far above your usual size makes a long queue at the start. |
-| `burst_messages` | 10 | How many full messages may leave at once. Make it last as long as your timer can be late: at 1 Gbit/s, 1 ms is 84 messages. A burst joins the queue all at once, so one that lasts many round trips makes the queue long. |
+| `burst_messages` | 10 | How many full messages may leave at once. Make it last as long as your timer can be late: at 1 Gbit/s, 1 ms is 84 messages. A burst joins the queue all at once, so one that lasts many round trips makes the queue long, and one that overflows the buffer is congestion. |
 | `initial_round_trip` | 100ms | A guess that sets the pace until the first acknowledgment. |
+| `loss_tolerance` | 5 | The percentage of a flight, from 0 to 100, that may be lost without counting as congestion. **A lossy link needs more:** see [Random loss](#random-loss). |
 
 ## The cycle
 A round is about one round trip. The rate is the highest of the last ten rounds in which you were busy, and the round trip is the lowest in the ten seconds up to the last acknowledgment.
 
 | Phase | Pace, of the rate | It lasts |
 |-|-|-|
-| `starting` | 277% | until the rate hasn't grown by a quarter in three rounds |
+| `starting` | 277% | until the rate hasn't grown by a quarter in three rounds, or congestion ends it |
 | `speeding_up` | 125% | one round |
 | `draining` | 75% | until the queue has gone, or three rounds |
 | `cruising` | 99% | six rounds, or less if the rate has just grown |
@@ -75,22 +76,61 @@ If each acknowledgment is late by a random time but they stay in order, on a pat
 
 The later they can be for its delay, the less of a fast path is used. At 100 Mbit/s with a delay of 5 ms, about 80% is used when they're up to 20 ms late, and half when they're up to 50 ms late.
 
+## Congestion
+In every phase, the window is held to the ceiling. At first there's none. The *path's size* is the delivery rate times the round trip, and a *full* message has the largest size.
+
+A lost message's *flight* is the bytes that were in flight just after it left. Its *toll* is the bytes reported lost since then, its own included, and it's *heavy* if that's at least four full messages.
+
+| Report | It's congestion | It proposes |
+|-|-|-|
+| A loss | if the toll is more than the tolerated share of the flight, and never at a tolerance of 100 | the higher of the path's size and the flight less the toll. Just the latter if it's heavy and the toll is over half the flight |
+| A mark | at any tolerance. But if the acknowledgment leaves the phase `starting`, only if its round trip was over one and a half times the model's | the path's size |
+
+Congestion lowers the ceiling to the proposal, but never under four full messages. If it's a mark or a heavy loss, it also ends `starting`, provided that the path's size is at least four full messages.
+
+The ceiling grows when a round without congestion ends, if you were busy: by one full message, then two, then four, and so on until the next congestion. Outside a quiet spell, it's lifted when it grows to the window that you'd have without it.
+
+On simulated paths of 10 Mbit/s and 40 ms:
+- Four senders on a buffer of 25 kB lose under 4% of their messages, use 98% of the path, and get about a quarter each.
+- Ten senders on a path that marks a wait of over 5 ms use 98% of it, with a mean queue of 8 ms.
+- When a path with a buffer of 10 kB slows to a tenth, 16% of the messages are lost in the next five seconds.
+
+### Random loss
+Random loss can't be told from congestion, so **set `loss_tolerance` to at least twice the percentage that your link loses.** It matters most on a path that holds many messages. With a delay of 40 ms, this much of the path's rate is typically delivered:
+
+| Lost at random | Tolerance | 10 Mbit/s | 100 Mbit/s |
+|-|-|-|-|
+| 1% | 5 | 96% | 95% |
+| 2% | 5 | 95% | 94% |
+| 5% | 5 | 92% | 17% |
+| 5% | 10 | 92% | 89% |
+| 10% | 5 | 58% | 6% |
+| 10% | 20 | 84% | 80% |
+| 15% | 5 | 29% | 2% |
+| 15% | 30 | 74% | 72% |
+
+At 100 Mbit/s the default begins to cost before 5%: 91% is delivered with 3% lost, and 35% with 4%. Evenly spaced loss can be worse than random. Losing every 20th message leaves 48% of 10 Mbit/s, and 88% at a tolerance of 10.
+
+A tolerance of 100 ignores losses altogether, so don't use it on a network that others share, unless that marks.
+
 ## Limits
 - When acknowledgments come unevenly, a short queue comes before a full path, and the rate is overrated, as the table above shows.
 - A sample can't lower the rate if you had nothing to send, either when its data left or when it was acknowledged. So if you run dry in every round trip, or your batches each leave within one, you never learn that the path has slowed. After a drop from 100 to 1 Mbit/s, batches of 375 kB go on queueing for 1.5 s.
 - Your clock has to be finer than the round trip. A coarser one doesn't stall you, but the pace can settle at one message in each tick.
 - Quiet spells are ten seconds apart on any path, so they cost a long one more: 88% is used with a delay of 600 ms, and 70% with 2 s.
-- The path isn't filled while about a fifth or more of the messages are lost at random. At 100 Mbit/s and 40 ms, 71% of its rate is delivered with 15% lost, about half with 20%, and 3% with 25%.
+- Whatever the tolerance, the path isn't filled while about a fifth or more of the messages are lost at random. At 100 Mbit/s, 40 ms and a tolerance of 100, 72% of its rate is delivered with 15% lost, under 60% with 20%, and under 10% with 25%.
 - Growing back from the floor takes tens of round trips. At 10 Mbit/s that's about 5 s with a delay of 100 ms, and 40 s with 600 ms.
 - A tiny message sets a tiny floor. If you mix messages of a byte with full ones, recovering from heavy loss can still take minutes.
 - On a path that holds only one message, the floor is close to its rate, so draining does less. At 100 kbit/s and 5 ms, the mean queue is about 35 ms, where a message takes 120.
-- It doesn't slow down at losses. With a buffer of 40 ms, it takes about 80% of the path from a sender that halves its window at a loss.
-- A path that several pacers share is filled, but its queue is long. At 10 Mbit/s and 40 ms, the mean is about 35 ms with two pacers and 155 ms with ten. In an endless buffer, ten that join in turn drive it to 6 s for a while, and to 40 s at 100 kbit/s.
+- It backs off less than a sender that halves its window at a loss. With a buffer of 40 ms, it takes about 70% of the path from one.
+- A buffer that holds less than half a burst overflows after each quiet spell, and the ceiling then has to grow back. At 40 ms, with a buffer of three messages, 92% of 10 Mbit/s is used and 81% of 100 Mbit/s. With `burst_messages` at 3, both are 95% or more.
+- The ceiling only grows while you're busy. If you run dry in every round trip or two, it stays where congestion left it.
+- A path that several pacers share is filled, but if it neither drops nor marks, its queue is long. At 10 Mbit/s and 40 ms, the mean is about 35 ms with two pacers and 155 ms with ten. In an endless buffer, ten that join in turn drive it to 6 s for a while, and to 40 s at 100 kbit/s.
 
 Memory grows with the messages in flight, at about 120 bytes each.
 
 ## What's proved
-These hold for every sequence of reports. They're the laws in proved.stet, and the claims on the calls in pacer.stet.
+These hold for every sequence of reports, marked or not. They're the laws in proved.stet, and the claims on the calls in pacer.stet.
 - Once you call `record_idle`, the rate isn't lowered by acknowledging any message that was then in flight, or that you send before a newer one than those is acknowledged. Nothing but an acknowledgment changes the rate.
 - If every message follows the last by at least its size over some rate, the estimate never passes that rate, however the acknowledgments are bunched or reordered.
 - If you send in bursts, but are never more than some number of bytes ahead of some rate, the estimate never passes that rate plus those bytes in the shortest round trip that you've ever had. That too holds however the acknowledgments are bunched or reordered.
@@ -103,6 +143,10 @@ These hold for every sequence of reports. They're the laws in proved.stet, and t
 - The round trip is the lowest of those that ended in the ten seconds up to the last acknowledgment.
 - A message is in flight from its send until its own acknowledgment or loss, and with none in flight, you always get a departure time.
 - Reports are refused in just the cases above, and one that's refused or ignored changes nothing.
+- The window is never above the ceiling, and the ceiling is never under four full messages.
+- A loss or a mark sets the ceiling and the phase exactly as [Congestion](#congestion) says, and a loss that isn't congestion changes neither. A mark doesn't affect the rate, the round trip or the flight that its acknowledgment leaves.
+- Only a busy acknowledgment that ends a round without congestion raises or lifts the ceiling, and an unmarked one always does, up to 2^63 - 1 bytes. That goes by the pacer's own record of rounds and of when you were busy, which is only tested.
+- With a tolerance of 100 and no marks, there's never a ceiling, and no loss changes the phase.
 
 The laws on the rate and the pace only limit them, and those on departures go by the pace and the window that the pacer chose. That those three are right is only tested.
 
@@ -113,9 +157,10 @@ tests/model.tests compares the pacer with a plain log of generated reports, for 
 - Each sample is the lower of how fast its own data left and how fast it was acknowledged.
 - The rate is the highest sample of the last ten busy rounds.
 - A lull that you didn't report doesn't lower the rate, if it left the path empty for a round trip. Nor does a message that was sent in a quiet spell.
-- The start ends after three busy rounds in which the rate didn't grow by a quarter.
-- The pace and the window follow from the rate, the round trip and the phase, and the pace is raised to exactly the floor if it would be under it.
+- The start ends after three busy rounds in which the rate didn't grow by a quarter, unless congestion ends it.
+- The ceiling grows by steps that double, and is lifted on reaching the window.
+- The pace and the window follow from the rate, the round trip, the phase, the largest bunch and the ceiling, and the pace is raised to exactly the floor if it would be under it.
 
-The phases and the size of a bunch are tested by examples. That the path is filled and its queue is short is tested in tests/paths.tests, on simulated paths that are slow, fast, long, lossy, changing or cut off for a time, with acknowledgments that are bunched or late by a random amount, and with a sender whose timer is late or whose messages are small or of mixed sizes. So is how soon the path is filled again after heavy loss. tests/clocks.tests checks that a coarse clock doesn't stall the sender.
+The phases are tested by examples. That the path is filled and its queue is short is tested in tests/paths.tests, on simulated paths that are slow, fast, long, lossy, marking, short of buffer, changing or cut off for a time, with acknowledgments that are bunched or late by a random amount, and with a sender whose timer is late or whose messages are small or of mixed sizes. So is how soon the path is filled again after heavy loss or marks. tests/clocks.tests checks that a coarse clock doesn't stall the sender.
 
-tests/sharing.tests has paths that reorder acknowledgments, and paths that two or four pacers share. No test shares one with another kind of sender.
+tests/sharing.tests has paths that reorder acknowledgments, and paths that two, four or ten pacers share, some of which drop or mark. No test shares one with another kind of sender.
