@@ -1,25 +1,25 @@
 # Notes
 
 ## Open questions
-- **Should a buffer that's smaller than a burst cost this much?** The burst after each quiet spell overflows it and loses over half its flight, so the ceiling drops to about four messages. With a buffer of 3 ms at 10 Mbit/s, use of the path fell from 95% to 91%, and with three messages at 100 Mbit/s it's 81%. It's congestion as defined, so I made it a limit on rule 6. A smaller `burst_messages` avoids it. Earning no burst during a quiet spell should too, but would change departure times at a tolerance of 100.
-- **Is the default tolerance enough for random loss just under 5%?** At 100 Mbit/s and 40 ms, 4% of loss leaves about 35% of the path, since nearly every round has some loss that's past the tolerance. That too is congestion as defined, and a limit on rule 6. README.md says to set twice the link's loss.
-- **May the ceiling be lifted during a quiet spell?** I read "outside a quiet spell" as no. A message from before the spell can still end a busy round in it, and the ceiling then grows, but it stays until it next grows outside one. The other reading would lift it in the spell, on reaching the window that I'd have outside one.
+- **May a change of path bring a departure time forward?** Rule 16 would need that after a very slow path, but rule 3 forbids it, and the ticket doesn't name rule 3. So I kept rule 3: the first message on the new path waits for the departure time that the old pace set. That's at most one message's time at that pace, if you sent on time. Asking changes nothing in the pacer, so it treats that time as given out whether or not you were told it.
 
 ## Rules that must always hold
 1. Having nothing to send never lowers my rate estimate.
 2. However the acknowledgments bunch up, my rate estimate is never faster than I sent the data.
-3. My departure times never go backward.
-4. However long I was idle, I get at most one burst before I'm paced again.
-5. The model shows the highest recent delivery rate and the lowest recent round trip, and forgets old ones.
+3. My departure times never go backward, even at a change of path.
+4. However long I was idle, I get at most one burst before I'm paced again. A change of path earns no other.
+5. The model shows the highest recent delivery rate and the lowest recent round trip, and forgets old ones, and all from before a change of path.
 6. If I always have data, I fill the path and its queue stays short, within the limits that README.md gives.
 7. A mistaken or repeated report changes nothing, and I'm never told to wait for an acknowledgment when nothing is in flight.
-8. My pace is never below the size of my last acknowledged message over its own round trip, leaving out any that took no time.
+8. My pace is never below the size of my last acknowledged message over its own round trip, leaving out any that took no time or came before a change of path.
 9. Once a path stops losing my messages, I fill it again soon, however long the loss lasted, within the limits that README.md gives.
 10. The floor never floods a slow path, whatever the sizes of my messages.
 11. A clock that's coarser than the round trip never stalls me.
-12. My window is never above my ceiling, and only a busy round without congestion raises or lifts it.
+12. My window is never above my ceiling, and only a busy round without congestion raises or lifts it, unless I report a change of path.
 13. Backing off never stalls me. Once congestion ends, I fill the path again soon.
 14. With a loss tolerance of 100 and no marks, there's never a ceiling, and no loss ends the start.
+15. After a change of path, no rate, round trip or congestion from the old path shows in my model, whatever I report of its messages.
+16. After a change of path, I fill the new one soon, whatever the old one was like, counting from my next departure time.
 
 ## Other rules
 - A message that's sent ahead of its departure time is accepted, and those after it wait longer. So is one that's sent while the window is full.
@@ -31,11 +31,14 @@
 - Until the start is over, the pace goes by at least ten messages in each round trip. Only rounds in which the sender was busy, and that took time on its clock, count toward ending it.
 - While draining or cruising with more in flight than the path and the largest recent bunch hold, the pace leaves out the bunch's share of those two, up to an eighth of the rate.
 - A send into a path that's been empty for a round trip counts as following a lull. A loss has no time, so that goes by the last acknowledgment or departure time, and a flight that timed out looks like a lull too.
+- The first send after a change of path counts as following a lull, as a new pacer's does.
 - A round also ends once it has lasted both four of the lowest round trips and 200 ms.
 - Messages that are sent in a quiet spell get no burst, and their samples never lower the rate.
+- A message that follows one sent in a quiet spell gets no burst either, however much later it leaves, and even after a change of path.
 - A new lowest round trip, or one that was timed with nothing else in flight, puts the next quiet spell off by ten seconds.
 - A quiet spell begins the six rounds of cruising again. But if there's been no whole round of speeding up since the last spell, the rounds so far still count, and the spell waits for a speeding up that's under way.
 - An acknowledgment of a message that was reported lost is ignored.
 - A round's congestion is forgotten when it ends, even if the sender wasn't busy. A busy round grows the ceiling even if it took no time on the clock.
+- The ceiling can grow during a quiet spell, but isn't lifted until it next grows outside one.
 - While a quiet spell interrupts the start, any mark is congestion, and no congestion ends the start.
 - Rates are whole bytes a second, up to 10^15. A message has up to 2^32 - 1 bytes, and a burst up to 2^24 messages. The window and the ceiling stop at 2^63 - 1 bytes.
