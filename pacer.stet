@@ -148,9 +148,10 @@ pub fn Pacer.record_send(edit self, id: Int, size: Int, at: MonotonicTime) fails
   if @has_left_path_empty(at) { @flight.pause() }
 
   // While it's quiet, a burst would queue behind itself and spoil the round trip that's measured.
+  // One that was saved up by the spell's end would overflow a small buffer.
   is_quiet = @cycle.phase == :quiet
   @flight.send(id, size, at, is_held_back: is_quiet)
-  @schedule.spend(size, at, @pace(), keeps_burst: not is_quiet)
+  @schedule.spend(size, at, @pace(), is_held_back: is_quiet)
 }
 
 // Reports that a message's acknowledgment arrived at `at`. If one covers several messages, report

@@ -208,6 +208,35 @@ test "a quiet spell allows no burst" {
   expect pacer.next_departure(now) == now + message_time
 }
 
+// Sent message 11 in a quiet spell, which its acknowledgment ended at 10,400 ms.
+fn after_quiet_spell() -> Pacer {
+  var pacer = after_going_quiet()
+  for id in 7..10 { pacer.record_ack(id, time(10_100)) }
+  pacer.record_send(11, 1000, time(10_300))
+  pacer.record_ack(11, time(10_400))
+  expect pacer.model().phase != :quiet
+  pacer
+}
+
+// Sends full messages for as long as they may leave at `now`, and returns how many did.
+fn Pacer.send_burst(edit self, first_id: Int, now: MonotonicTime) -> Int {
+  var count = 0
+  while @next_departure(now) == now {
+    @record_send(first_id + count, @schedule.max_message_size, now)
+    count += 1
+  }
+
+  count
+}
+
+test "the message after a quiet spell's last gets no burst, and the one after that does" {
+  var pacer = after_quiet_spell()
+  pacer.loss_tolerance = each(0, 5, 100)
+  now = time(each(20_000, 3_600_000))
+  expect pacer.send_burst(12, now) == 1
+  expect pacer.send_burst(13, now + 1h) == 10
+}
+
 // A clock that counts milliseconds can't time a round trip within one machine.
 test "round trips that are too short to time don't stall the sender" {
   var pacer = Pacer()

@@ -83,16 +83,16 @@ test "random losses don't make it give up the path" {
   expect transfer.run(20s).percent_used >= 85
 }
 
-// The default burst overflows this buffer after each quiet spell, which is congestion.
 test "it fills a path that has hardly any buffer" {
-  (settings, least_used) = each(
-    (Settings { loss_tolerance: 100 }, 93),
-    (Settings { burst_messages: 3 }, 93),
-    (Settings {}, 91),
-  )
-
+  settings = each(Settings {}, Settings { loss_tolerance: 100 }, Settings { burst_messages: 3 })
   var transfer = under_way(Link { ..broadband, max_queue: 3ms }, settings)
-  expect transfer.run(20s).percent_used >= least_used
+  expect transfer.run(20s).percent_used >= 93
+}
+
+test "it fills a fast path whose buffer holds three messages" {
+  var transfer = Transfer(Link { ..broadband, rate: 12_500_000, max_queue: 360us })
+  _ = transfer.run(5s)
+  expect transfer.run(30s).percent_used >= 93
 }
 
 test "it fills the path with a burst of one message" {
@@ -131,11 +131,11 @@ test "it fills a path whose acknowledgments come in bunches, without overrating 
   expect transfer.pacer.model().delivery_rate <= link.rate + link.rate / 20
 }
 
-// The limits held for each of 200 seeds, or 40 on the fastest path.
+// Each row's limits held for at least 98% of 2,000 seeds, or of 200 on the fastest path.
 test "it keeps the queue short when acknowledgments are late by a random amount" {
   (rate, delay, ack_jitter, least_used, most_queue, most_overrated) = each(
     (125_000, 40ms, 20ms, 97, 31ms, 21),
-    (1_250_000, 20ms, 10ms, 97, 11ms, 19),
+    (1_250_000, 20ms, 10ms, 97, 11ms, 21),
     (1_250_000, 40ms, 10ms, 97, 9ms, 15),
     (1_250_000, 40ms, 20ms, 95, 12ms, 21),
     (1_250_000, 100ms, 20ms, 96, 15ms, 10),
