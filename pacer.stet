@@ -2,7 +2,7 @@
 // while keeping its queue short.
 //
 // Ask `next_departure` when to send, and report what happens with `record_send`, `record_ack`,
-// `record_loss` and `record_idle`. The pacer reads no clock, and never waits.
+// `record_loss`, `record_idle` and `record_path_change`. The pacer reads no clock, and never waits.
 
 pub module
 
@@ -79,7 +79,7 @@ const quiet_window_messages = 2
 
 const heavy_loss_messages = 4
 
-// Paces one sender over one path.
+// Paces one sender over one path at a time.
 pub type Pacer {
   initial_round_trip: RoundTrip,
   loss_tolerance: Percent,
@@ -92,6 +92,9 @@ pub type Pacer {
   ceiling: Ceiling,
   // The least that the pace can be, which is 0 until a round trip has been timed.
   pace_floor: Rate,
+  // Where ids and acknowledgments had got to at the last change of path.
+  id_before_change: Int?,
+  ack_before_change: MonotonicTime,
 }
 
 pub fn Pacer.new(settings: Settings = Settings {}) -> Pacer {
@@ -107,6 +110,8 @@ pub fn Pacer.new(settings: Settings = Settings {}) -> Pacer {
     cycle: Cycle(),
     ceiling: Ceiling(size),
     pace_floor: 0,
+    id_before_change: none,
+    ack_before_change: MonotonicTime.distant_past(),
   }
 }
 
@@ -130,7 +135,7 @@ pub fn Pacer.record_send(edit self, id: Int, size: Int, at: MonotonicTime) fails
   claim succeeds
     == (1 <= size <= @schedule.max_message_size
       and at >= old @schedule.last_send
-      and (old @flight.last_id is not some(last) or id > last))
+      and ((old self).last_id() is not some(last) or id > last))
   claim if fails { identical(self, old self) }
   claim if succeeds {
     @flight.sent_at(id) == at and @flight.bytes == old @flight.bytes + size
@@ -142,7 +147,7 @@ pub fn Pacer.record_send(edit self, id: Int, size: Int, at: MonotonicTime) fails
   }
 
   if not (1 <= size <= @schedule.max_message_size) { fail :bad_size }
-  if @flight.last_id is some(last) and id <= last { fail :id_out_of_order }
+  if @last_id() is some(last) and id <= last { fail :id_out_of_order }
   if at < @schedule.last_send { fail :time_out_of_order }
 
   if @has_left_path_empty(at) { @flight.pause() }
@@ -165,7 +170,7 @@ pub fn Pacer.record_ack(
   is_marked: Bool = false,
 ) -> ignorable Bool fails Refusal {
   claim match (old self).flight.sent_at(id) {
-    some(sent_at) => fails == (at < sent_at or at < old @flight.last_ack)
+    some(sent_at) => fails == (at < sent_at or at < (old self).last_ack())
     none => succeeds
   }
 
@@ -180,7 +185,7 @@ pub fn Pacer.record_ack(
   }
 
   sent_at = @flight.sent_at(id) else return false
-  if at < sent_at or at < @flight.last_ack { fail :time_out_of_order }
+  if at < sent_at or at < @last_ack() { fail :time_out_of_order }
 
   sample = @flight.acknowledge(id, at, @longest_round()) else panic("the message was found above")
   @learn(sample)
@@ -208,6 +213,22 @@ pub fn Pacer.record_loss(edit self, id: Int) -> ignorable Bool {
 // Reports that the sender has nothing to send, so that the lull isn't mistaken for a slow path.
 pub fn Pacer.record_idle(edit self) { @flight.pause() }
 
+// Reports that the path has changed, so that the new one is learned as a new pacer would learn it.
+// Every message in flight is given up, which isn't congestion. Resending is the caller's job.
+//
+// The schedule is kept, or a departure time could go backward, and each change would earn a burst.
+pub fn Pacer.record_path_change(edit self) {
+  @id_before_change = @last_id()
+  @ack_before_change = @last_ack()
+  @flight = Flight()
+  @delivery_rate = Peak()
+  @round_trips = RoundTrips()
+  @bunching = Bunching()
+  @cycle = Cycle()
+  @ceiling = Ceiling(@schedule.max_message_size)
+  @pace_floor = 0
+}
+
 // Whether a message has been sent, and not yet acknowledged or given up on.
 pub fn Pacer.is_in_flight(self, id: Int) -> Bool { @flight.sent_at(id) is not none }
 
@@ -222,6 +243,10 @@ pub fn Pacer.model(self) -> Model {
     ceiling: @ceiling.bytes,
   }
 }
+
+// A report has to be in order with those of earlier paths too.
+internal fn Pacer.last_id(self) -> Int? { @flight.last_id else @id_before_change }
+internal fn Pacer.last_ack(self) -> MonotonicTime { max(@flight.last_ack, @ack_before_change) }
 
 fn Pacer.learn(edit self, sample: Sample) {
   @delivery_rate.record(sample, sample.rate)
@@ -285,9 +310,10 @@ fn Pacer.end_round(edit self, sample: Sample) {
 }
 
 // Whether the sender could have sent into an empty path for a whole round trip, and didn't. Then it
-// was idle, even if it didn't say so.
+// was idle, even if it didn't say so. A wait for the old path's pace says nothing about a new path.
 fn Pacer.has_left_path_empty(self, at: MonotonicTime) -> Bool {
-  @flight.bytes == 0 and at - max(@schedule.due, @flight.last_ack) > @round_trip()
+  due = if @flight.last_id is none { MonotonicTime.distant_past() } else { @schedule.due }
+  @flight.bytes == 0 and at - max(due, @flight.last_ack) > @round_trip()
 }
 
 fn Pacer.round_trip(self) -> RoundTrip { @round_trips.lowest() else @initial_round_trip }

@@ -237,6 +237,22 @@ test "the message after a quiet spell's last gets no burst, and the one after th
   expect pacer.send_burst(13, now + 1h) == 10
 }
 
+test "a change of path doesn't give a burst to the message after a quiet spell's last" {
+  var pacer = after_quiet_spell()
+  pacer.record_path_change()
+  expect pacer.send_burst(12, time(20_000)) == 1
+}
+
+test "changes of path earn no more than one burst between them" {
+  var pacer = after_first_round(), count = 0
+  for _ in 0..5 {
+    pacer.record_path_change()
+    count += pacer.send_burst(10 + count, time(1000))
+  }
+
+  expect count == 10
+}
+
 // A clock that counts milliseconds can't time a round trip within one machine.
 test "round trips that are too short to time don't stall the sender" {
   var pacer = Pacer()
