@@ -7,7 +7,7 @@ const full_size = 256
 const ten_messages = 10 * full_size
 const max_rate = 1_000_000_000_000_000
 
-// A step's number picks one of the messages that have been sent, whether or not it's in flight.
+// A step's number picks one of the messages sent on this path, whether or not it's in flight.
 type Step =
   | send(u8)
   | report_send_late(u8)
@@ -16,6 +16,8 @@ type Step =
   | ack_all
   | loss(u8)
   | idle
+  | change_path
+  | report_old_path(Bool)
   | wait(u8)
   | wait_long(u8)
 
@@ -37,6 +39,9 @@ type Run {
   pacer: Pacer,
   loss_tolerance: Percent,
   now: MonotonicTime,
+  // The log covers the present path alone, and counts its messages from 0. The pacer's ids go on.
+  first_id: Int = 0,
+  last_send: MonotonicTime? = none,
   sent: List<Sent> = [],
   acks: List<Ack> = [],
   lost_sizes: List<Int> = [],
@@ -87,7 +92,8 @@ fn Run.send(edit self, size: Int, at: MonotonicTime) {
   }
 
   was_quiet = @pacer.model().phase == :quiet
-  @pacer.record_send(@sent.size, size, at)
+  @pacer.record_send(@first_id + @sent.size, size, at)
+  @last_send = at
   flight = @in_flight() + size
   losses_before = @lost_sizes.size
   @sent.push(Sent { size, at, acks_before: @acks.size, was_quiet, flight, losses_before })
@@ -99,7 +105,7 @@ fn Run.ack(edit self, id: Int, is_marked: Bool = false) {
   longest_round = max(4 * @round_trip(), 200ms)
   was_starting = before.phase == :starting
   message = @sent[id]
-  expect @pacer.record_ack(id, @now, is_marked) == message.is_in_flight
+  expect @pacer.record_ack(@first_id + id, @now, is_marked) == message.is_in_flight
   if not message.is_in_flight { return }
   @sent[id].is_in_flight = false
   @acks.push(Ack { id, at: @now })
@@ -216,7 +222,7 @@ fn Run.sample(self, id: Int) -> Int? {
 fn Run.lose(edit self, id: Int) {
   was_starting = @pacer.model().phase == :starting
   message = @sent[id]
-  expect @pacer.record_loss(id) == message.is_in_flight
+  expect @pacer.record_loss(@first_id + id) == message.is_in_flight
   if not message.is_in_flight { return }
   @sent[id].is_in_flight = false
   @lost_sizes.push(message.size)
@@ -229,10 +235,24 @@ fn Run.lose(edit self, id: Int) {
   @congest(proposal, ends_start: was_starting and is_heavy)
 }
 
+fn Run.change_path(edit self) {
+  @pacer.record_path_change()
+  self = Run {
+    pacer: @pacer,
+    loss_tolerance: @loss_tolerance,
+    now: @now,
+    first_id: @first_id + @sent.size,
+    last_send: @last_send,
+    latest_departure: @latest_departure,
+  }
+
+  expect @pacer.model().delivery_rate == 0 and @pacer.model().round_trip is none
+}
+
 fn Run.step(edit self, step: Step) {
   match step {
     :send(extra) => @send(1 + Int(extra), @now)
-    :report_send_late(ms) => @send(full_size, max(@now - Int(ms) * 1ms, @sent.last()?.at else @now))
+    :report_send_late(ms) => @send(full_size, max(@now - Int(ms) * 1ms, @last_send else @now))
     :ack(pick) => if @sent.size > 0 { @ack(Int(pick) % @sent.size) }
     :marked_ack(pick) => if @sent.size > 0 { @ack(Int(pick) % @sent.size, is_marked: true) }
     :ack_all => for id in 0..@sent.size { @ack(id) }
@@ -241,6 +261,10 @@ fn Run.step(edit self, step: Step) {
       @pacer.record_idle()
       @is_idle = true
       @sent_before_idle = @sent.size
+    }
+    :change_path => @change_path()
+    :report_old_path(is_marked) => for id in 0..@first_id {
+      expect not @pacer.record_ack(id, @now, is_marked) and not @pacer.record_loss(id)
     }
     :wait(ms) => @now += Int(ms) * 1ms
     :wait_long(tenths) => @now += Int(tenths) * 100ms
@@ -315,24 +339,34 @@ fn Run.pace_floor(self) -> Int {
   message.size * 1_000_000 / (last.at - message.at).micros()
 }
 
-// The steps are repeated, so that even a short list lasts for many rounds.
+// The steps are repeated, so that even a short list lasts for many rounds. Only the first two
+// passes change the path, or no path would last that long.
 test "the model agrees with the log, whatever is reported" (steps: List<Step>, tolerance: Percent) {
   var run = Run(tolerance)
   for n in 0..min(steps.size * 15, max(steps.size, 200)) {
-    run.step(steps[n % steps.size])
+    step = steps[n % steps.size]
+    if step is :change_path and n >= 2 * steps.size { continue }
+    run.step(step)
     run.check()
   }
 }
 
 // Generated steps seldom keep a sender busy for ten rounds. This one sends in bursts, and has its
-// messages acknowledged in bunches and a little out of order. Most runs have a spell of heavy loss.
+// messages acknowledged in bunches and a little out of order. Most runs have a spell of heavy loss,
+// and half have a change of path.
 test "the model agrees with the log over a long, busy run" (seed: u32) {
   var rng = random.new(seed), answered = 0
   var run = Run(rng.choice([0, 5, 30, 100]) else panic("there are choices"))
   mark_chance = rng.choice([0.0, 0.02, 0.3]) else panic("there are choices")
   lossy_from = rng.below(200)
   longest_wait = rng.choice([5, 30, 150]) else panic("there are choices")
+  change_at = rng.below(300)
   for turn in 0..150 {
+    if turn == change_at {
+      run.change_path()
+      answered = 0
+    }
+
     for _ in 0..rng.below(4) { run.send(rng.between(1, full_size), run.now) }
     if rng.chance(0.02) { run.step(:idle) }
     run.now += rng.below(if rng.chance(0.03) { 600 } else { longest_wait }) * 5ms
@@ -364,4 +398,8 @@ test "the largest messages, ids and times are all handled" {
   pacer.record_send(Int.max_value(), size, last)
   expect pacer.model().round_trip == last - first and pacer.model().in_flight == size
   expect pacer.next_departure(first) is some(departure) and departure >= last
+
+  pacer.record_path_change()
+  expect pacer.model().in_flight == 0 and pacer.next_departure(first) is not none
+  expect pacer.record_send(Int.max_value(), size, last) fails :id_out_of_order
 }
