@@ -89,6 +89,16 @@ pub fn Transfer.run(edit self, length: Duration, messages: Int? = none) -> Repor
   }
 }
 
+// Changes the link, and tells the pacer. With `keeps_queue`, new messages wait behind the old ones,
+// whose replies still come. Otherwise those are never heard of again.
+pub fn Transfer.change_path(edit self, link: Link, keeps_queue: Bool = false) {
+  @link = link
+  @pacer.record_path_change()
+  if keeps_queue { return }
+  @free_at = 0
+  @replies = Deque()
+}
+
 fn Transfer.take_replies(edit self, edit counts: ReplyCounts) {
   while @replies.first() is some(reply) and reply.at <= @now {
     counts.all += 1
