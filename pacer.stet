@@ -218,6 +218,9 @@ pub fn Pacer.record_idle(edit self) { @flight.pause() }
 //
 // The schedule is kept, or a departure time could go backward, and each change would earn a burst.
 pub fn Pacer.record_path_change(edit self) {
+  claim every id: Int { not @is_in_flight(id) }
+  claim @last_id() == (old self).last_id() and @last_ack() == (old self).last_ack()
+
   @id_before_change = @last_id()
   @ack_before_change = @last_ack()
   @flight = Flight()

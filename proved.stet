@@ -7,18 +7,24 @@ import ./core/round_trips { lowest_is }
 import ./pacer { Model, Pacer, Settings }
 
 // Any report at all, including one that's refused. An acknowledgment says whether it's marked.
-pub type Event = send(Int, Int, MonotonicTime) | ack(Int, MonotonicTime, Bool) | loss(Int) | idle
+pub type Event =
+  | send(Int, Int, MonotonicTime)
+  | ack(Int, MonotonicTime, Bool)
+  | loss(Int)
+  | idle
+  | path_change
 
 // Returns false if the report was refused.
 pub fn report(edit pacer: Pacer, event: Event) -> Bool {
   claim if event is not :send(_, _, _) { pacer.bucket() == (old pacer).bucket() }
-  claim if event is not :ack(_, _, _) { pacer.rate() == (old pacer).rate() }
+  claim if event is not :ack(_, _, _) | :path_change { pacer.rate() == (old pacer).rate() }
 
   match event {
     :send(id, size, at) => pacer.record_send(id, size, at) catch _ { return false }
     :ack(id, at, is_marked) => _ = pacer.record_ack(id, at, is_marked) catch _ { return false }
     :loss(id) => pacer.record_loss(id)
     :idle => pacer.record_idle()
+    :path_change => pacer.record_path_change()
   }
 
   true
@@ -124,7 +130,8 @@ pub fn wait_is_at_most_one_message(
 }
 
 // That law would hold however low the pace was. But it's never under the size of the last message
-// that was acknowledged, over that message's round trip, leaving out any that took no time.
+// that was acknowledged on this path, over that message's round trip, leaving out any that took no
+// time.
 pub fn pace_is_never_under_floor(settings: Settings, events: [Event]) -> Bool {
   claim result
 
@@ -152,6 +159,10 @@ pub fn pace_is_never_under_floor(settings: Settings, events: [Event]) -> Bool {
         if at > sent {
           floor = min(i128(size) * micros_per_second / (at - sent).micros(), max_rate)
         }
+      }
+      :path_change => {
+        pacer.record_path_change()
+        floor = 0
       }
       else => _ = report(edit pacer, event)
     }
@@ -184,7 +195,7 @@ fn report_trip(edit pacer: Pacer, trip: Trip) -> Bool {
   for event in trip.meanwhile {
     spec flight = pacer.messages_in_flight()
 
-    invariant flight.last_id is some(last) and trip.id <= last
+    invariant pacer.last_id() is some(last) and trip.id <= last
     invariant flight.sent_at(trip.id) is none
       or (flight.sent_at(trip.id) == trip.sent_at and flight.size_of(trip.id) == trip.size)
 
@@ -252,6 +263,7 @@ pub fn rate_when_sent_within(settings: Settings, limit: Rate, events: [Event]) -
 
     :send(_, size, at) = event else {
       _ = report(edit pacer, event)
+      if event is :path_change { last_send = none }
       continue
     }
 
@@ -263,15 +275,14 @@ pub fn rate_when_sent_within(settings: Settings, limit: Rate, events: [Event]) -
   pacer.model().delivery_rate
 }
 
-// The sender may send any way that it likes, from `first_send` on, as long as it's never more than
-// `burst` bytes ahead of `limit`. If no round trip is under `round_trip`, the estimate never passes
-// `limit` plus one burst in that time, whenever and in whatever order the acknowledgments come.
+// The sender may send any way that it likes, as long as on each path it's never more than `burst`
+// bytes ahead of `limit`. If no round trip is under `round_trip`, the estimate never passes `limit`
+// plus one burst in that time, whenever and in whatever order the acknowledgments come.
 pub fn rate_when_sent_in_bursts(
   settings: Settings,
   limit: Rate,
   burst: ByteCount,
   round_trip: Duration,
-  first_send: MonotonicTime,
   events: [Event],
 ) -> Int {
   require round_trip > 0s
@@ -283,6 +294,9 @@ pub fn rate_when_sent_in_bursts(
 
   // How far the sender is ahead of `limit`, in millionths of a byte.
   var used: i128 = 0
+
+  // When the first message on this path left, once there's been one.
+  var first_send = MonotonicTime.distant_past()
   for event in events {
     spec flight = pacer.messages_in_flight()
     spec allowance = Allowance {
@@ -302,12 +316,14 @@ pub fn rate_when_sent_in_bursts(
 
     match event {
       :send(id, size, at) => {
+        if last_send is none { first_send = at }
         gap = at - (last_send else first_send)
-        if gap < 0s or (last_send is none and at != first_send) { continue }
+        if gap < 0s { continue }
         ahead = max(used - i128(limit) * gap.micros(), 0) + i128(size) * micros_per_second
         if ahead > i128(burst) * micros_per_second { continue }
         pacer.record_send(id, size, at) catch _ { continue }
-        proof send_keeps_to(allowance, flight, pacer.messages_in_flight(), id, size, at)
+        spec begun = Allowance { ..allowance, first_send }
+        proof send_keeps_to(begun, flight, pacer.messages_in_flight(), id, size, at)
         used = ahead
         last_send = at
         sent_at[id] = at
@@ -315,6 +331,11 @@ pub fn rate_when_sent_in_bursts(
       :ack(id, at, _) => {
         if sent_at.get(id) is some(sent) and at - sent < round_trip { continue }
         _ = report(edit pacer, event)
+      }
+      :path_change => {
+        pacer.record_path_change()
+        used = 0
+        last_send = none
       }
       else => _ = report(edit pacer, event)
     }
@@ -324,8 +345,8 @@ pub fn rate_when_sent_in_bursts(
 }
 
 // The sender runs dry, and then sends more in `resumed`, until one of those new messages is
-// acknowledged. Whatever happens next, acknowledging one of them or an earlier one doesn't lower
-// the estimate. Those are all the messages whose samples take in the lull.
+// acknowledged or the path changes. Whatever happens next, acknowledging one of them or an earlier
+// one doesn't lower the estimate. Those are all the messages whose samples take in the lull.
 pub fn idleness_never_lowers_rate(
   edit pacer: Pacer,
   resumed: [Event],
@@ -346,6 +367,7 @@ pub fn idleness_never_lowers_rate(
     invariant every last: Int { flight.is_limited_through(last) }
     invariant pacer.rate() >= rate
 
+    if event is :path_change { continue }
     if event is :ack(acked, _, _) and first_new_id is some(first) and acked >= first { continue }
     if report(edit pacer, event) and event is :send(sent, _, _) and first_new_id is none {
       first_new_id = sent
@@ -356,7 +378,7 @@ pub fn idleness_never_lowers_rate(
   if not pacer.is_in_flight(id) { return true }
   for event in events {
     invariant pacer.messages_in_flight().is_limited_through(id)
-    invariant pacer.messages_in_flight().last_id is some(last) and id <= last
+    invariant pacer.last_id() is some(last) and id <= last
 
     _ = report(edit pacer, event)
   }
@@ -367,7 +389,7 @@ pub fn idleness_never_lowers_rate(
 }
 
 // If the last acknowledgment comes at `end`, the round trip that's shown is the lowest of those
-// that ended in the ten seconds up to it.
+// that ended on this path in the ten seconds up to it.
 pub fn round_trip_is_lowest_recent(
   settings: Settings,
   events: [Event],
@@ -407,6 +429,11 @@ pub fn round_trip_is_lowest_recent(
         lowest = min(lowest else at - sent, at - sent)
         has_reached_end = at == end
       }
+      :path_change => {
+        pacer.record_path_change()
+        lowest = none
+        has_reached_end = false
+      }
       else => _ = report(edit pacer, event)
     }
   }
@@ -432,14 +459,14 @@ pub fn reports_agree_with_record(
     spec flight = pacer.messages_in_flight()
 
     invariant pacer.bucket().max_message_size == settings.max_message_size
-    invariant last_id == flight.last_id and last_send == pacer.bucket().last_send
+    invariant last_id == pacer.last_id() and last_send == pacer.bucket().last_send
     invariant every id: Int { flight.sent_at(id) == in_flight.get(id) }
 
-    // Until the first acknowledgment, the pacer goes by the first send, which refuses no more.
-    invariant last_ack <= flight.last_ack
-    invariant last_id is not none or last_ack == MonotonicTime.distant_past()
-    invariant last_ack == flight.last_ack
-      or (flight.last_ack <= last_send and every _, sent in in_flight { sent >= flight.last_ack })
+    // Until a path's first acknowledgment, the pacer goes by its first send, which refuses no more.
+    invariant last_ack <= pacer.last_ack()
+    invariant flight.last_id is not none or flight.last_ack == MonotonicTime.distant_past()
+    invariant last_ack == pacer.last_ack()
+      or (pacer.last_ack() <= last_send and every _, sent in in_flight { sent >= pacer.last_ack() })
 
     match event {
       :send(id, size, at) => {
@@ -462,6 +489,10 @@ pub fn reports_agree_with_record(
         return false
       }
       :idle => pacer.record_idle()
+      :path_change => {
+        pacer.record_path_change()
+        in_flight.clear()
+      }
     }
   }
 
@@ -514,12 +545,14 @@ pub fn full_tolerance_never_backs_off(settings: Settings, events: [Event]) -> Bo
   pacer.model().ceiling is none
 }
 
-// Whatever is reported, only a busy acknowledgment that ends a round without congestion raises or
-// lifts the ceiling. The two laws that follow show that congestion is always noted.
+// Short of a change of path, only a busy acknowledgment that ends a round without congestion raises
+// or lifts the ceiling. The two laws that follow show that congestion is always noted.
 pub fn only_clear_round_raises_ceiling(edit pacer: Pacer, event: Event) -> Bool {
   spec ceiling = (old pacer).limit().bytes
 
-  claim if has_risen(ceiling, pacer.limit().bytes) { ends_clear_round(old pacer, event) }
+  claim if has_risen(ceiling, pacer.limit().bytes) {
+    ends_clear_round(old pacer, event) or event is :path_change
+  }
 
   // Such a round always does, if there's a ceiling with any room above it.
   claim if result and event is :ack(_, _, false) and ends_clear_round(old pacer, event) {
@@ -527,7 +560,7 @@ pub fn only_clear_round_raises_ceiling(edit pacer: Pacer, event: Event) -> Bool 
   }
 
   // Congestion is remembered until its round ends, and no longer.
-  claim if (old pacer).limit().is_round_congested {
+  claim if (old pacer).limit().is_round_congested and event is not :path_change {
     pacer.limit().is_round_congested != (result and ends_round(old pacer, event))
   }
 
@@ -569,7 +602,7 @@ pub fn loss_sets_ceiling(
     spec messages = pacer.messages_in_flight()
 
     invariant pacer.is_valid_for(settings)
-    invariant messages.last_id is some(last) and id <= last
+    invariant pacer.last_id() is some(last) and id <= last
     invariant messages.sent_at(id) is none or messages.would_lose(id, flight, toll)
 
     in_flight = pacer.model().in_flight
@@ -605,7 +638,7 @@ pub fn mark_sets_ceiling(settings: Settings, history: [Event], trip: Trip) -> Bo
     spec flight = pacer.messages_in_flight()
 
     invariant pacer.is_valid_for(settings)
-    invariant flight.last_id is some(last) and trip.id <= last
+    invariant pacer.last_id() is some(last) and trip.id <= last
     invariant flight.sent_at(trip.id) is none or flight.sent_at(trip.id) == trip.sent_at
 
     _ = report(edit pacer, event)

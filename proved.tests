@@ -12,7 +12,7 @@ test "a burst on top of a steady rate is rated close to the bound" {
   events.push(:ack(0, time(100), false))
   events.push(:send(20, 1000, time(110)))
   for id in 1..=20 { events.push(:ack(id, time(210), false)) }
-  expect rate_when_sent_in_bursts(settings, 100_000, 10_000, 100ms, time(0), events) == 181_818
+  expect rate_when_sent_in_bursts(settings, 100_000, 10_000, 100ms, events) == 181_818
 }
 
 test "an evenly paced sender is rated at exactly its limit" {
