@@ -400,9 +400,23 @@ internal spec fn Pacer.limit(self) -> Ceiling { @ceiling }
 // Whether it has kept these settings, and has no rate before it has a round trip.
 internal spec fn Pacer.is_valid_for(self, settings: Settings) -> Bool {
   @schedule.max_message_size == settings.max_message_size
+    and @schedule.burst == settings.max_message_size * settings.burst_messages
+    and @initial_round_trip == settings.initial_round_trip
     and @ceiling.full_size == settings.max_message_size
     and @loss_tolerance == settings.loss_tolerance
     and (@round_trips.lowest() is not none or @delivery_rate.highest == 0)
+}
+
+// Whether the two know all the same of their paths.
+internal spec fn Pacer.has_learned_same(self, other: Pacer) -> Bool {
+  @schedule.max_message_size == other.schedule.max_message_size
+    and @schedule.burst == other.schedule.burst
+    and identical(self, Pacer {
+      ..other,
+      schedule: @schedule,
+      id_before_change: @id_before_change,
+      ack_before_change: @ack_before_change,
+    })
 }
 
 internal spec fn Pacer.ends_round(self, id: Int, at: MonotonicTime) -> Bool {

@@ -700,3 +700,48 @@ fn has_backed_off(
   ceiling == max(min(proposal, before.ceiling else Int.max_value()), four_messages)
     and after.phase == if ends_start { :draining } else { before.phase }
 }
+
+// Whatever came before, a change of path leaves a new pacer's model, and nothing else of the old
+// path but its schedule and the order of its reports.
+pub fn after_change(settings: Settings, history: [Event]) -> Pacer {
+  claim result.model() == Pacer(settings).model()
+  claim result.has_learned_same(Pacer(settings))
+
+  var pacer = after_history(settings, history)
+  pacer.record_path_change()
+  pacer
+}
+
+// A message is sent, and later the path changes. From then on, whatever else is reported, its
+// acknowledgment or loss is ignored. Those calls claim that it then changes nothing.
+pub fn old_message_is_ignored(edit pacer: Pacer, trip: Trip, later: [Event]) -> Bool {
+  claim result
+
+  if not report(edit pacer, :send(trip.id, trip.size, trip.sent_at)) { return true }
+  for event in trip.meanwhile {
+    invariant pacer.last_id() is some(last) and trip.id <= last
+
+    _ = report(edit pacer, event)
+  }
+
+  pacer.record_path_change()
+  for event in later {
+    invariant pacer.last_id() is some(last) and trip.id <= last
+    invariant not pacer.is_in_flight(trip.id)
+
+    _ = report(edit pacer, event)
+  }
+
+  was_acked = pacer.record_ack(trip.id, trip.acked_at, trip.is_marked) catch _ { return false }
+  not was_acked and not pacer.record_loss(trip.id)
+}
+
+// After a change there's always a departure time, and it's the one that there was, if any.
+pub fn change_keeps_departure(edit pacer: Pacer, now: MonotonicTime) -> Bool {
+  claim result
+
+  before = pacer.next_departure(now)
+  pacer.record_path_change()
+  after = pacer.next_departure(now) else return false
+  before is none or before == after
+}
