@@ -745,3 +745,33 @@ pub fn change_keeps_departure(edit pacer: Pacer, now: MonotonicTime) -> Bool {
   after = pacer.next_departure(now) else return false
   before is none or before == after
 }
+
+// A message that's sent in a quiet spell gets no burst, and nor does the next, whatever is reported
+// between them. Each holds up the departure after it for as long as it takes at the pace.
+pub fn quiet_spell_gives_no_burst(
+  edit pacer: Pacer,
+  first: Event,
+  between: [Event],
+  second: Event,
+) -> Bool {
+  claim result
+
+  :send(_, first_size, first_at) = first else return true
+  :send(_, second_size, second_at) = second else return true
+  if pacer.model().phase != :quiet or not report(edit pacer, first) { return true }
+  if not waits_for(pacer, first_size, first_at) { return false }
+  for event in between {
+    invariant pacer.bucket().was_held_back
+
+    if event is not :send(_, _, _) { _ = report(edit pacer, event) }
+  }
+
+  not report(edit pacer, second) or waits_for(pacer, second_size, second_at)
+}
+
+// Whether the next departure, if there is one, leaves time for all of a message that just left.
+fn waits_for(pacer: Pacer, size: Int, at: MonotonicTime) -> Bool {
+  departure = pacer.next_departure(at) else return true
+  departure == MonotonicTime.distant_future()
+    or i128(pacer.model().pacing_rate) * (departure - at).micros() >= i128(size) * micros_per_second
+}
