@@ -419,6 +419,13 @@ internal spec fn Pacer.has_learned_same(self, other: Pacer) -> Bool {
     })
 }
 
+// Whether it refuses every report that the other finds out of order.
+internal spec fn Pacer.is_as_strict_as(self, other: Pacer) -> Bool {
+  @schedule.last_send >= other.schedule.last_send
+    and @last_ack() >= other.last_ack()
+    and (other.last_id() is not some(theirs) or (@last_id() is some(ours) and ours >= theirs))
+}
+
 internal spec fn Pacer.ends_round(self, id: Int, at: MonotonicTime) -> Bool {
   @flight.ends_round(id, at, @longest_round())
 }

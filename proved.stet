@@ -464,7 +464,6 @@ pub fn reports_agree_with_record(
 
     // Until a path's first acknowledgment, the pacer goes by its first send, which refuses no more.
     invariant last_ack <= pacer.last_ack()
-    invariant flight.last_id is not none or flight.last_ack == MonotonicTime.distant_past()
     invariant last_ack == pacer.last_ack()
       or (pacer.last_ack() <= last_send and every _, sent in in_flight { sent >= pacer.last_ack() })
 
@@ -705,7 +704,7 @@ fn has_backed_off(
 // path but its schedule and the order of its reports.
 pub fn after_change(settings: Settings, history: [Event]) -> Pacer {
   claim result.model() == Pacer(settings).model()
-  claim result.has_learned_same(Pacer(settings))
+  claim result.has_learned_same(Pacer(settings)) and result.is_as_strict_as(Pacer(settings))
 
   var pacer = after_history(settings, history)
   pacer.record_path_change()
@@ -774,4 +773,61 @@ fn waits_for(pacer: Pacer, size: Int, at: MonotonicTime) -> Bool {
   departure = pacer.next_departure(at) else return true
   departure == MonotonicTime.distant_future()
     or i128(pacer.model().pacing_rate) * (departure - at).micros() >= i128(size) * micros_per_second
+}
+
+// After a change, a new pacer that's given the same accepted reports always has the same model. But
+// whether a later send into an empty path follows a lull goes by its departure time, so the two are
+// only compared until such a send finds their times apart.
+pub fn learns_as_new_pacer(settings: Settings, history: [Event], events: [Event]) -> Bool {
+  claim result
+
+  var pacer = after_change(settings, history), fresh = Pacer(settings)
+  for event in events {
+    invariant are_in_step(pacer, fresh)
+
+    if event is :send(_, _, _) and not agree_on_lull(pacer, fresh) { break }
+    match event {
+      :send(id, size, at) => send_both(edit pacer, edit fresh, id, size, at)
+      :ack(id, at, is_marked) => ack_both(edit pacer, edit fresh, id, at, is_marked)
+      :loss(_) | :idle => tell_both(edit pacer, edit fresh, event)
+      :path_change => break  // The law begins again, with a longer history.
+    }
+  }
+
+  pacer.model() == fresh.model()
+}
+
+spec fn are_in_step(pacer: Pacer, fresh: Pacer) -> Bool {
+  pacer.has_learned_same(fresh)
+    and pacer.is_as_strict_as(fresh)
+    and fresh.last_ack() == fresh.messages_in_flight().last_ack
+}
+
+fn send_both(edit pacer: Pacer, edit fresh: Pacer, id: Int, size: Int, at: MonotonicTime) {
+  proved require are_in_step(pacer, fresh) and agree_on_lull(pacer, fresh)
+  claim are_in_step(pacer, fresh)
+
+  if report(edit pacer, :send(id, size, at)) { _ = report(edit fresh, :send(id, size, at)) }
+}
+
+fn ack_both(edit pacer: Pacer, edit fresh: Pacer, id: Int, at: MonotonicTime, is_marked: Bool) {
+  proved require are_in_step(pacer, fresh)
+  claim are_in_step(pacer, fresh)
+
+  pacer.record_ack(id, at, is_marked) catch _ { return }
+  fresh.record_ack(id, at, is_marked) catch _ { return }
+}
+
+fn tell_both(edit pacer: Pacer, edit fresh: Pacer, event: Event) {
+  proved require are_in_step(pacer, fresh) and event is :loss(_) | :idle
+  claim are_in_step(pacer, fresh)
+
+  _ = report(edit pacer, event)
+  _ = report(edit fresh, event)
+}
+
+fn agree_on_lull(pacer: Pacer, fresh: Pacer) -> Bool {
+  fresh.model().in_flight > 0
+    or fresh.last_id() is none
+    or pacer.next_departure(fresh.last_ack()) == fresh.next_departure(fresh.last_ack())
 }

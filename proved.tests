@@ -55,3 +55,20 @@ test "a marked acknowledgment counts, and backs off from what an unmarked one sh
   expect has_backed_off(before, after, settings, 9000, may_end_start: true)
   expect not has_backed_off(before, after, settings, 9000, may_end_start: false)
 }
+
+// The old path's pace leaves a wait, so the two departure times begin far apart.
+test "a pacer whose path has changed can be compared with a new one for many rounds" {
+  var history: List<Event> = [:send(0, 1000, time(0)), :ack(0, time(10_000), false)]
+  for id in 1..=10 { history.push(:send(id, 1000, time(10_000))) }
+  var pacer = after_change(settings, history), fresh = Pacer(settings)
+  expect pacer.next_departure(time(10_000)) != fresh.next_departure(time(10_000))
+  for id in 11..30 {
+    expect agree_on_lull(pacer, fresh)
+    at = time(10_000 + id * 100)
+    for event in [Event.send(id, 1000, at), Event.ack(id, at + 100ms, false)] {
+      expect report(edit pacer, event) and report(edit fresh, event)
+    }
+  }
+
+  expect pacer.model() == fresh.model() and pacer.model().delivery_rate == 10_000
+}

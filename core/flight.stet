@@ -62,6 +62,7 @@ pub type Flight {
 }
   claim @bytes == @messages.values().sum(message => message.size)
   claim every id, _ in @messages { @last_id is some(last) and id <= last }
+  claim @last_id is not none or @last_ack == MonotonicTime.distant_past()
   claim @bytes + @delivered + @lost <= @newest_sent.sent and @newest_acked.sent <= @newest_sent.sent
   claim @newest_acked.pauses <= @pauses
   claim every _, message in @messages {
