@@ -717,11 +717,7 @@ pub fn old_message_is_ignored(edit pacer: Pacer, trip: Trip, later: [Event]) -> 
   claim result
 
   if not report(edit pacer, :send(trip.id, trip.size, trip.sent_at)) { return true }
-  for event in trip.meanwhile {
-    invariant pacer.last_id() is some(last) and trip.id <= last
-
-    _ = report(edit pacer, event)
-  }
+  for event in trip.meanwhile { _ = report(edit pacer, event) }
 
   pacer.record_path_change()
   for event in later {
