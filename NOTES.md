@@ -1,7 +1,7 @@
 # Notes
 
 ## Open questions
-- **May a change of path bring a departure time forward?** Rule 16 would need that after a very slow path, but rule 3 forbids it, and the ticket doesn't name rule 3. So I kept rule 3: the first message on the new path waits for the departure time that the old pace set. That's at most one message's time at that pace, if you sent on time. Asking changes nothing in the pacer, so it treats that time as given out whether or not you were told it.
+- **May a change of path bring a departure time forward?** Rule 16 would need that after a very slow path, but rule 3 forbids it, and the ticket doesn't name rule 3. So I kept rule 3: the first message on the new path waits for the departure time that the old pace set. That's at most one message's time at that pace, if you sent on time: usually milliseconds, but a minute at a tiny floor of 25 bytes a second. Asking changes nothing in the pacer, so it treats that time as given out whether or not you were told it.
 
 ## Rules that must always hold
 1. Having nothing to send never lowers my rate estimate.

@@ -35,6 +35,7 @@ demo/simulation.stet has a whole sender's loop. The demo runs it on a path that 
 | `record_ack(id, at, is_marked)` | Reports an acknowledgment. They may come in any order of ids. Pass `is_marked: true` if it carries a congestion mark. |
 | `record_loss(id)` | Gives up on a message. Finding losses, and waiting longer between tries when nothing answers, are your job. |
 | `record_idle()` | Reports that you have nothing to send. Without it, a slow sender looks like a slow path. |
+| `record_path_change()` | Reports that you've moved to another path, and gives up on every message in flight. See [When the path changes](#when-the-path-changes). |
 | `is_in_flight(id)` | Says whether a message is still waiting for an acknowledgment or a loss. |
 | `model()` | Returns the `phase`, `delivery_rate`, `round_trip`, `pacing_rate`, `window`, `in_flight` and `ceiling`. Sizes are in bytes, and rates in bytes a second. |
 
@@ -58,11 +59,13 @@ A round is about one round trip. The rate is the highest of the last ten rounds 
 | `cruising` | 99% | six rounds, or less if the rate has just grown |
 | `quiet` | 50%, with two messages in flight | until the queue has gone, and then for the longer of 200 ms and a round trip. It comes every ten seconds |
 
+A message that's sent in a quiet spell gets no burst, and nor does the one that follows it.
+
 Acknowledgments that come unevenly make the highest sample too high. So while they do, and more is in flight than the path and the largest bunch hold, draining and cruising go up to an eighth slower.
 
 In every phase, the pace has a floor: the size of the last message that was acknowledged, over that message's own round trip, rounded down to whole bytes a second. An acknowledgment whose round trip took no time leaves the floor as it was, and there's none until one has set it. So heavy loss doesn't leave you stalled. After ten minutes of 95% loss, full messages fill a path of 10 Mbit/s and 40 ms again in about two seconds.
 
-On simulated paths of 10 and 100 Mbit/s with steady delays of 20 to 100 ms, it uses at least 95% of the path, and the mean queue is under an eighth of the delay. When a path slows down, the queue is long for ten rounds, until the old rate is forgotten. When the round trip more than doubles, the path is underused for ten seconds, and then until the rate has grown back. At 100 Mbit/s, that's about 12 seconds in all from 40 to 200 ms, and 30 from 20 to 600 ms.
+On simulated paths of 10 and 100 Mbit/s with steady delays of 20 to 100 ms, it uses at least 95% of the path, and the mean queue is under an eighth of the delay. When a path slows down and you report no change, the queue is long for ten rounds, until the old rate is forgotten. When the round trip more than doubles, the path is underused for ten seconds, and then until the rate has grown back. At 100 Mbit/s, that's about 12 seconds in all from 40 to 200 ms, and 30 from 20 to 600 ms.
 
 If each acknowledgment is late by a random time but they stay in order, on a path with a delay of 40 ms, these are typical:
 
@@ -75,6 +78,16 @@ If each acknowledgment is late by a random time but they stay in order, on a pat
 | 100 Mbit/s | 20 ms | 90% | 2 ms | 7% |
 
 The later they can be for its delay, the less of a fast path is used. At 100 Mbit/s with a delay of 5 ms, about 80% is used when they're up to 20 ms late, and half when they're up to 50 ms late.
+
+## When the path changes
+Call `record_path_change()` as soon as you know that your messages take another path, as when a phone moves from Wi-Fi to mobile, and before you send on it. Don't call it for a loss or a timeout on the same path, since it forgets congestion and begins the start again. It's never refused.
+
+- The model becomes that of a new pacer with your settings, and the new path is learned as a new pacer would learn it.
+- Every message in flight is given up. That isn't congestion, and later reports of those messages are ignored. **Resending them is your job,** under new ids. The pacer doesn't list them, so keep your own record of what's unacknowledged.
+- Ids and times still have to be in order with those from before.
+- Your next departure time stays where the old pace put it, and a change earns no extra burst. The new pace begins with that send.
+
+On simulated paths, when the delay of 10 Mbit/s goes from 40 to 200 ms, at least 95% is used from two seconds after the change. When 100 Mbit/s falls to 2, no message in the next three seconds queues for 200 ms.
 
 ## Congestion
 In every phase, the window is held to the ceiling. At first there's none. The *path's size* is the delivery rate times the round trip, and a *full* message has the largest size.
@@ -91,8 +104,8 @@ Congestion lowers the ceiling to the proposal, but never under four full message
 The ceiling grows when a round without congestion ends, if you were busy: by one full message, then two, then four, and so on until the next congestion. Outside a quiet spell, it's lifted when it grows to the window that you'd have without it.
 
 On simulated paths of 10 Mbit/s and 40 ms:
-- Four senders on a buffer of 25 kB lose under 4% of their messages, use 98% of the path, and get about a quarter each.
-- Ten senders on a path that marks a wait of over 5 ms use 98% of it, with a mean queue of 8 ms.
+- Four senders on a buffer of 25 kB lose under 5% of their messages, use 98% of the path, and get about a quarter each.
+- Ten senders on a path that marks a wait of over 5 ms use 99% of it, with a mean queue of 9 ms.
 - When a path with a buffer of 10 kB slows to a tenth, 16% of the messages are lost in the next five seconds.
 
 ### Random loss
@@ -123,37 +136,42 @@ A tolerance of 100 ignores losses altogether, so don't use it on a network that 
 - A tiny message sets a tiny floor. If you mix messages of a byte with full ones, recovering from heavy loss can still take minutes.
 - On a path that holds only one message, the floor is close to its rate, so draining does less. At 100 kbit/s and 5 ms, the mean queue is about 35 ms, where a message takes 120.
 - It backs off less than a sender that halves its window at a loss. With a buffer of 40 ms, it takes about 70% of the path from one.
-- A buffer that holds less than half a burst overflows after each quiet spell, and the ceiling then has to grow back. At 40 ms, with a buffer of three messages, 92% of 10 Mbit/s is used and 81% of 100 Mbit/s. With `burst_messages` at 3, both are 95% or more.
+- A buffer that holds less than half a burst overflows when you resume after a lull, and the ceiling then has to grow back. At 40 ms, with a buffer of three messages, that takes up to a second at 10 Mbit/s and two at 100 Mbit/s. A `burst_messages` of 3 avoids it. If you always have data, 95% of either is used.
+- Departure times never go backward, so the first message after a change of path still waits for the old pace. If you sent on time, that's at most what your last message takes at that pace. It's usually milliseconds, but after a full message at a tiny floor of 25 bytes a second, it's a minute. If you can't wait, make a new `Pacer`.
 - The ceiling only grows while you're busy. If you run dry in every round trip or two, it stays where congestion left it.
 - A path that several pacers share is filled, but if it neither drops nor marks, its queue is long. At 10 Mbit/s and 40 ms, the mean is about 35 ms with two pacers and 155 ms with ten. In an endless buffer, ten that join in turn drive it to 6 s for a while, and to 40 s at 100 kbit/s.
 
 Memory grows with the messages in flight, at about 120 bytes each.
 
 ## What's proved
-These hold for every sequence of reports, marked or not. They're the laws in proved.stet, and the claims on the calls in pacer.stet.
-- Once you call `record_idle`, the rate isn't lowered by acknowledging any message that was then in flight, or that you send before a newer one than those is acknowledged. Nothing but an acknowledgment changes the rate.
+These hold for every sequence of reports, including marks and changes of path. They're the laws in proved.stet, and the claims on the calls in pacer.stet.
+- Once you call `record_idle`, the rate isn't lowered by acknowledging any message that was then in flight, or that you send before a newer one than those is acknowledged. Nothing but an acknowledgment or a change of path changes the rate.
 - If every message follows the last by at least its size over some rate, the estimate never passes that rate, however the acknowledgments are bunched or reordered.
 - If you send in bursts, but are never more than some number of bytes ahead of some rate, the estimate never passes that rate plus those bytes in the shortest round trip that you've ever had. That too holds however the acknowledgments are bunched or reordered.
 - Departure times never go backward, as long as your `now` doesn't. That holds even if you send early.
 - If you keep to your departure times, then in any span of time you send at most one burst, plus what the highest pace at your sends allows in that span.
 - After a send that's on time, the next departure is no further off than that message takes at the pace, rounded up to a microsecond, unless the window is full.
-- The pace is never under the floor, up to the highest rate of 10^15 bytes a second.
+- A message that's sent in a quiet spell holds up the next departure for as long as it takes at the pace, and so does the message that follows it.
+- The pace is never under the present path's floor, up to the highest rate of 10^15 bytes a second.
 - Just after an acknowledgment whose round trip took some time, if you send another message of that size as soon as you may, the departure after it is at most two of those round trips off, or 5 microseconds if that's longer, unless the window is full.
 - Once the start is over, just after an acknowledgment, the pace outside speeding up is no higher than the estimate or the path's rate, whichever is higher. That holds for a message of any size, as long as its round trip was no shorter than the path needs to carry it.
-- The round trip is the lowest of those that ended in the ten seconds up to the last acknowledgment.
-- A message is in flight from its send until its own acknowledgment or loss, and with none in flight, you always get a departure time.
+- The round trip is the lowest of those that ended on the present path in the ten seconds up to the last acknowledgment.
+- A message is in flight from its send until its own acknowledgment or loss or a change of path, and with none in flight, you always get a departure time.
 - Reports are refused in just the cases above, and one that's refused or ignored changes nothing.
 - The window is never above the ceiling, and the ceiling is never under four full messages.
 - A loss or a mark sets the ceiling and the phase exactly as [Congestion](#congestion) says, and a loss that isn't congestion changes neither. A mark doesn't affect the rate, the round trip or the flight that its acknowledgment leaves.
-- Only a busy acknowledgment that ends a round without congestion raises or lifts the ceiling, and an unmarked one always does, up to 2^63 - 1 bytes. That goes by the pacer's own record of rounds and of when you were busy, which is only tested.
+- Short of a change of path, only a busy acknowledgment that ends a round without congestion raises or lifts the ceiling, and an unmarked one always does, up to 2^63 - 1 bytes. That goes by the pacer's own record of rounds and of when you were busy, which is only tested.
 - With a tolerance of 100 and no marks, there's never a ceiling, and no loss changes the phase.
+- Just after a change of path, the model is a new pacer's. There's a departure time, and if there was one before, it's the same.
+- A message from before a change is ignored from then on, whatever else is reported.
+- After a change, the model stays that of a new pacer that's given the same accepted reports. The two are compared until a later send into an empty path finds their departure times apart, since one of them may then count it as following a lull.
 
 The laws on the rate and the pace only limit them, and those on departures go by the pace and the window that the pacer chose. That those three are right is only tested.
 
-The total that's been sent is checked at run time, and the pacer would panic at 2^63 bytes.
+The total that's been sent on a path is checked at run time, and the pacer would panic at 2^63 bytes.
 
 ## What's only tested
-tests/model.tests compares the pacer with a plain log of generated reports, for these:
+tests/model.tests compares the pacer with a plain log of generated reports, which starts again at each change of path, for these:
 - Each sample is the lower of how fast its own data left and how fast it was acknowledged.
 - The rate is the highest sample of the last ten busy rounds.
 - A lull that you didn't report doesn't lower the rate, if it left the path empty for a round trip. Nor does a message that was sent in a quiet spell.
@@ -161,6 +179,6 @@ tests/model.tests compares the pacer with a plain log of generated reports, for 
 - The ceiling grows by steps that double, and is lifted on reaching the window.
 - The pace and the window follow from the rate, the round trip, the phase, the largest bunch and the ceiling, and the pace is raised to exactly the floor if it would be under it.
 
-The phases are tested by examples. That the path is filled and its queue is short is tested in tests/paths.tests, on simulated paths that are slow, fast, long, lossy, marking, short of buffer, changing or cut off for a time, with acknowledgments that are bunched or late by a random amount, and with a sender whose timer is late or whose messages are small or of mixed sizes. So is how soon the path is filled again after heavy loss or marks. tests/clocks.tests checks that a coarse clock doesn't stall the sender.
+The phases are tested by examples. That the path is filled and its queue is short is tested in tests/paths.tests, on simulated paths that are slow, fast, long, lossy, marking, short of buffer, changing or cut off for a time, with acknowledgments that are bunched or late by a random amount, and with a sender whose timer is late or whose messages are small or of mixed sizes. So is how soon the path is filled again after heavy loss or marks, and how soon a new one is filled after a change. tests/clocks.tests checks that a coarse clock doesn't stall the sender.
 
 tests/sharing.tests has paths that reorder acknowledgments, and paths that two, four or ten pacers share, some of which drop or mark. No test shares one with another kind of sender.

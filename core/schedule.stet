@@ -8,7 +8,7 @@ import ./rates { ByteCount, MessageSize, Pace, micros_per_second }
 // Reaches the end of time from any start.
 const longest_wait = MonotonicTime.distant_future() - MonotonicTime.distant_past()
 
-// No debt comes near this bound, since the bytes that were ever sent fit in an Int.
+// No debt comes near this bound, since it would take sending 2^80 bytes.
 type Credit = i128 where it >= -(1 << 100)
 
 pub type Schedule {
@@ -62,7 +62,7 @@ pub fn Schedule.spend(
   earned = i128(@pace) * (at - @last_send).micros()
   most = if is_held_back or @was_held_back { @max_message_size } else { @burst }
   left = min(@credit + earned, i128(most) * micros_per_second) - i128(size) * micros_per_second
-  @credit = Credit.of(left) else panic("under 2^63 bytes are ever sent")
+  @credit = Credit.of(left) else panic("under 2^80 bytes are ever sent")
   @last_send = at
   @pace = pace
   @was_held_back = is_held_back
