@@ -145,28 +145,39 @@ Memory grows with the messages in flight, at about 120 bytes each.
 
 ## What's proved
 These hold for every sequence of reports, including marks and changes of path. They're the laws in proved.stet, and the claims on the calls in pacer.stet.
-- Once you call `record_idle`, the rate isn't lowered by acknowledging any message that was then in flight, or that you send before a newer one than those is acknowledged. Nothing but an acknowledgment or a change of path changes the rate.
-- If every message follows the last by at least its size over some rate, the estimate never passes that rate, however the acknowledgments are bunched or reordered.
-- If you send in bursts, but are never more than some number of bytes ahead of some rate, the estimate never passes that rate plus those bytes in the shortest round trip that you've ever had. That too holds however the acknowledgments are bunched or reordered.
+
+They set limits, and **none says that the path is filled or that its queue is short.** An estimate that stayed far too low would meet them all. That the rate, the pace and the window are right is only tested.
+
+The rate and the round trip:
+- Once you call `record_idle`, no acknowledgment of a message that was then in flight lowers the rate. The same goes for the messages that you send next, up to when the first acknowledgment of one of those comes.
+- Nothing but an acknowledgment or a change of path changes the rate.
+- If you never send faster than some rate, even from one message to the next, the estimate never passes that rate, however the acknowledgments are bunched or reordered.
+- If you send in bursts, but never get more than one burst ahead of some rate, the estimate can pass that rate by at most one burst per round trip, however the acknowledgments come. That goes by the shortest round trip that you've ever had.
+- The round trip is the lowest of those that ended on the present path in the ten seconds up to the last acknowledgment.
+
+Departures and the pace:
 - Departure times never go backward, as long as your `now` doesn't. That holds even if you send early.
 - If you keep to your departure times, then in any span of time you send at most one burst, plus what the highest pace at your sends allows in that span.
 - After a send that's on time, the next departure is no further off than that message takes at the pace, rounded up to a microsecond, unless the window is full.
-- A message that's sent in a quiet spell holds up the next departure for as long as it takes at the pace, and so does the message that follows it.
+- A message that's sent in a quiet spell gets no burst, and nor does the one that follows it. Each holds up the next departure for at least as long as it takes at the pace.
 - The pace is never under the present path's floor, up to the highest rate of 10^15 bytes a second.
-- Just after an acknowledgment whose round trip took some time, if you send another message of that size as soon as you may, the departure after it is at most two of those round trips off, or 5 microseconds if that's longer, unless the window is full.
-- Once the start is over, just after an acknowledgment, the pace outside speeding up is no higher than the estimate or the path's rate, whichever is higher. That holds for a message of any size, as long as its round trip was no shorter than the path needs to carry it.
-- The round trip is the lowest of those that ended on the present path in the ten seconds up to the last acknowledgment.
-- A message is in flight from its send until its own acknowledgment or loss or a change of path, and with none in flight, you always get a departure time.
-- Reports are refused in just the cases above, and one that's refused or ignored changes nothing.
-- The window is never above the ceiling, and the ceiling is never under four full messages.
-- A loss or a mark sets the ceiling and the phase exactly as [Congestion](#congestion) says, and a loss that isn't congestion changes neither. A mark doesn't affect the rate, the round trip or the flight that its acknowledgment leaves.
-- Short of a change of path, only a busy acknowledgment that ends a round without congestion raises or lifts the ceiling, and an unmarked one always does, up to 2^63 - 1 bytes. That goes by the pacer's own record of rounds and of when you were busy, which is only tested.
-- With a tolerance of 100 and no marks, there's never a ceiling, and no loss changes the phase.
-- Just after a change of path, the model is a new pacer's. There's a departure time, and if there was one before, it's the same.
-- A message from before a change is ignored from then on, whatever else is reported.
-- After a change, the model stays that of a new pacer that's given the same accepted reports. The two are compared until a later send into an empty path finds their departure times apart, since one of them may then count it as following a lull.
+- Say that a message has just been acknowledged, after a round trip that took some time, and you send another of its size at your departure time. The wait after that send is at most two such round trips, or 5 microseconds if that's longer, unless the window is full. The wait before it was set by the earlier pace, and can be far longer.
+- Once the start is over, an acknowledgment never leaves the pace above both the estimate and the path's rate, except while speeding up. That assumes that the message's round trip was at least its size over the path's rate. Behind a rate limiter that drops and doesn't queue, it can be shorter, and the floor then floods the path.
 
-The laws on the rate and the pace only limit them, and those on departures go by the pace and the window that the pacer chose. That those three are right is only tested.
+Reports:
+- A message is in flight from its send until its own acknowledgment or loss or a change of path, and with none in flight, you always get a departure time.
+- A report is refused only for its size, its id or its time, exactly as listed under the table of calls. One that's refused or ignored changes nothing.
+
+Congestion:
+- The window is never above the ceiling, and the ceiling is never under four full messages.
+- A loss or a mark sets the ceiling and the phase exactly as [Congestion](#congestion) says, and a loss that isn't congestion changes neither. A marked acknowledgment gives the same rate, round trip and bytes in flight as an unmarked one.
+- Short of a change of path, the ceiling is raised or lifted only at the end of a busy round without congestion. It always is then, up to 2^63 - 1 bytes, if the round's last acknowledgment is unmarked. When a round ends, and whether you were busy in it, are only tested.
+- With a tolerance of 100 and no marks, there's never a ceiling, and no loss changes the phase.
+
+Changes of path:
+- Just after a change, the model is a new pacer's. There's a departure time, and if there was one before, it's the same, however far off.
+- A message from before a change is ignored from then on, whatever else is reported.
+- After a change, the model stays that of a new pacer that's given the same accepted reports. The proof stops if you send again with nothing in flight, and the new pacer would have had a different departure time for that send. Just one of the two may then count you as having been idle.
 
 The total that's been sent on a path is checked at run time, and the pacer would panic at 2^63 bytes.
 
@@ -180,5 +191,7 @@ tests/model.tests compares the pacer with a plain log of generated reports, whic
 - The pace and the window follow from the rate, the round trip, the phase, the largest bunch and the ceiling, and the pace is raised to exactly the floor if it would be under it.
 
 The phases are tested by examples. That the path is filled and its queue is short is tested in tests/paths.tests, on simulated paths that are slow, fast, long, lossy, marking, short of buffer, changing or cut off for a time, with acknowledgments that are bunched or late by a random amount, and with a sender whose timer is late or whose messages are small or of mixed sizes. So is how soon the path is filled again after heavy loss or marks, and how soon a new one is filled after a change. tests/clocks.tests checks that a coarse clock doesn't stall the sender.
+
+Filling a path that loses or marks is tested only with acknowledgments that come evenly, and losses that are reported as soon as their acknowledgments would have come. Otherwise far less of it may be used, even after the loss has ended. REVIEWS.md has the cases.
 
 tests/sharing.tests has paths that reorder acknowledgments, and paths that two, four or ten pacers share, some of which drop or mark. No test shares one with another kind of sender.
