@@ -1,7 +1,7 @@
 # Reviews
 
 ## 2027-01-07, at 63405f9
-I ran the pacer on `Transfer` from demo/simulation.stet, and on a simulator of my own that adds delayed acknowledgments, loss timeouts and rate limiters. That was some 7,000 transfers, from 300 bytes a second to 1 Gbit/s, with loss, marks, bunches, jitter, reordering, mixed sizes, batches, late timers, coarse clocks and changes of path, alone and in pairs. I also tried the largest settings, the ends of time and of the ids, and two million messages in flight. Nothing panicked or was slow, and idleness cost no rate. I didn't try shared paths.
+I ran the pacer on `Transfer` from demo/simulation.stet, and on a simulator of my own that adds delayed acknowledgments, loss timeouts and rate limiters. That was some 6,000 transfers, from 300 bytes a second to 1 Gbit/s, with loss, marks, bunches, jitter, reordering, mixed sizes, batches, late timers, coarse clocks and changes of path, alone and in pairs. I also tried the largest settings, the ends of time and of the ids, and two million messages in flight. Nothing panicked or was slow, and idleness cost no rate. I didn't try shared paths.
 
 Below, the settings are the defaults, messages have 1,500 bytes, the sender always has data, and the buffer is endless.
 
