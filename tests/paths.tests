@@ -151,6 +151,17 @@ test "it keeps the queue short when acknowledgments are late by a random amount"
   expect transfer.pacer.model().delivery_rate <= rate + rate * most_overrated / 100
 }
 
+test "acknowledgments that are late by half the delay overrate the median run by 19% at most" {
+  link = Link { ..broadband, delay: 20ms, ack_jitter: 10ms }
+  rates = List.filled_by(21, seed => {
+    var transfer = Transfer(link, seed: seed)
+    _ = transfer.run(23s)
+    transfer.pacer.model().delivery_rate
+  })
+
+  expect rates.sorted()[10] <= link.rate + link.rate * 19 / 100
+}
+
 test "a sender whose timer is late fills the path with a burst that lasts as long" {
   (rate, timer_interval, burst_messages) =
     each((1_250_000, 10ms, 10), (12_500_000, 1ms, 10), (12_500_000, 10ms, 84))
