@@ -5,7 +5,6 @@ import random
 
 const message_size = 1500
 
-// A loss is reported when its acknowledgment would have come.
 type Reply { at: MonotonicTime, id: Int, sender: Int, is_lost: Bool, is_marked: Bool }
 
 fn is_earlier(a: Reply, b: Reply) -> Bool { (a.at, a.id) < (b.at, b.id) }
@@ -29,6 +28,10 @@ type Trial {
   mark_queue: Duration = 1h,
   // Each acknowledgment is late by a random time of up to this.
   ack_jitter: Duration = 0s,
+  // Acknowledgments are held, and released together this often.
+  ack_interval: Duration = 1us,
+  // A loss is reported this long after its send, or else when its acknowledgment would have come.
+  loss_timeout: Duration? = none,
 }
 
 // The senders get until `from` to settle, and are measured from then until `to`.
@@ -71,7 +74,9 @@ fn Trial.run(self, from: Duration, to: Duration, seed: Int = 0) -> Outcome {
       }
 
       if not is_lost { free_at = now + queue + message_size * 1s / @rate }
-      at = free_at + @delay + rng.between(0, @ack_jitter.micros()) * 1us
+      back = free_at + @delay + rng.between(0, @ack_jitter.micros()) * 1us
+      var at = start + (back - start).round_up(@ack_interval)
+      if is_lost and @loss_timeout is some(timeout) { at = now + timeout }
       replies.push(Reply { at, id, sender, is_lost, is_marked: queue > @mark_queue }, is_earlier)
     }
 
@@ -116,4 +121,24 @@ test "senders that share a small buffer lose little, and each gets its share" {
 test "ten senders keep the queue short on a path that marks" {
   outcome = Trial { rate: 1_250_000, delay: 40ms, senders: 10, mark_queue: 5ms }.run(30s, 50s)
   expect outcome.total_percent_used >= 95 and outcome.mean_queue < 20ms
+}
+
+test "senders that share a small buffer still back off if they find their losses late" {
+  trial = Trial {
+    rate: 1_250_000,
+    delay: 40ms,
+    senders: 4,
+    stagger: 1s,
+    max_queue: 20ms,
+    loss_timeout: 200ms,
+  }
+
+  outcome = trial.run(20s, 60s)
+  expect outcome.percent_lost < 10 and outcome.total_percent_used >= 95
+}
+
+test "ten senders still keep the queue short at marks if their acknowledgments are bunched" {
+  trial = Trial { rate: 1_250_000, delay: 40ms, senders: 10, mark_queue: 5ms, ack_interval: 30ms }
+  outcome = trial.run(30s, 60s)
+  expect outcome.total_percent_used >= 80 and outcome.mean_queue < 25ms
 }
