@@ -1,8 +1,20 @@
 // Runs transfers whose acknowledgments come unevenly, or whose losses are found late.
 
+import random
 import /demo/simulation { Link, Transfer }
 
 const broadband = Link { rate: 1_250_000, delay: 40ms }
+
+// The paths hold from about two messages to a hundred. Acknowledgments are bunched, or else late by
+// a random time.
+fn uneven_link(edit rng: random.Rng, message_size: Int = 1500) -> Link {
+  link = Link { rate: message_size * rng.between(200, 1000), delay: rng.between(5, 100) * 1ms }
+  if rng.chance(0.8) {
+    return Link { ..link, ack_interval: rng.between(5, 100) * 1ms }
+  }
+
+  Link { ..link, ack_jitter: rng.between(1, 20) * 1ms }
+}
 
 test "it fills a path that marks, though its acknowledgments come unevenly" {
   (ack_interval, ack_jitter, least_used) = each((30ms, 0s, 80), (100ms, 0s, 75), (1us, 20ms, 80))
@@ -10,4 +22,17 @@ test "it fills a path that marks, though its acknowledgments come unevenly" {
   _ = transfer.run(20s)
   report = transfer.run(40s)
   expect report.percent_used >= least_used and report.mean_queue < 10ms
+}
+
+test "a path that marks or drops at a short queue is mostly used, however it's acknowledged" (
+  seed: u32,
+) {
+  var rng = random.new(seed)
+  var link = uneven_link(edit rng)
+  limit = rng.between(5, 20) * 1ms
+  if rng.chance(0.7) { link.mark_queue = limit } else { link.max_queue = limit }
+  var transfer = Transfer(link, seed: seed)
+  _ = transfer.run(15s)
+  report = transfer.run(20s)
+  expect report.percent_used >= 70 and report.mean_queue < 2 * limit and report.percent_lost < 10
 }
