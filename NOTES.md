@@ -9,7 +9,7 @@
 3. My departure times never go backward, even at a change of path.
 4. However long I was idle, I get at most one burst before I'm paced again. A change of path earns no other.
 5. The model shows the highest recent delivery rate and the lowest recent round trip, and forgets old ones, and all from before a change of path.
-6. If I always have data, I fill the path and its queue stays short, within the limits that README.md gives.
+6. If I always have data, I fill the path and its queue stays short, even if it marks and my acknowledgments come unevenly, within the limits that README.md gives.
 7. A mistaken or repeated report changes nothing, and I'm never told to wait for an acknowledgment when nothing is in flight.
 8. My pace is never below the size of my last acknowledged message over its own round trip, leaving out any that took no time or came before a change of path.
 9. Once a path stops losing my messages, I fill it again soon, however long the loss lasted, within the limits that README.md gives.
@@ -34,7 +34,7 @@
 - The first send after a change of path counts as following a lull, as a new pacer's does.
 - A round also ends once it has lasted both four of the lowest round trips and 200 ms.
 - Messages that are sent in a quiet spell get no burst, and their samples never lower the rate.
-- A message that follows one sent in a quiet spell gets no burst either, however much later it leaves, and even after a change of path.
+- A message that follows one that got no burst for a quiet spell or the ceiling gets none either, however much later it leaves, and even after a change of path.
 - A new lowest round trip, or one that was timed with nothing else in flight, puts the next quiet spell off by ten seconds.
 - A quiet spell begins the six rounds of cruising again. But if there's been no whole round of speeding up since the last spell, the rounds so far still count, and the spell waits for a speeding up that's under way.
 - An acknowledgment of a message that was reported lost is ignored.

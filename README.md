@@ -90,20 +90,23 @@ Call `record_path_change()` as soon as you know that your messages take another 
 On simulated paths, when the delay of 10 Mbit/s goes from 40 to 200 ms, at least 95% is used from two seconds after the change. When 100 Mbit/s falls to 2, no message in the next three seconds queues for 200 ms.
 
 ## Congestion
-In every phase, the window is held to the ceiling. At first there's none. The *path's size* is the delivery rate times the round trip, and a *full* message has the largest size.
+In every phase, the window is held to the ceiling. At first there's none. The *path's size* is the delivery rate times the round trip. Its *room* is that plus the *largest bunch*, which is the most bytes by which acknowledgments ran ahead of the rate in the last ten busy rounds. A *full* message has the largest size.
 
 A lost message's *flight* is the bytes that were in flight just after it left. Its *toll* is the bytes reported lost since then, its own included, and it's *heavy* if that's at least four full messages.
 
 | Report | It's congestion | It proposes |
 |-|-|-|
-| A loss | if the toll is more than the tolerated share of the flight, and never at a tolerance of 100 | the higher of the path's size and the flight less the toll. Just the latter if it's heavy and the toll is over half the flight |
-| A mark | at any tolerance. But if the acknowledgment leaves the phase `starting`, only if its round trip was over one and a half times the model's | the path's size |
+| A loss | if the toll is more than the tolerated share of the flight, and never at a tolerance of 100 | the higher of the room and the flight less the toll. Just the latter if it's heavy and the toll is over half the flight |
+| A mark | at any tolerance. But if the acknowledgment leaves the phase `starting`, only if its round trip was over one and a half times the model's | the room |
 
 Congestion lowers the ceiling to the proposal, but never under four full messages. If it's a mark or a heavy loss, it also ends `starting`, provided that the path's size is at least four full messages.
 
 The ceiling grows when a round without congestion ends, if you were busy: by one full message, then two, then four, and so on until the next congestion. Outside a quiet spell, it's lifted when it grows to the window that you'd have without it.
 
+A message that brings the flight up to the ceiling gets no burst if the largest bunch is at least its size, and nor does the one that follows it.
+
 On simulated paths of 10 Mbit/s and 40 ms:
+- One sender on a path that marks a wait of over 5 ms uses about 95% of it, even if acknowledgments come in bunches every 30 or 100 ms, or are up to 20 ms late.
 - Four senders on a buffer of 25 kB lose under 5% of their messages, use 98% of the path, and get about a quarter each.
 - Ten senders on a path that marks a wait of over 5 ms use 99% of it, with a mean queue of 9 ms.
 - When a path with a buffer of 10 kB slows to a tenth, 16% of the messages are lost in the next five seconds.
@@ -159,7 +162,7 @@ Departures and the pace:
 - Departure times never go backward, as long as your `now` doesn't. That holds even if you send early.
 - If you keep to your departure times, then in any span of time you send at most one burst, plus what the highest pace at your sends allows in that span.
 - After a send that's on time, the next departure is no further off than that message takes at the pace, rounded up to a microsecond, unless the window is full.
-- A message that's sent in a quiet spell gets no burst, and nor does the one that follows it. Each holds up the next departure for at least as long as it takes at the pace.
+- A message gets no burst if it's sent in a quiet spell, or fills the ceiling as [Congestion](#congestion) says, and nor does the one that follows it. Each holds up the next departure for at least as long as it takes at the pace.
 - The pace is never under the present path's floor, up to the highest rate of 10^15 bytes a second.
 - Say that a message has just been acknowledged, after a round trip that took some time, and you send another of its size at your departure time. The wait after that send is at most two such round trips, or 5 microseconds if that's longer, unless the window is full. The wait before it was set by the earlier pace, and can be far longer.
 - Once the start is over, an acknowledgment never leaves the pace above both the estimate and the path's rate, except while speeding up. That assumes that the message's round trip was at least its size over the path's rate. Behind a rate limiter that drops and doesn't queue, it can be shorter, and the floor then floods the path.

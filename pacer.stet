@@ -156,7 +156,7 @@ pub fn Pacer.record_send(edit self, id: Int, size: Int, at: MonotonicTime) fails
   // One that was saved up by the spell's end would overflow a small buffer.
   is_quiet = @cycle.phase == :quiet
   @flight.send(id, size, at, is_held_back: is_quiet)
-  @schedule.spend(size, at, @pace(), is_held_back: is_quiet)
+  @schedule.spend(size, at, @pace(), is_held_back: is_quiet or @must_wait_for_bunch(size))
 }
 
 // Reports that a message's acknowledgment arrived at `at`. If one covers several messages, report
@@ -251,6 +251,14 @@ pub fn Pacer.model(self) -> Model {
 internal fn Pacer.last_id(self) -> Int? { @flight.last_id else @id_before_change }
 internal fn Pacer.last_ack(self) -> MonotonicTime { max(@flight.last_ack, @ack_before_change) }
 
+internal fn Pacer.largest_bunch(self) -> ByteCount { @bunching.largest() }
+
+// Whether the message that just left has filled the ceiling, and acknowledgments come in bunches.
+// A burst that was saved up while waiting for the next would bring the congestion straight back.
+fn Pacer.must_wait_for_bunch(self, size: MessageSize) -> Bool {
+  @ceiling.bytes is some(ceiling) and @flight.bytes >= ceiling and @largest_bunch() >= size
+}
+
 fn Pacer.learn(edit self, sample: Sample) {
   @delivery_rate.record(sample, sample.rate)
 
@@ -277,13 +285,13 @@ fn Pacer.is_past_tolerance(self, loss: Loss) -> Bool {
   @loss_tolerance < 100 and i128(loss.toll) * 100 > i128(loss.flight) * @loss_tolerance
 }
 
-// The path had room for what it didn't lose. The model's size for it usually stands too, but not
+// The path had room for what it didn't lose. The model's room usually stands too, but not
 // once most of a flight has been lost, since the path may have shrunk.
 fn Pacer.back_off_at_loss(edit self, loss: Loss) {
   is_heavy = loss.toll >= @messages(heavy_loss_messages)
   carried = loss.flight - loss.toll
   is_mostly_lost = is_heavy and loss.toll > carried
-  @ceiling.lower(if is_mostly_lost { carried } else { max(carried, @path_size()) })
+  @ceiling.lower(if is_mostly_lost { carried } else { max(carried, @room()) })
   if is_heavy { @cut_start_short() }
 }
 
@@ -295,7 +303,7 @@ fn Pacer.is_start_burst(self, sample: Sample) -> Bool {
 }
 
 fn Pacer.back_off_at_mark(edit self) {
-  @ceiling.lower(@path_size())
+  @ceiling.lower(@room())
   @cut_start_short()
 }
 
@@ -352,14 +360,17 @@ fn Pacer.phase_pace(self) -> Pace {
 // never more than an eighth.
 fn Pacer.suspect_rate(self) -> Rate {
   rate = @delivery_rate.highest
-  bunch = @bunching.largest()
-  with_no_queue = @path_size() + bunch
-  if bunch == 0 or @flight.bytes <= with_no_queue { return 0 }
-  Int(min(i128(rate) * bunch / with_no_queue, rate / 8))
+  bunch = @largest_bunch()
+  room = @room()
+  if bunch == 0 or @flight.bytes <= room { return 0 }
+  Int(min(i128(rate) * bunch / room, rate / 8))
 }
 
 // The bytes that the path holds with no queue, which is its bandwidth-delay product.
 fn Pacer.path_size(self) -> i128 { bytes_in(@round_trip(), @delivery_rate.highest) }
+
+// The most that can be in flight with no queue, counting what only waits for its acknowledgment.
+fn Pacer.room(self) -> i128 { @path_size() + @largest_bunch() }
 
 fn Pacer.drain_target(self) -> i128 {
   if @cycle.phase == :quiet { @window() } else { @path_size() }
@@ -383,7 +394,7 @@ fn Pacer.phase_window(self) -> ByteCount {
   if @round_trips.lowest() is none { return initial }
 
   // Twice what the present rate needs, so that there's room to find a higher one.
-  wanted = Int(min(2 * (@path_size() + @bunching.largest()) + @schedule.burst, Int.max_value()))
+  wanted = Int(min(2 * @room() + @schedule.burst, Int.max_value()))
   max(wanted, if @cycle.has_filled_path { @messages(min_window_messages) } else { initial })
 }
 

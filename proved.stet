@@ -611,6 +611,7 @@ pub fn loss_sets_ceiling(
 
   spec limit = pacer.limit()
   before = pacer.model()
+  room = path_size(before) + pacer.largest_bunch()
   if not pacer.record_loss(id) { return true }
   if settings.loss_tolerance == 100 or toll * 100 <= i128(flight) * settings.loss_tolerance {
     // The round and the step are left alone too.
@@ -622,7 +623,7 @@ pub fn loss_sets_ceiling(
   prove pacer.limit().is_round_congested
   is_heavy = toll >= 4 * settings.max_message_size
   var proposal = flight - toll
-  if not (is_heavy and toll * 2 > flight) { proposal = max(proposal, path_size(before)) }
+  if not (is_heavy and toll * 2 > flight) { proposal = max(proposal, room) }
   has_backed_off(before, pacer.model(), settings, proposal, may_end_start: is_heavy)
 }
 
@@ -661,6 +662,7 @@ pub fn mark_sets_ceiling(settings: Settings, history: [Event], trip: Trip) -> Bo
   prove after.round_trip == lowest
   prove after.in_flight == before.in_flight
   prove path_size(after) == path_size(before)
+  prove marked.largest_bunch() == unmarked.largest_bunch()
   prove if before.phase != :starting { after.phase == before.phase }
   prove if path_size(after) < 4 * settings.max_message_size { after.phase == before.phase }
   prove after.phase == before.phase or after.phase == :draining
@@ -669,10 +671,11 @@ pub fn mark_sets_ceiling(settings: Settings, history: [Event], trip: Trip) -> Bo
     after.phase == :draining
   }
 
+  room = path_size(before) + unmarked.largest_bunch()
   after.delivery_rate == before.delivery_rate
     and after.round_trip == lowest
     and after.in_flight == before.in_flight
-    and has_backed_off(Model { ..before, ceiling }, after, settings, path_size(before), true)
+    and has_backed_off(Model { ..before, ceiling }, after, settings, room, true)
 }
 
 // Returns none if the acknowledgment is refused or ignored.
@@ -741,9 +744,10 @@ pub fn change_keeps_departure(edit pacer: Pacer, now: MonotonicTime) -> Bool {
   before is none or before == after
 }
 
-// A message that's sent in a quiet spell gets no burst, and nor does the next, whatever is reported
-// between them. Each holds up the departure after it for as long as it takes at the pace.
-pub fn quiet_spell_gives_no_burst(
+// A message gets no burst if it's sent in a quiet spell, or if it fills the ceiling and the largest
+// bunch is at least its size. Nor does the next, whatever is reported between them. Each holds up
+// the departure after it for as long as it takes at the pace.
+pub fn holding_back_gives_no_burst(
   edit pacer: Pacer,
   first: Event,
   between: [Event],
@@ -753,7 +757,11 @@ pub fn quiet_spell_gives_no_burst(
 
   :send(_, first_size, first_at) = first else return true
   :send(_, second_size, second_at) = second else return true
-  if pacer.model().phase != :quiet or not report(edit pacer, first) { return true }
+  if not report(edit pacer, first) { return true }
+  model = pacer.model()
+  is_at_ceiling = model.ceiling is some(ceiling) and model.in_flight >= ceiling
+  must_wait_for_bunch = is_at_ceiling and pacer.largest_bunch() >= first_size
+  if model.phase != :quiet and not must_wait_for_bunch { return true }
   if not waits_for(pacer, first_size, first_at) { return false }
   for event in between {
     invariant pacer.bucket().was_held_back

@@ -52,8 +52,8 @@ test "a marked acknowledgment counts, and backs off from what an unmarked one sh
   trip = Trip { id: 9, size: 1000, sent_at: time(0), meanwhile: [], acked_at: time(151) }
   before = acknowledged(pacer, trip, is_marked: false)?.model() else panic("it's in flight")
   after = acknowledged(pacer, trip, is_marked: true)?.model() else panic("it's in flight")
-  expect has_backed_off(before, after, settings, 9000, may_end_start: true)
-  expect not has_backed_off(before, after, settings, 9000, may_end_start: false)
+  expect has_backed_off(before, after, settings, 17_000, may_end_start: true)
+  expect not has_backed_off(before, after, settings, 17_000, may_end_start: false)
 }
 
 // The old path's pace leaves a wait, so the two departure times begin far apart.

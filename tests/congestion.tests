@@ -4,7 +4,7 @@ import pacer { Pacer, Phase, Settings }
 
 fn time(ms: Int) -> MonotonicTime { MonotonicTime.distant_past() + 1h + ms * 1ms }
 
-// The path's size is 15,000, and messages 11 to 50 left at 100 ms.
+// The path's size is 15,000, the largest bunch is 13,500, and messages 11 to 50 left at 100 ms.
 fn with_forty_in_flight(settings: Settings = Settings {}) -> Pacer {
   var pacer = Pacer(settings)
   for id in 1..=10 { pacer.record_send(id, 1500, time(0)) }
@@ -21,7 +21,7 @@ test "losses past the tolerance lower the ceiling, and a heavy one ends the star
     (50, none, :starting),
     (49, 54_000, :starting),
     (48, 51_000, :draining),
-    (20, 15_000, :draining),
+    (20, 28_500, :draining),
     (21, 7500, :draining),
     (47, 7500, :draining),
   ]
@@ -117,7 +117,8 @@ test "a mark ends the start only if its round trip is over one and a half of the
   model = pacer.model()
   expect model.delivery_rate == 135_000 and model.in_flight == 0
   if is_late {
-    expect model.ceiling == 13_500 and model.window == 13_500 and model.phase == :draining
+    // The path's size is 13,500, and the largest bunch is 12,000.
+    expect model.ceiling == 25_500 and model.window == 25_500 and model.phase == :draining
   } else {
     expect model.ceiling is none and model.phase == :starting
   }
@@ -146,4 +147,25 @@ test "a mark that isn't congestion doesn't keep the ceiling from growing" {
   pacer.record_loss(-1)
   expect lone_round(edit pacer, 0) == 6000
   expect lone_round(edit pacer, 100, is_marked: true) == 7500
+}
+
+// The first ten acknowledgments come `gap` apart, and the last one's mark sets a ceiling.
+test "the message after one that fills the ceiling gets no burst, if acknowledgments are bunched" {
+  (gap, has_burst) = each((0, false), (10, true))
+  var pacer = Pacer()
+  for id in 0..10 { pacer.record_send(id, 1500, time(0)) }
+  for id in 0..9 { pacer.record_ack(id, time(100 + id * gap)) }
+  pacer.record_ack(9, time(200), is_marked: true)
+
+  var id = 10, now = time(200)
+  while pacer.next_departure(now) is some(departure) {
+    now = departure
+    pacer.record_send(id, 1500, now)
+    id += 1
+  }
+
+  now += 100ms
+  for acked in 10..id { pacer.record_ack(acked, now) }
+  pacer.record_send(id, 1500, now)
+  expect (pacer.next_departure(now) == now) == has_burst
 }

@@ -79,6 +79,8 @@ fn Run.path_size(self) -> Int {
   @pacer.model().delivery_rate * @round_trip().micros() / 1_000_000
 }
 
+fn Run.room(self) -> Int { @path_size() + @largest_bunch() }
+
 fn Run.in_flight(self) -> Int {
   @sent.filter(message => message.is_in_flight).sum(message => message.size)
 }
@@ -150,7 +152,7 @@ fn Run.ack(edit self, id: Int, is_marked: Bool = false) {
   is_quiet = model.phase == :quiet
   is_starting = not is_quiet and not @is_start_over()
   if is_marked and (not is_starting or (@now - message.at) * 2 > @round_trip() * 3) {
-    @congest(@path_size(), ends_start: is_starting)
+    @congest(@room(), ends_start: is_starting)
   }
 
   if ends_round {
@@ -230,7 +232,7 @@ fn Run.lose(edit self, id: Int) {
   toll = @lost_sizes[message.losses_before..].sum()
   if @loss_tolerance == 100 or toll * 100 <= message.flight * @loss_tolerance { return }
   is_heavy = toll >= 4 * full_size
-  var proposal = max(@path_size(), message.flight - toll)
+  var proposal = max(@room(), message.flight - toll)
   if is_heavy and toll * 2 > message.flight { proposal = message.flight - toll }
   @congest(proposal, ends_start: was_starting and is_heavy)
 }
@@ -313,7 +315,7 @@ fn Run.window_without_ceiling(self) -> Int {
   }
 
   if model.round_trip is none { return ten_messages }
-  2 * (@path_size() + @largest_bunch()) + ten_messages
+  2 * @room() + ten_messages
 }
 
 fn Run.pace_without_floor(self, phase: Phase, round_trip: Duration) -> Int {
