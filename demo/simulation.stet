@@ -20,6 +20,8 @@ pub data Link {
   loss_interval: Int? = none,
   // This share of the messages is lost there too, at random.
   loss_percent: Int? = none,
+  // A loss is reported this long after its send, or else when its acknowledgment would have come.
+  loss_timeout: Duration? = none,
 }
 
 pub data Report {
@@ -50,6 +52,8 @@ pub type Transfer {
   // When the bottleneck will be free, in nanoseconds from the start.
   free_at: Int = 0,
   replies: Deque<Reply> = Deque(),
+  // These are kept apart, since they don't hold up the replies to later messages.
+  timeouts: Deque<Reply> = Deque(),
 }
 
 pub fn Transfer.new(link: Link, settings: Settings = Settings {}, seed: Int = 0) -> Transfer {
@@ -65,7 +69,7 @@ pub fn Transfer.run(edit self, length: Duration, messages: Int? = none) -> Repor
 
   while @now < end {
     @take_replies(edit replies)
-    var wake = min(end, @replies.first()?.at else end)
+    var wake = min(end, min(@replies.first()?.at else end, @timeouts.first()?.at else end))
 
     if @next_id - first_id == messages {
       @pacer.record_idle()
@@ -97,10 +101,17 @@ pub fn Transfer.change_path(edit self, link: Link, keeps_queue: Bool = false) {
   if keeps_queue { return }
   @free_at = 0
   @replies = Deque()
+  @timeouts = Deque()
+}
+
+fn Transfer.next_reply(edit self) -> Reply? {
+  if @replies.first() is some(reply) and reply.at <= @now { return @replies.pop_front() }
+  if @timeouts.first() is some(reply) and reply.at <= @now { return @timeouts.pop_front() }
+  none
 }
 
 fn Transfer.take_replies(edit self, edit counts: ReplyCounts) {
-  while @replies.first() is some(reply) and reply.at <= @now {
+  while @next_reply() is some(reply) {
     counts.all += 1
     if reply.is_lost {
       @pacer.record_loss(reply.id)
@@ -108,8 +119,6 @@ fn Transfer.take_replies(edit self, edit counts: ReplyCounts) {
     } else if @pacer.record_ack(reply.id, @now, reply.is_marked) {
       counts.acked_bytes += reply.size
     }
-
-    @replies.pop_front()
   }
 }
 
@@ -133,6 +142,12 @@ fn Transfer.send(edit self) -> Duration? {
   is_marked = @link.mark_queue is some(longest) and queue > longest
   jitter = @rng.between(0, @link.ack_jitter.micros()) * 1us
   back = (@free_at.ceil_div(1000) * 1us + @link.delay + jitter).round_up(@link.ack_interval)
-  @replies.push_back(Reply { id, size, at: @start + back, is_lost, is_marked })
+  reply = Reply { id, size, at: @start + back, is_lost, is_marked }
+  if is_lost and @link.loss_timeout is some(timeout) {
+    @timeouts.push_back(Reply { ..reply, at: @now + timeout })
+  } else {
+    @replies.push_back(reply)
+  }
+
   if is_lost { none } else { queue }
 }

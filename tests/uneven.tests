@@ -36,3 +36,17 @@ test "a path that marks or drops at a short queue is mostly used, however it's a
   report = transfer.run(20s)
   expect report.percent_used >= 70 and report.mean_queue < 2 * limit and report.percent_lost < 10
 }
+
+test "light loss leaves most of a fast path, though it's found by a timeout" {
+  (loss_percent, loss_timeout, least_used) = each((2, 200ms, 85), (1, 1s, 75))
+  var transfer = Transfer(Link { ..broadband, rate: 12_500_000, loss_percent, loss_timeout })
+  _ = transfer.run(5s)
+  expect transfer.run(55s).percent_used >= least_used
+}
+
+test "light loss leaves most of a path whose acknowledgments are bunched" {
+  link = Link { ..broadband, loss_percent: 1, ack_interval: 100ms }
+  var transfer = Transfer(link, seed: each(0..5))
+  _ = transfer.run(20s)
+  expect transfer.run(40s).percent_used >= 85
+}
