@@ -50,3 +50,21 @@ test "light loss leaves most of a path whose acknowledgments are bunched" {
   _ = transfer.run(20s)
   expect transfer.run(40s).percent_used >= 85
 }
+
+// On the shortest of these, more is lost within a timeout than the path holds.
+test "random loss of up to 2% leaves most of any path, even if it's reported a second late" (
+  seed: u32,
+) {
+  var rng = random.new(seed)
+  var link = if rng.chance(0.4) {
+    uneven_link(edit rng)
+  } else {
+    Link { rate: 1500 * rng.between(100, 3000), delay: rng.between(1, 1 << rng.below(8)) * 1ms }
+  }
+
+  link.loss_percent = rng.between(1, 2)
+  link.loss_timeout = if rng.chance(0.5) { 1s } else { rng.between(300, 1000) * 1ms }
+  var transfer = Transfer(link, seed: seed)
+  _ = transfer.run(15s)
+  expect transfer.run(20s).percent_used >= 65
+}
