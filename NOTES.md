@@ -20,6 +20,7 @@
 14. With a loss tolerance of 100 and no marks, there's never a ceiling, and no loss ends the start.
 15. After a change of path, no rate, round trip or congestion from the old path shows in my model, whatever I report of its messages.
 16. After a change of path, I fill the new one soon, whatever the old one was like, counting from my next departure time.
+17. Random loss of up to 2%, at the default tolerance, leaves me most of the path, even if I report each loss a second late.
 
 ## Other rules
 - A message that's sent ahead of its departure time is accepted, and those after it wait longer. So is one that's sent while the window is full.
@@ -27,7 +28,7 @@
 - A change of pace takes effect at the next send, so a departure time that has been given out stays good until then.
 - The floor doesn't affect the window, so a bunch of acknowledgments is measured against the pace without it.
 - A departure time is given while less than the window is in flight, so the flight can pass the window by part of a message.
-- Without a ceiling, the window is ten messages until the first acknowledgment. After that it's twice what the path holds, twice the largest recent bunch of acknowledgments (up to 200 ms of them), and one burst. Outside a quiet spell it's at least four messages, or ten until the start is over. Those are full messages, but a quiet spell allows two of any size, so its window is twice the mean size of those in flight.
+- Without a ceiling, the window is ten messages until the first acknowledgment. After that it's twice the room and one burst, where a bunch counts for up to 200 ms of acknowledgments. If it's more, it's one and a half times the room plus what's been overtaken, which is the bytes in flight less all that were sent after the newest acknowledged message. Outside a quiet spell it's at least four messages, or ten until the start is over. Those are full messages, but a quiet spell allows two of any size, so its window is twice the mean size of those in flight.
 - Until the start is over, the pace goes by at least ten messages in each round trip. Only rounds in which the sender was busy, and that took time on its clock, count toward ending it.
 - While draining or cruising with more in flight than the path and the largest recent bunch hold, the pace leaves out the bunch's share of those two, up to an eighth of the rate.
 - A send into a path that's been empty for a round trip counts as following a lull. A loss has no time, so that goes by the last acknowledgment or departure time, and a flight that timed out looks like a lull too.

@@ -46,7 +46,7 @@ A report of a message that isn't in flight returns false. A report fails with a 
 | `max_message_size` | 1500 | The largest message, in bytes. The first window and the burst go by it, so one that's far above your usual size makes a long queue at the start. |
 | `burst_messages` | 10 | How many full messages may leave at once. Make it last as long as your timer can be late: at 1 Gbit/s, 1 ms is 84 messages. A burst joins the queue all at once, so one that lasts many round trips makes the queue long, and one that overflows the buffer is congestion. |
 | `initial_round_trip` | 100ms | A guess that sets the pace until the first acknowledgment. |
-| `loss_tolerance` | 5 | The percentage of a flight, from 0 to 100, that may be lost without counting as congestion. **A lossy link needs more:** see [Random loss](#random-loss). |
+| `loss_tolerance` | 5 | The percentage of your traffic, from 0 to 100, that may be lost without counting as congestion. **A lossy link needs more:** see [Random loss](#random-loss). |
 
 ## The cycle
 A round is about one round trip. The rate is the highest of the last ten rounds in which you were busy, and the round trip is the lowest in the ten seconds up to the last acknowledgment.
@@ -92,11 +92,11 @@ On simulated paths, when the delay of 10 Mbit/s goes from 40 to 200 ms, at least
 ## Congestion
 In every phase, the window is held to the ceiling. At first there's none. The *path's size* is the delivery rate times the round trip. Its *room* is that plus the *largest bunch*, which is the most bytes by which acknowledgments ran ahead of the rate in the last ten busy rounds. A *full* message has the largest size.
 
-A lost message's *flight* is the bytes that were in flight just after it left. Its *toll* is the bytes reported lost since then, its own included, and it's *heavy* if that's at least four full messages.
+A lost message's *flight* is the bytes that were in flight just after it left. Its *toll* is the bytes reported lost since then, its own included, and it's *heavy* if that's at least four full messages. Its *traffic* is the bytes reported acknowledged or lost since then, its own included, or its flight if that's more.
 
 | Report | It's congestion | It proposes |
 |-|-|-|
-| A loss | if the toll is more than the tolerated share of the flight, and never at a tolerance of 100 | the higher of the room and the flight less the toll. Just the latter if it's heavy and the toll is over half the flight |
+| A loss | if the toll is more than the tolerated share of the traffic, and never at a tolerance of 100 | the higher of the room and the flight less the toll. Just the latter if it's heavy and the toll is over half the traffic |
 | A mark | at any tolerance. But if the acknowledgment leaves the phase `starting`, only if its round trip was over one and a half times the model's | the room |
 
 Congestion lowers the ceiling to the proposal, but never under four full messages. If it's a mark or a heavy loss, it also ends `starting`, provided that the path's size is at least four full messages.

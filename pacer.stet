@@ -32,8 +32,8 @@ pub data Settings {
   burst_messages: MessageCount = 10,
   // A guess that sets the pace until the first acknowledgment.
   initial_round_trip: RoundTrip = 100ms,
-  // Losing more than this share of a flight is congestion, and at 100 no loss is. Random loss looks
-  // the same, so a lossy link needs more than it loses.
+  // Losing more than this share of the traffic is congestion, and at 100 no loss is. Random loss
+  // looks the same, so a lossy link needs more than it loses.
   loss_tolerance: Percent = 5,
 }
 
@@ -280,17 +280,16 @@ fn Pacer.learn(edit self, sample: Sample) {
   })
 }
 
-// A toll can be more than its flight, so 100% wouldn't cover every loss by itself.
 fn Pacer.is_past_tolerance(self, loss: Loss) -> Bool {
-  @loss_tolerance < 100 and i128(loss.toll) * 100 > i128(loss.flight) * @loss_tolerance
+  i128(loss.toll) * 100 > i128(loss.traffic) * @loss_tolerance
 }
 
 // The path had room for what it didn't lose. The model's room usually stands too, but not
-// once most of a flight has been lost, since the path may have shrunk.
+// once most of the traffic has been lost, since the path may have shrunk.
 fn Pacer.back_off_at_loss(edit self, loss: Loss) {
   is_heavy = loss.toll >= @messages(heavy_loss_messages)
   carried = loss.flight - loss.toll
-  is_mostly_lost = is_heavy and loss.toll > carried
+  is_mostly_lost = is_heavy and loss.toll > loss.traffic - loss.toll
   @ceiling.lower(if is_mostly_lost { carried } else { max(carried, @room()) })
   if is_heavy { @cut_start_short() }
 }
@@ -393,8 +392,10 @@ fn Pacer.phase_window(self) -> ByteCount {
   initial = @messages(initial_window_messages)
   if @round_trips.lowest() is none { return initial }
 
-  // Twice what the present rate needs, so that there's room to find a higher one.
-  wanted = Int(min(2 * @room() + @schedule.burst, Int.max_value()))
+  // Twice what the present rate needs, so that there's room to find a higher one. On a short path,
+  // losses that wait for a timeout could fill all of that.
+  usual = 2 * @room() + @schedule.burst
+  wanted = Int(min(max(usual, 3 * @room() / 2 + @flight.overtaken()), Int.max_value()))
   max(wanted, if @cycle.has_filled_path { @messages(min_window_messages) } else { initial })
 }
 

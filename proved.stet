@@ -581,8 +581,8 @@ spec fn ends_clear_round(pacer: Pacer, event: Event) -> Bool {
     and not pacer.limit().is_round_congested
 }
 
-// A message is sent and later lost, with any reports before and in between. Its flight and toll are
-// counted here from what the model shows, and they settle the ceiling and the phase.
+// A message is sent and later lost, with any reports before and in between. Its flight, toll and
+// traffic are counted here from what the model shows, and they settle the ceiling and the phase.
 pub fn loss_sets_ceiling(
   settings: Settings,
   history: [Event],
@@ -596,24 +596,26 @@ pub fn loss_sets_ceiling(
   var pacer = after_history(settings, history)
   if not report(edit pacer, :send(id, size, at)) { return true }
   flight = pacer.model().in_flight
-  var toll: i128 = size
+  var toll: i128 = size, acked: i128 = 0
   for event in meanwhile {
     spec messages = pacer.messages_in_flight()
 
     invariant pacer.is_valid_for(settings)
     invariant pacer.last_id() is some(last) and id <= last
-    invariant messages.sent_at(id) is none or messages.would_lose(id, flight, toll)
+    invariant messages.sent_at(id) is none or messages.would_lose(id, flight, toll, acked)
 
     in_flight = pacer.model().in_flight
     _ = report(edit pacer, event)
     if event is :loss(_) { toll += in_flight - pacer.model().in_flight }
+    if event is :ack(_, _, _) { acked += in_flight - pacer.model().in_flight }
   }
 
   spec limit = pacer.limit()
   before = pacer.model()
   room = path_size(before) + pacer.largest_bunch()
   if not pacer.record_loss(id) { return true }
-  if settings.loss_tolerance == 100 or toll * 100 <= i128(flight) * settings.loss_tolerance {
+  traffic = max(toll + acked, flight)
+  if settings.loss_tolerance == 100 or toll * 100 <= traffic * settings.loss_tolerance {
     // The round and the step are left alone too.
     prove pacer.limit() == limit
     return pacer.model().ceiling == before.ceiling and pacer.model().phase == before.phase
@@ -623,7 +625,7 @@ pub fn loss_sets_ceiling(
   prove pacer.limit().is_round_congested
   is_heavy = toll >= 4 * settings.max_message_size
   var proposal = flight - toll
-  if not (is_heavy and toll * 2 > flight) { proposal = max(proposal, room) }
+  if not (is_heavy and toll * 2 > traffic) { proposal = max(proposal, room) }
   has_backed_off(before, pacer.model(), settings, proposal, may_end_start: is_heavy)
 }
 

@@ -45,7 +45,10 @@ pub data Loss {
   // The bytes that have been lost since then, its own included. Later messages count too, so this
   // can be more than `flight`.
   toll: ByteCount,
-}
+  // What the toll is a share of. It's the bytes that have been acknowledged or lost since then, or
+  // `flight` if that's more. The later a loss is reported, the more of both there have been.
+  traffic: ByteCount,
+} where toll <= traffic
 
 pub type Flight {
   pub readonly bytes: ByteCount,
@@ -101,6 +104,13 @@ pub fn Flight.sent_at(self, id: Int) -> MonotonicTime? { @messages.get(id)?.mark
 pub fn Flight.mean_size(self) -> MessageSize? {
   if @messages.is_empty() { return none }
   MessageSize.of(@bytes / @messages.size) else panic("a mean is within the range of sizes")
+}
+
+// The bytes in flight beyond all that have been sent since the newest acknowledged message. They've
+// been overtaken, so they're lost or their acknowledgments are late, and they aren't in a queue.
+pub fn Flight.overtaken(self) -> ByteCount {
+  if @delivered == 0 { return 0 }
+  max(@bytes - (@newest_sent.sent - @newest_acked.sent), 0)
 }
 
 // `is_held_back` says that the sender is keeping well under the path's rate on purpose.
@@ -222,7 +232,9 @@ pub fn Flight.lose(edit self, id: Int) -> Loss? {
   message = try @messages.swap_remove(id)
   @bytes -= message.size
   @lost += message.size
-  Loss { flight: message.flight, toll: @lost - message.lost_before }
+  toll = @lost - message.lost_before
+  traffic = max(message.flight, toll + (@delivered - message.delivered_before))
+  Loss { flight: message.flight, toll, traffic }
 }
 
 // The rest is for proofs.
@@ -243,10 +255,12 @@ pub spec fn Flight.ends_round(self, id: Int, at: MonotonicTime, longest_round: D
     and (message.mark.sent > @sent_before_round or at - @round_began >= longest_round)
 }
 
-// Whether a message is in flight, and losing it now would show this flight and toll.
-pub spec fn Flight.would_lose(self, id: Int, flight: Int, toll: Int) -> Bool {
+// Whether a message is in flight, and losing it now would show this flight and toll, with
+// `acked` bytes acknowledged since it left.
+pub spec fn Flight.would_lose(self, id: Int, flight: Int, toll: Int, acked: Int) -> Bool {
   @messages.get(id) is some(message)
     and message.flight == flight
+    and @delivered - message.delivered_before == acked
     and @lost - message.lost_before + message.size == toll
 }
 

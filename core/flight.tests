@@ -98,10 +98,20 @@ test "a message is alone only if nothing else was in flight when it left" {
 test "a loss gives the flight that its message left with, and all that's been lost since" {
   var flight = Flight()
   for id in 1..=3 { flight.send(id, id * 100, time(0)) }
-  expect flight.lose(2) == Loss { flight: 300, toll: 200 }
+  expect flight.lose(2) == Loss { flight: 300, toll: 200, traffic: 300 }
   flight.send(4, 400, time(0))
   _ = flight.ack(3, time(100))
-  expect flight.lose(4) == Loss { flight: 800, toll: 400 }
+  expect flight.lose(4) == Loss { flight: 800, toll: 400, traffic: 800 }
   expect flight.lose(4) is none
-  expect flight.lose(1) == Loss { flight: 100, toll: 700 }
+  expect flight.lose(1) == Loss { flight: 100, toll: 700, traffic: 1000 }
+}
+
+test "a message is overtaken once a later one has been acknowledged" {
+  var flight = Flight()
+  for id in 1..=4 { flight.send(id, id * 100, time(0)) }
+  expect flight.overtaken() == 0
+  _ = flight.ack(3, time(100))
+  expect flight.overtaken() == 300
+  _ = flight.lose(1)
+  expect flight.overtaken() == 200
 }

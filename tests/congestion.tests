@@ -56,6 +56,19 @@ test "with a tolerance of 100, not even a toll that's over its flight is congest
   }
 }
 
+// The two lost messages are a tenth of the second's flight, and 5% of forty.
+test "a loss that's reported late is a share of all that's been answered meanwhile" {
+  (last_acked, is_congestion) = each((39, true), (40, false))
+  var pacer = Pacer()
+  for id in 1..=40 { pacer.record_send(id, 1500, time(0)) }
+  for id in 1..=last_acked {
+    if id is not 19 | 20 { pacer.record_ack(id, time(100)) }
+  }
+
+  for id in [19, 20] { pacer.record_loss(id) }
+  expect (pacer.model().ceiling is not none) == is_congestion
+}
+
 test "with a tolerance of 0, any loss is congestion" {
   var pacer = with_forty_in_flight(Settings { loss_tolerance: 0 })
   pacer.record_loss(50)

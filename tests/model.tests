@@ -230,10 +230,12 @@ fn Run.lose(edit self, id: Int) {
   @lost_sizes.push(message.size)
 
   toll = @lost_sizes[message.losses_before..].sum()
-  if @loss_tolerance == 100 or toll * 100 <= message.flight * @loss_tolerance { return }
+  acked = @acks[message.acks_before..].sum(ack => @sent[ack.id].size)
+  traffic = max(message.flight, toll + acked)
+  if @loss_tolerance == 100 or toll * 100 <= traffic * @loss_tolerance { return }
   is_heavy = toll >= 4 * full_size
   var proposal = max(@room(), message.flight - toll)
-  if is_heavy and toll * 2 > message.flight { proposal = message.flight - toll }
+  if is_heavy and toll * 2 > traffic { proposal = message.flight - toll }
   @congest(proposal, ends_start: was_starting and is_heavy)
 }
 
@@ -315,7 +317,9 @@ fn Run.window_without_ceiling(self) -> Int {
   }
 
   if model.round_trip is none { return ten_messages }
-  2 * @room() + ten_messages
+  newest_acked = @acks.map(ack => ack.id).max() else panic("a round trip has been timed")
+  overtaken = @in_flight() - @sent[newest_acked + 1..].sum(message => message.size)
+  max(2 * @room() + ten_messages, 3 * @room() / 2 + overtaken)
 }
 
 fn Run.pace_without_floor(self, phase: Phase, round_trip: Duration) -> Int {
