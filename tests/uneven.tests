@@ -68,3 +68,28 @@ test "random loss of up to 2% leaves most of any path, even if it's reported a s
   _ = transfer.run(15s)
   expect transfer.run(20s).percent_used >= 65
 }
+
+// Runs on `link` for five seconds, and then on `spell` for `length`.
+fn after_spell(link: Link, spell: Link, length: Duration, seed: Int = 0) -> Transfer {
+  var transfer = Transfer(link, seed: seed)
+  _ = transfer.run(5s)
+  transfer.link = spell
+  _ = transfer.run(length)
+  transfer.link = link
+  transfer
+}
+
+test "with bunched acknowledgments, it fills the path again after heavy loss" {
+  (delay, ack_interval) = each((40ms, 100ms), (10ms, 30ms))
+  link = Link { ..broadband, delay, ack_interval }
+  var transfer = after_spell(link, Link { ..link, loss_percent: 50 }, 5s, seed: each(0..5))
+  _ = transfer.run(30s)
+  expect transfer.run(30s).percent_used >= 85
+}
+
+test "with bunched acknowledgments, it fills the path again after a slow spell" {
+  link = Link { ..broadband, ack_interval: 100ms }
+  var transfer = after_spell(link, Link { ..link, rate: 25_000 }, 20s)
+  _ = transfer.run(30s)
+  expect transfer.run(30s).percent_used >= 85
+}
