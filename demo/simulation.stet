@@ -104,6 +104,11 @@ pub fn Transfer.change_path(edit self, link: Link, keeps_queue: Bool = false) {
   @timeouts = Deque()
 }
 
+// How long a message that left now would wait for the bottleneck.
+pub fn Transfer.queue(self) -> Duration { max(@free_at - @nanos(), 0) / 1000 * 1us }
+
+fn Transfer.nanos(self) -> Int { (@now - @start).micros() * 1000 }
+
 fn Transfer.next_reply(edit self) -> Reply? {
   if @replies.first() is some(reply) and reply.at <= @now { return @replies.pop_front() }
   if @timeouts.first() is some(reply) and reply.at <= @now { return @timeouts.pop_front() }
@@ -129,11 +134,10 @@ fn Transfer.send(edit self) -> Duration? {
   size = @message_sizes[id % @message_sizes.size]
   @pacer.record_send(id, size, @now)
 
-  nanos = (@now - @start).micros() * 1000
-  queue = max(@free_at - nanos, 0) / 1000 * 1us
+  queue = @queue()
   is_dropped = queue > @link.max_queue
   if not is_dropped {
-    @free_at = max(@free_at, nanos) + size * 1_000_000_000 / @link.rate
+    @free_at = max(@free_at, @nanos()) + size * 1_000_000_000 / @link.rate
   }
 
   is_lost = is_dropped

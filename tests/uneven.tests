@@ -93,3 +93,28 @@ test "with bunched acknowledgments, it fills the path again after a slow spell" 
   _ = transfer.run(30s)
   expect transfer.run(30s).percent_used >= 85
 }
+
+test "it fills a path within half a minute of any bad spell, however it's acknowledged" (
+  seed: u32,
+) {
+  var rng = random.new(seed)
+  largest = rng.between(100, 1500)
+  sizes = [largest] + List.filled_by(rng.below(3), _ => rng.between(largest / 10, largest))
+  link = uneven_link(edit rng, largest)
+  var transfer = Transfer(link, seed: seed)
+  transfer.message_sizes = sizes
+  _ = transfer.run(rng.between(1, 3000) * 1ms)
+
+  if rng.chance(0.5) {
+    transfer.link.rate /= rng.between(10, 100)
+  } else {
+    transfer.link.loss_percent = rng.between(30, 95)
+  }
+
+  _ = transfer.run(rng.between(2, 60) * 1s)
+
+  // What's already queued still passes at the old rate, so the spell lasts until that has gone.
+  transfer.link = link
+  _ = transfer.run(transfer.queue() + 30s)
+  expect transfer.run(10s).percent_used >= 85
+}
