@@ -12,7 +12,7 @@
 6. If I always have data, I fill the path and its queue stays short, even if it marks and my acknowledgments come unevenly, within the limits that README.md gives.
 7. A mistaken or repeated report changes nothing, and I'm never told to wait for an acknowledgment when nothing is in flight.
 8. My pace is never below the size of my last acknowledged message over its own round trip, leaving out any that took no time or came before a change of path.
-9. Once a path stops losing my messages, I fill it again soon, however long the loss lasted, within the limits that README.md gives.
+9. Once a path stops losing my messages or speeds up again, I fill it again soon, however long that took and even if my acknowledgments come in bunches, within the limits that README.md gives.
 10. The floor never floods a slow path, whatever the sizes of my messages.
 11. A clock that's coarser than the round trip never stalls me.
 12. My window is never above my ceiling, and only a busy round without congestion raises or lifts it, unless I report a change of path.

@@ -49,17 +49,19 @@ A report of a message that isn't in flight returns false. A report fails with a 
 | `loss_tolerance` | 5 | The percentage of your traffic, from 0 to 100, that may be lost without counting as congestion. **A lossy link needs more:** see [Random loss](#random-loss). |
 
 ## The cycle
-A round is about one round trip. The rate is the highest of the last ten rounds in which you were busy, and the round trip is the lowest in the ten seconds up to the last acknowledgment.
+A round is about one round trip. The rate is the highest of the last ten rounds in which you were busy, and the round trip is the lowest in the ten seconds up to the last acknowledgment. The *path's size* is the one times the other. A *bunch* is the bytes by which acknowledgments have run ahead of the rate, and the *largest bunch* is that of the last ten busy rounds. The *room* is the path's size plus the largest bunch.
 
 | Phase | Pace, of the rate | It lasts |
 |-|-|-|
 | `starting` | 277% | until the rate hasn't grown by a quarter in three rounds, or congestion ends it |
-| `speeding_up` | 125% | one round |
+| `speeding_up` | 125% | one round, or more if it's a long one |
 | `draining` | 75% | until the queue has gone, or three rounds |
 | `cruising` | 99% | six rounds, or less if the rate has just grown |
 | `quiet` | 50%, with two messages in flight | until the queue has gone, and then for the longer of 200 ms and a round trip. It comes every ten seconds |
 
 A message that's sent in a quiet spell gets no burst, and nor does the one that follows it.
+
+With only a few messages in each bunch, one round of speeding up may not show a higher rate. So a speeding up is *long* if the rate has grown by over an eighth since the last one, or if it's the sixth since a long one. If any bunch on this path has been over half of the path's present size, a long one goes on for whole rounds, until twice the largest bunch and five of your largest acknowledged messages have been acknowledged.
 
 Acknowledgments that come unevenly make the highest sample too high. So while they do, and more is in flight than the path and the largest bunch hold, draining and cruising go up to an eighth slower.
 
@@ -90,7 +92,7 @@ Call `record_path_change()` as soon as you know that your messages take another 
 On simulated paths, when the delay of 10 Mbit/s goes from 40 to 200 ms, at least 95% is used from two seconds after the change. When 100 Mbit/s falls to 2, no message in the next three seconds queues for 200 ms.
 
 ## Congestion
-In every phase, the window is held to the ceiling. At first there's none. The *path's size* is the delivery rate times the round trip. Its *room* is that plus the *largest bunch*, which is the most bytes by which acknowledgments ran ahead of the rate in the last ten busy rounds. A *full* message has the largest size.
+In every phase, the window is held to the ceiling. At first there's none. A *full* message has the largest size.
 
 A lost message's *flight* is the bytes that were in flight just after it left. Its *toll* is the bytes reported lost since then, its own included, and it's *heavy* if that's at least four full messages. Its *traffic* is the bytes reported acknowledged or lost since then, its own included, or its flight if that's more.
 

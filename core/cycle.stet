@@ -1,7 +1,7 @@
 // Decides when to speed up, drain the queue, cruise and go quiet.
 
 import ./flight { Sample }
-import ./rates { Rate }
+import ./rates { ByteCount, Rate }
 import ./round_trips { round_trip_lifetime }
 
 // `gain` is the pace, as a percentage of the estimated delivery rate.
@@ -19,6 +19,9 @@ pub table Phase | gain: Int {
 const flat_rounds_to_fill_path = 3
 const cruising_rounds = 6
 
+// A long speeding up builds more queue on a full path, so it's rare unless the rate is growing.
+const speed_ups_per_long_one = 6
+
 // If the round trip has grown, the flight may never get down to what the model says fits.
 const max_draining_rounds = 3
 
@@ -31,6 +34,8 @@ pub data Findings {
   is_new_lowest_round_trip: Bool,
   // No more is in flight than this phase aims to get down to.
   is_drained: Bool,
+  // What has to be acknowledged before a long speeding up can end.
+  bytes_to_show_growth: ByteCount,
 }
 
 pub type Cycle {
@@ -42,6 +47,10 @@ pub type Cycle {
   rounds_cruised: Int = 0,
   // Whether there's been a whole round of speeding up since the last quiet spell.
   has_sped_up: Bool = false,
+  // Speedings up that have begun since the last long one.
+  speed_ups: Int = 0,
+  // What has yet to be acknowledged before the present speeding up can end.
+  bytes_to_speed_up: ByteCount = 0,
   // Rounds of starting since the rate last grew. On a slow path they span several quiet spells.
   flat_rounds: Int = 0,
   // The rate that growth is measured from.
@@ -62,7 +71,7 @@ pub fn Cycle.advance(edit self, sample: Sample, findings: Findings) {
     :starting => @start(sample, findings.rate)
     :speeding_up => @speed_up(sample)
     :draining => @drain(sample, findings.is_drained)
-    :cruising => @cruise(sample, findings.rate)
+    :cruising => @cruise(sample, findings)
     :quiet => @stay_quiet(sample, findings.is_drained)
   }
 
@@ -97,7 +106,8 @@ pub fn Cycle.end_start(edit self, rate: Rate) {
 }
 
 fn Cycle.speed_up(edit self, sample: Sample) {
-  if not sample.ends_round { return }
+  @bytes_to_speed_up = max(@bytes_to_speed_up - sample.size, 0)
+  if not sample.ends_round or @bytes_to_speed_up > 0 { return }
   @has_sped_up = true
   @enter(:draining)
 }
@@ -108,14 +118,19 @@ fn Cycle.drain(edit self, sample: Sample, is_drained: Bool) {
 }
 
 // If the last speeding up found more room, there may be more still, so the next comes early.
-fn Cycle.cruise(edit self, sample: Sample, rate: Rate) {
+fn Cycle.cruise(edit self, sample: Sample, findings: Findings) {
   if not sample.ends_round { return }
   @rounds_cruised += 1
-  if @rounds_cruised >= cruising_rounds or rate > @baseline + @baseline / 8 {
-    @rounds_cruised = 0
-    @baseline = rate
-    @enter(:speeding_up)
-  }
+  has_grown = findings.rate > @baseline + @baseline / 8
+  if @rounds_cruised < cruising_rounds and not has_grown { return }
+
+  @speed_ups += 1
+  is_long = has_grown or @speed_ups >= speed_ups_per_long_one
+  if is_long { @speed_ups = 0 }
+  @bytes_to_speed_up = if is_long { findings.bytes_to_show_growth } else { 0 }
+  @rounds_cruised = 0
+  @baseline = findings.rate
+  @enter(:speeding_up)
 }
 
 // A quiet spell begins the cycle again, so that senders that share a path speed up together, and

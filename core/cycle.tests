@@ -13,7 +13,13 @@ fn round_at(ms: Int) -> Sample {
   }
 }
 
-const queued = Findings { rate: 1000, is_new_lowest_round_trip: false, is_drained: false }
+const queued = Findings {
+  rate: 1000,
+  is_new_lowest_round_trip: false,
+  is_drained: false,
+  bytes_to_show_growth: 0,
+}
+
 const drained = Findings { ..queued, is_drained: true }
 
 fn Cycle.after(edit self, sample: Sample, findings: Findings) -> Phase {
@@ -76,6 +82,23 @@ test "cruising is cut short only by growth of over an eighth since the last spee
   expect cycle.after(round_at(0), grown) == :draining
   for _ in 0..6 { expect cycle.after(round_at(0), grown) == :cruising }
   expect cycle.after(round_at(0), grown) == :speeding_up
+}
+
+// Cruises until it speeds up, and returns how many rounds of 1000 bytes that lasts.
+fn Cycle.rounds_of_next_speed_up(edit self, findings: Findings) -> Int {
+  while @phase != :speeding_up { @advance(round_at(0), findings) }
+
+  var rounds = 1
+  while @after(round_at(0), findings) == :speeding_up { rounds += 1 }
+  rounds
+}
+
+test "a speeding up is long if the rate has grown, or it's the sixth since one was" {
+  var cycle = cruising_cycle()
+  level = Findings { ..drained, bytes_to_show_growth: 2001 }
+  for rounds in [1, 1, 1, 1, 1, 3, 1] { expect cycle.rounds_of_next_speed_up(level) == rounds }
+  grown = Findings { ..level, rate: 1126 }
+  for rounds in [3, 1, 1, 1, 1, 1, 3] { expect cycle.rounds_of_next_speed_up(grown) == rounds }
 }
 
 test "what the rate gained during the start doesn't cut the first cruise short" {
