@@ -25,6 +25,7 @@ pub data Link {
 }
 
 pub data Report {
+  messages_sent: Int,
   // What was acknowledged, out of what the link could have carried.
   percent_used: Int,
   // Of the messages that were acknowledged or lost.
@@ -86,6 +87,7 @@ pub fn Transfer.run(edit self, length: Duration, messages: Int? = none) -> Repor
   }
 
   Report {
+    messages_sent: @next_id - first_id,
     percent_used: replies.acked_bytes * 100_000 / (@link.rate * length.ms()),
     percent_lost: if replies.all == 0 { 0 } else { replies.lost * 100 / replies.all },
     mean_queue: if queued == 0 { 0s } else { total_queue / queued },

@@ -1,0 +1,44 @@
+// Runs senders that get their data a little at a time, and so keep running dry.
+
+import /demo/simulation { Link, Transfer }
+
+const broadband = Link { rate: 1_250_000, delay: 40ms }
+
+// Gets `batch` more messages after each `interval`, and reports idleness whenever none is waiting.
+type Stream { transfer: Transfer, batch: Int, interval: Duration, waiting: Int = 0 }
+
+// It's busy for long enough to learn the path first.
+fn Stream.new(link: Link, batch: Int, interval: Duration, busy_time: Duration = 5s) -> Stream {
+  var transfer = Transfer(link)
+  _ = transfer.run(busy_time)
+  Stream { transfer, batch, interval }
+}
+
+fn Stream.rate(self) -> Int { @transfer.pacer.model().delivery_rate }
+
+// Returns the lowest that the estimate was at the end of any interval.
+fn Stream.run(edit self, length: Duration) -> Int {
+  end = @transfer.now + length
+  var lowest = @rate()
+  while @transfer.now < end {
+    @waiting += @batch
+    @waiting -= @transfer.run(@interval, messages: @waiting).messages_sent
+    lowest = min(lowest, @rate())
+  }
+
+  lowest
+}
+
+test "a steady stream keeps its rate for an hour" {
+  (delay, batch, interval) = each((40ms, 1, 4ms), (100ms, 10, 1s / 30))
+  var stream = Stream(Link { ..broadband, delay }, batch, interval)
+  expect stream.run(1h) >= 1_200_000
+}
+
+test "a stream learns of a path that has become too slow for it" {
+  var stream = Stream(broadband, 1, 4ms)
+  _ = stream.run(60s)
+  stream.transfer.link.rate = 125_000
+  _ = stream.run(10s)
+  expect stream.rate() <= 131_250
+}
