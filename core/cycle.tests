@@ -142,19 +142,22 @@ test "a start that a quiet spell interrupts carries on" {
   expect cycle.after(round_at(10_400), drained) == :draining
 }
 
-// A step is an acknowledgment: the tenths of a second since the last, whether it ends a round, and
-// whether the queue has gone. At worst it drains for three rounds, and cruises for six twice over.
-test "it speeds up for a whole round in every 16 that aren't quiet" (
-  steps: List<(u8, Bool, Bool)>,
+// A step is an acknowledgment: the tenths of a second since the last, whether it ends a round,
+// whether the queue has gone, and whether the sender ran dry. Only busy rounds age the rate, and
+// only a busy speeding up renews it. At worst it drains for three, and cruises for six twice over.
+test "it speeds up for a whole busy round in every 16 that aren't quiet" (
+  steps: List<(u8, Bool, Bool, Bool)>,
 ) {
   var cycle = cruising_cycle(), ms = 0, rounds_without = 0
-  for (tenths, ends_round, is_drained) in steps + steps + steps {
+  for (tenths, ends_round, is_drained, is_limited) in steps + steps + steps {
     ms += Int(tenths) * 100
     before = cycle.phase
-    cycle.advance(Sample { ..round_at(ms), ends_round }, Findings { ..queued, is_drained })
-    if before == :speeding_up and ends_round {
+    sample = Sample { ..round_at(ms), ends_round, is_limited }
+    cycle.advance(sample, Findings { ..queued, is_drained })
+    if not ends_round or is_limited { continue }
+    if before == :speeding_up {
       rounds_without = 0
-    } else if before != :quiet and ends_round {
+    } else if before != :quiet {
       rounds_without += 1
       expect rounds_without < 16
     }

@@ -1,5 +1,6 @@
 // Runs senders that get their data a little at a time, and so keep running dry.
 
+import random
 import /demo/simulation { Link, Transfer }
 
 const broadband = Link { rate: 1_250_000, delay: 40ms }
@@ -41,4 +42,17 @@ test "a stream learns of a path that has become too slow for it" {
   stream.transfer.link.rate = 125_000
   _ = stream.run(10s)
   expect stream.rate() <= 131_250
+}
+
+// Some batches leave at once, and some keep the sender busy for many rounds. Cruising is at 99%, so
+// even a sender that's always busy can dip by a little.
+test "no way of running dry wears the rate down" (seed: u32) {
+  var rng = random.new(seed)
+  var link = Link { rate: 1500 * rng.between(100, 600), delay: rng.between(5, 200) * 1ms }
+  if rng.chance(0.3) { link.ack_interval = rng.between(5, 100) * 1ms }
+  batch = rng.between(1, 1 << rng.below(9))
+  percent_load = rng.between(3, 85)
+  interval = batch * 1500s * 100 / (link.rate * percent_load)
+  var stream = Stream(link, batch, interval, busy_time: 15s)
+  expect stream.run(300s) >= link.rate * 95 / 100
 }
