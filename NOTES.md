@@ -4,7 +4,7 @@
 - **May a change of path bring a departure time forward?** Rule 16 would need that after a very slow path, but rule 3 forbids it, and the ticket doesn't name rule 3. So I kept rule 3: the first message on the new path waits for the departure time that the old pace set. That's at most one message's time at that pace, if you sent on time: usually milliseconds, but a minute at a tiny floor of 25 bytes a second. Asking changes nothing in the pacer, so it treats that time as given out whether or not you were told it.
 
 ## Rules that must always hold
-1. Having nothing to send never lowers my rate estimate.
+1. Having nothing to send never lowers my rate estimate, however long I go on running dry.
 2. However the acknowledgments bunch up, my rate estimate is never faster than I sent the data.
 3. My departure times never go backward, even at a change of path.
 4. However long I was idle, I get at most one burst before I'm paced again. A change of path earns no other.
@@ -37,7 +37,7 @@
 - Messages that are sent in a quiet spell get no burst, and their samples never lower the rate.
 - A message that follows one that got no burst for a quiet spell or the ceiling gets none either, however much later it leaves, and even after a change of path.
 - A new lowest round trip, or one that was timed with nothing else in flight, puts the next quiet spell off by ten seconds.
-- A quiet spell begins the six rounds of cruising again. But if there's been no whole round of speeding up since the last spell, the rounds so far still count, and the spell waits for a speeding up that's under way.
+- A quiet spell begins the six rounds of cruising again. But if there's been no whole round of speeding up since the last spell, the rounds so far still count, and the spell waits for a speeding up that's under way. If a round of that ends in which the sender wasn't busy, the spell begins, and the speeding up goes on after it.
 - An acknowledgment of a message that was reported lost is ignored.
 - A round's congestion is forgotten when it ends, even if the sender wasn't busy. A busy round grows the ceiling even if it took no time on the clock.
 - The ceiling can grow during a quiet spell, but isn't lifted until it next grows outside one.

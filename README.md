@@ -54,14 +54,16 @@ A round is about one round trip. The rate is the highest of the last ten rounds 
 | Phase | Pace, of the rate | It lasts |
 |-|-|-|
 | `starting` | 277% | until the rate hasn't grown by a quarter in three rounds, or congestion ends it |
-| `speeding_up` | 125% | one round, or more if it's a long one |
+| `speeding_up` | 125% | until a round ends in which you were busy, or more if it's a long one |
 | `draining` | 75% | until the queue has gone, or three rounds |
 | `cruising` | 99% | six rounds, or less if the rate has just grown |
-| `quiet` | 50%, with two messages in flight | until the queue has gone, and then for the longer of 200 ms and a round trip. It comes every ten seconds |
+| `quiet` | 50%, with two messages in flight | until the queue has gone, and then for the longer of 200 ms and a round trip. It comes every ten seconds, unless it's put off |
 
 A message that's sent in a quiet spell gets no burst, and nor does the one that follows it.
 
 With only a few messages in each bunch, one round of speeding up may not show a higher rate. So a speeding up is *long* if the rate has grown by over an eighth since the last one, or if it's the sixth since a long one. If any bunch on this path has been over half of the path's present size, a long one goes on for whole rounds, until twice the largest bunch and five of your largest acknowledged messages have been acknowledged.
+
+If you keep running dry, you spend most of your time speeding up, so that your busy rounds measure the path and not the pace. An acknowledgment whose sample takes in a lull makes a speeding up begin again, as a long one. It also puts the quiet spell off by ten seconds, if its round trip is within an eighth of what the model's was when it was last remeasured. It's remeasured by a quiet spell, a new lowest round trip, or one that's timed with nothing else in flight.
 
 Acknowledgments that come unevenly make the highest sample too high. So while they do, and more is in flight than the path and the largest bunch hold, draining and cruising go up to an eighth slower.
 

@@ -275,6 +275,7 @@ fn Pacer.learn(edit self, sample: Sample) {
 
   @cycle.advance(sample, Findings {
     rate: @delivery_rate.highest,
+    round_trip: lowest,
     is_new_lowest_round_trip: before is not some(previous) or lowest < previous,
     is_drained: @flight.bytes <= @drain_target(),
     bytes_to_show_growth: @bunching.bytes_to_show_growth(@path_size()),

@@ -2,7 +2,7 @@
 
 import ./flight { Sample }
 import ./rates { ByteCount, Rate }
-import ./round_trips { round_trip_lifetime }
+import ./round_trips { RoundTrip, round_trip_lifetime }
 
 // `gain` is the pace, as a percentage of the estimated delivery rate.
 pub table Phase | gain: Int {
@@ -31,6 +31,7 @@ const quiet_time = 200ms
 // What the model says once it has taken in a sample.
 pub data Findings {
   rate: Rate,
+  round_trip: RoundTrip,
   is_new_lowest_round_trip: Bool,
   // No more is in flight than this phase aims to get down to.
   is_drained: Bool,
@@ -47,6 +48,8 @@ pub type Cycle {
   rounds_cruised: Int = 0,
   // Whether there's been a whole round of speeding up since the last quiet spell.
   has_sped_up: Bool = false,
+  // Whether the present quiet spell interrupted a speeding up that has to be finished.
+  owes_speed_up: Bool = false,
   // Speedings up that have begun since the last long one.
   speed_ups: Int = 0,
   // What has yet to be acknowledged before the present speeding up can end.
@@ -57,6 +60,9 @@ pub type Cycle {
   baseline: Rate = 0,
   // When the round trip was last measured with no queue, as far as can be told.
   remeasured_at: MonotonicTime = MonotonicTime.distant_future(),
+  // The lowest round trip then. A sender that's running dry puts `remeasured_at` off, but not this,
+  // or a queue that grew slowly enough would never be noticed.
+  remeasured_round_trip: RoundTrip = 0s,
   // When the flight got small enough, in a quiet spell.
   quiet_since: MonotonicTime? = none,
 }
@@ -65,17 +71,33 @@ pub fn Cycle.new() -> Cycle { Cycle {} }
 
 pub fn Cycle.advance(edit self, sample: Sample, findings: Findings) {
   // One sender's quiet spell shows the others a new low, so they all go quiet together next time.
-  if findings.is_new_lowest_round_trip or sample.was_alone { @remeasured_at = sample.acked_at }
+  if findings.is_new_lowest_round_trip or sample.was_alone { @remeasure(sample, findings) }
+  if @is_dry_with_no_queue(sample) { @remeasured_at = sample.acked_at }
 
   match @phase {
     :starting => @start(sample, findings.rate)
-    :speeding_up => @speed_up(sample)
+    :speeding_up => @speed_up(sample, findings.bytes_to_show_growth)
     :draining => @drain(sample, findings.is_drained)
     :cruising => @cruise(sample, findings)
-    :quiet => @stay_quiet(sample, findings.is_drained)
+    :quiet => @stay_quiet(sample, findings)
   }
 
-  if @phase != :quiet and sample.acked_at - @remeasured_at >= round_trip_lifetime { @go_quiet() }
+  if @phase != :quiet and sample.acked_at - @remeasured_at >= round_trip_lifetime {
+    @go_quiet(sample)
+  }
+}
+
+fn Cycle.remeasure(edit self, sample: Sample, findings: Findings) {
+  @remeasured_at = sample.acked_at
+  @remeasured_round_trip = findings.round_trip
+}
+
+// Such a sender needs no quiet spell. One would give it a backlog, and so a few busy rounds that
+// measure the spell and not the path.
+fn Cycle.is_dry_with_no_queue(self, sample: Sample) -> Bool {
+  @phase == :speeding_up
+    and sample.is_limited
+    and sample.acked_at - sample.sent_at <= @remeasured_round_trip + @remeasured_round_trip / 8
 }
 
 fn Cycle.enter(edit self, phase: Phase) {
@@ -105,7 +127,14 @@ pub fn Cycle.end_start(edit self, rate: Rate) {
   @enter(:draining)
 }
 
-fn Cycle.speed_up(edit self, sample: Sample) {
+// Busy rounds age the rate, and all but these are slower than it. If a lull could use up the
+// speeding up, a sender that kept running dry would lose a little of its rate each time.
+fn Cycle.speed_up(edit self, sample: Sample, bytes_to_show_growth: ByteCount) {
+  if sample.is_limited {
+    @bytes_to_speed_up = bytes_to_show_growth
+    return
+  }
+
   @bytes_to_speed_up = max(@bytes_to_speed_up - sample.size, 0)
   if not sample.ends_round or @bytes_to_speed_up > 0 { return }
   @has_sped_up = true
@@ -135,22 +164,28 @@ fn Cycle.cruise(edit self, sample: Sample, findings: Findings) {
 
 // A quiet spell begins the cycle again, so that senders that share a path speed up together, and
 // don't overrate it by taking turns. But on a long path, that could leave no time to speed up.
-fn Cycle.go_quiet(edit self) {
-  if @phase == :speeding_up and not @has_sped_up { return }
+//
+// A sender that has run dry may never finish speeding up, so it does that after the spell instead.
+fn Cycle.go_quiet(edit self, sample: Sample) {
+  is_owed = @phase == :speeding_up and not @has_sped_up
+  if is_owed and not (sample.ends_round and sample.is_limited) { return }
+  @owes_speed_up = is_owed
   if @has_sped_up { @rounds_cruised = 0 }
   @has_sped_up = false
   @enter(:quiet)
 }
 
 // The spell lasts until a message that was sent after the queue emptied has been timed.
-fn Cycle.stay_quiet(edit self, sample: Sample, is_drained: Bool) {
+fn Cycle.stay_quiet(edit self, sample: Sample, findings: Findings) {
   since = @quiet_since else {
-    if is_drained { @quiet_since = sample.acked_at }
+    if findings.is_drained { @quiet_since = sample.acked_at }
     return
   }
 
   if sample.sent_at >= since and sample.acked_at - since >= quiet_time {
-    @remeasured_at = sample.acked_at
-    @enter(if @has_filled_path { :cruising } else { :starting })
+    @remeasure(sample, findings)
+    @enter(
+      if @owes_speed_up { :speeding_up } else if @has_filled_path { :cruising } else { :starting }
+    )
   }
 }

@@ -15,6 +15,7 @@ fn round_at(ms: Int) -> Sample {
 
 const queued = Findings {
   rate: 1000,
+  round_trip: 80ms,
   is_new_lowest_round_trip: false,
   is_drained: false,
   bytes_to_show_growth: 0,
@@ -170,4 +171,33 @@ test "a quiet spell begins the cruise again only if it has sped up since the las
   for ms in [10_000, 10_100] { expect cycle.after(round_at(ms), drained) == :quiet }
   for _ in 0..rounds_left { expect cycle.after(round_at(10_300), drained) == :cruising }
   expect cycle.after(round_at(10_300), drained) == :speeding_up
+}
+
+test "a speeding up waits for a busy round, even across a quiet spell" {
+  var cycle = Cycle { ..cruising_cycle(), phase: :speeding_up }
+  dry = Sample { ..round_at(9999), is_limited: true }
+  for _ in 0..20 { expect cycle.after(dry, drained) == :speeding_up }
+  expect cycle.after(Sample { ..round_at(10_000), is_limited: true }, drained) == :quiet
+  expect cycle.after(round_at(10_100), drained) == :quiet
+  expect cycle.after(round_at(10_300), drained) == :speeding_up
+  expect cycle.after(round_at(10_400), drained) == :draining
+}
+
+test "a lull makes a speeding up begin again, as a long one" {
+  var cycle = Cycle { ..cruising_cycle(), phase: :speeding_up }
+  bunched = Findings { ..drained, bytes_to_show_growth: 2001 }
+  cycle.advance(Sample { ..round_at(0), is_limited: true }, bunched)
+  expect cycle.rounds_of_next_speed_up(bunched) == 3
+}
+
+test "a dry sender goes quiet only once its round trip has grown by over an eighth" {
+  var cycle = Cycle { ..cruising_cycle(), phase: :speeding_up }
+  cycle.advance(Sample { ..round_at(0), is_limited: true, was_alone: true }, queued)
+  (round_trip, phase) = each((90, Phase.speeding_up), (91, Phase.quiet))
+  for ms in [9000, 18_000] {
+    sample = Sample { ..round_at(ms), sent_at: time(ms - round_trip), is_limited: true }
+    cycle.advance(sample, Findings { ..queued, round_trip: round_trip * 1ms })
+  }
+
+  expect cycle.phase == phase
 }

@@ -36,6 +36,24 @@ test "a steady stream keeps its rate for an hour" {
   expect stream.run(1h) >= 1_200_000
 }
 
+test "a steady stream keeps its rate though its acknowledgments are bunched" {
+  (rate, delay, ack_interval, interval) =
+    each((555_000, 5ms, 75ms, 4658us), (840_000, 8ms, 92ms, 4697us), (249_000, 55ms, 76ms, 9875us))
+  var stream = Stream(Link { rate, delay, ack_interval }, 1, interval, busy_time: 15s)
+  expect stream.run(20m) >= rate * 96 / 100
+}
+
+// The queue grows by only 3 ms a second, so for a long time the sender still runs dry.
+test "a stream builds no long queue on a path that has become just too slow for it" {
+  var stream = Stream(broadband, 1, 4ms)
+  _ = stream.run(20s)
+  stream.transfer.link.rate = 374_000
+  for _ in 0..300 {
+    _ = stream.run(1s)
+    expect stream.transfer.queue() < 400ms
+  }
+}
+
 test "a stream learns of a path that has become too slow for it" {
   var stream = Stream(broadband, 1, 4ms)
   _ = stream.run(60s)
