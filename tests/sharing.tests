@@ -11,6 +11,7 @@ fn is_earlier(a: Reply, b: Reply) -> Bool { (a.at, a.id) < (b.at, b.id) }
 
 type Outcome {
   percents_used: List<Int>,
+  percents_of_even_share: List<Int>,
   total_percent_used: Int,
   percent_lost: Int,
   mean_queue: Duration,
@@ -86,6 +87,7 @@ fn Trial.run(self, from: Duration, to: Duration, seed: Int = 0) -> Outcome {
   capacity = @rate * (to - from).ms() / 1000
   Outcome {
     percents_used: carried.map(count => count * message_size * 100 / capacity),
+    percents_of_even_share: carried.map(count => count * message_size * 100 * @senders / capacity),
     total_percent_used: carried.sum() * message_size * 100 / capacity,
     percent_lost: lost * 100 / (lost + carried.sum()),
     mean_queue: total_queue / carried.sum(),
@@ -141,4 +143,21 @@ test "ten senders still keep the queue short at marks if their acknowledgments a
   trial = Trial { rate: 1_250_000, delay: 40ms, senders: 10, mark_queue: 5ms, ack_interval: 30ms }
   outcome = trial.run(30s, 60s)
   expect outcome.total_percent_used >= 80 and outcome.mean_queue < 25ms
+}
+
+fn expect_short_queue_and_fair_shares(outcome: Outcome) {
+  expect outcome.total_percent_used >= 90 and outcome.mean_queue < 20ms
+  expect outcome.percents_of_even_share.all(percent => percent >= 50)
+}
+
+test "senders that join a fast, long path that marks aren't starved behind a queue" {
+  set_time_limit(120s)
+  (senders, stagger) = each((10, 1.3s), (20, 1s))
+  trial = Trial { rate: 12_500_000, delay: 100ms, senders, stagger, mark_queue: 5ms }
+  expect_short_queue_and_fair_shares(trial.run(100s, 200s))
+}
+
+test "a queue that stands when the last sender joins is soon cleared by marks" {
+  trial = Trial { rate: 12_500_000, delay: 100ms, senders: 10, stagger: 900ms, mark_queue: 5ms }
+  expect_short_queue_and_fair_shares(trial.run(40s, 60s))
 }
