@@ -27,6 +27,8 @@ type Trial {
   max_queue: Duration = 1h,
   // A message that has to queue for longer is marked.
   mark_queue: Duration = 1h,
+  // Nothing is marked until this long after the start.
+  marks_from: Duration = 0s,
   // Each acknowledgment is late by a random time of up to this.
   ack_jitter: Duration = 0s,
   // Acknowledgments are held, and released together this often.
@@ -78,7 +80,8 @@ fn Trial.run(self, from: Duration, to: Duration, seed: Int = 0) -> Outcome {
       back = free_at + @delay + rng.between(0, @ack_jitter.micros()) * 1us
       var at = start + (back - start).round_up(@ack_interval)
       if is_lost and @loss_timeout is some(timeout) { at = now + timeout }
-      replies.push(Reply { at, id, sender, is_lost, is_marked: queue > @mark_queue }, is_earlier)
+      is_marked = queue > @mark_queue and now >= start + @marks_from
+      replies.push(Reply { at, id, sender, is_lost, is_marked }, is_earlier)
     }
 
     now = min(wake, replies.peek()?.at else end)
@@ -160,4 +163,18 @@ test "senders that join a fast, long path that marks aren't starved behind a que
 test "a queue that stands when the last sender joins is soon cleared by marks" {
   trial = Trial { rate: 12_500_000, delay: 100ms, senders: 10, stagger: 900ms, mark_queue: 5ms }
   expect_short_queue_and_fair_shares(trial.run(40s, 60s))
+}
+
+// Marks begin only once all have joined, so the later senders take a long queue for the path's own
+// delay. That's the state that any unlucky spacing leads to.
+test "marks clear any standing queue and share the path out, whenever senders joined" (seed: u32) {
+  set_time_limit(120s)
+  var rng = random.new(seed)
+  senders = rng.between(5, 10)
+  stagger = rng.between(300, 3000) * 1ms
+  marks_from = senders * stagger
+  rate = message_size * rng.between(1000, 2000)
+  delay = rng.between(60, 150) * 1ms
+  trial = Trial { rate, delay, senders, stagger, mark_queue: 5ms, marks_from }
+  expect_short_queue_and_fair_shares(trial.run(marks_from + 40s, marks_from + 80s))
 }
