@@ -12,6 +12,7 @@ import ./core/bunching { Bunching }
 import ./core/ceiling { Ceiling }
 import ./core/cycle { Cycle, Findings }
 import ./core/flight { Flight, Loss, Sample }
+import ./core/marks { Marks }
 import ./core/peak { Peak }
 import ./core/rates { ByteCount, Pace, Rate, bytes_in, max_rate, rate_of }
 import ./core/round_trips { RoundTrips }
@@ -89,6 +90,7 @@ pub type Pacer {
   round_trips: RoundTrips,
   bunching: Bunching,
   cycle: Cycle,
+  marks: Marks,
   ceiling: Ceiling,
   // The least that the pace can be, which is 0 until a round trip has been timed.
   pace_floor: Rate,
@@ -108,6 +110,7 @@ pub fn Pacer.new(settings: Settings = Settings {}) -> Pacer {
     round_trips: RoundTrips(),
     bunching: Bunching(),
     cycle: Cycle(),
+    marks: Marks(),
     ceiling: Ceiling(size),
     pace_floor: 0,
     id_before_change: none,
@@ -191,7 +194,8 @@ pub fn Pacer.record_ack(
   @learn(sample)
 
   // A mark belongs to the round that its acknowledgment ends, so it comes first.
-  if is_marked and not @is_start_burst(sample) { @back_off_at_mark() }
+  is_queue_standing = @marks.record(sample, is_marked, @round_trip())
+  if is_marked and not @is_start_burst(sample) { @back_off_at_mark(is_queue_standing) }
   if sample.ends_round { @end_round(sample) }
   true
 }
@@ -228,6 +232,7 @@ pub fn Pacer.record_path_change(edit self) {
   @round_trips = RoundTrips()
   @bunching = Bunching()
   @cycle = Cycle()
+  @marks = Marks()
   @ceiling = Ceiling(@schedule.max_message_size)
   @pace_floor = 0
 }
@@ -252,6 +257,7 @@ internal fn Pacer.last_id(self) -> Int? { @flight.last_id else @id_before_change
 internal fn Pacer.last_ack(self) -> MonotonicTime { max(@flight.last_ack, @ack_before_change) }
 
 internal fn Pacer.largest_bunch(self) -> ByteCount { @bunching.largest() }
+internal fn Pacer.marks_seen(self) -> Marks { @marks }
 
 // Whether the message that just left has filled the ceiling, and acknowledgments come in bunches.
 // A burst that was saved up while waiting for the next would bring the congestion straight back.
@@ -303,8 +309,14 @@ fn Pacer.is_start_burst(self, sample: Sample) -> Bool {
     and 2 * (sample.acked_at - sample.sent_at).micros() <= 3 * @round_trip().micros()
 }
 
-fn Pacer.back_off_at_mark(edit self) {
-  @ceiling.lower(@room())
+// If the queue stands, the room may take it in, so the ceiling comes down whatever the model says.
+fn Pacer.back_off_at_mark(edit self, is_queue_standing: Bool) {
+  var proposal = @room()
+  if is_queue_standing and @ceiling.bytes is some(ceiling) {
+    proposal = min(proposal, ceiling - ceiling / 8)
+  }
+
+  @ceiling.lower(proposal)
   @cut_start_short()
 }
 
@@ -440,6 +452,6 @@ internal spec fn Pacer.is_as_strict_as(self, other: Pacer) -> Bool {
     and (other.last_id() is not some(theirs) or (@last_id() is some(ours) and ours >= theirs))
 }
 
-internal spec fn Pacer.ends_round(self, id: Int, at: MonotonicTime) -> Bool {
+internal fn Pacer.ends_round(self, id: Int, at: MonotonicTime) -> Bool {
   @flight.ends_round(id, at, @longest_round())
 }

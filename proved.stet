@@ -646,14 +646,16 @@ pub fn mark_sets_ceiling(settings: Settings, history: [Event], trip: Trip) -> Bo
     _ = report(edit pacer, event)
   }
 
-  spec is_round_over = pacer.ends_round(trip.id, trip.acked_at)
+  marks = pacer.marks_seen()
+  is_round_over = pacer.ends_round(trip.id, trip.acked_at)
   ceiling = pacer.model().ceiling
   unmarked = acknowledged(pacer, trip, is_marked: false) else return true
   marked = acknowledged(pacer, trip, is_marked: true) else return false
   before = unmarked.model()
   after = marked.model()
   lowest = before.round_trip else return false
-  is_delayed = (trip.acked_at - trip.sent_at).micros() * 2 > lowest.micros() * 3
+  round_trip = trip.acked_at - trip.sent_at
+  is_delayed = round_trip.micros() * 2 > lowest.micros() * 3
   if before.phase == :starting and not is_delayed { return after == before }
 
   // The law on raising the ceiling relies on this.
@@ -673,11 +675,39 @@ pub fn mark_sets_ceiling(settings: Settings, history: [Event], trip: Trip) -> Bo
     after.phase == :draining
   }
 
-  room = path_size(before) + unmarked.largest_bunch()
+  is_queue_standing = is_round_over
+    and marks.is_round_all_marked
+    and max(round_trip, marks.last_round_trip).micros() * 32 > lowest.micros() * 33
+  var proposal = path_size(before) + unmarked.largest_bunch()
+  if is_queue_standing and ceiling is some(was) { proposal = min(proposal, was - was / 8) }
   after.delivery_rate == before.delivery_rate
     and after.round_trip == lowest
     and after.in_flight == before.in_flight
-    and has_backed_off(Model { ..before, ceiling }, after, settings, room, true)
+    and has_backed_off(Model { ..before, ceiling }, after, settings, proposal, true)
+}
+
+// The law above goes by the pacer's tally of marks. Each accepted acknowledgment is counted in it,
+// a round's end or a change of path begins it again, and nothing else touches it.
+pub fn marks_are_tallied_by_round(edit pacer: Pacer, event: Event) -> Bool {
+  spec before = (old pacer).marks_seen()
+
+  claim match event {
+    :ack(id, at, is_marked)
+      if result
+        and (old pacer).messages_in_flight().sent_at(id)
+          is some(sent_at) => if (old pacer).ends_round(id, at) {
+            pacer.marks_seen().is_round_all_marked
+              and pacer.marks_seen().last_round_trip == at - sent_at
+          } else {
+            pacer.marks_seen().is_round_all_marked == (before.is_round_all_marked and is_marked)
+              and pacer.marks_seen().last_round_trip == before.last_round_trip
+          }
+    :path_change =>
+      pacer.marks_seen().is_round_all_marked and pacer.marks_seen().last_round_trip == 0s
+    else => pacer.marks_seen() == before
+  }
+
+  report(edit pacer, event)
 }
 
 // Returns none if the acknowledgment is refused or ignored.

@@ -250,7 +250,7 @@ pub spec fn Flight.is_busy(self, id: Int) -> Bool {
 }
 
 // Whether a message is in flight, and acknowledging it at `at` would end the round.
-pub spec fn Flight.ends_round(self, id: Int, at: MonotonicTime, longest_round: Duration) -> Bool {
+pub fn Flight.ends_round(self, id: Int, at: MonotonicTime, longest_round: Duration) -> Bool {
   @messages.get(id) is some(message)
     and (message.mark.sent > @sent_before_round or at - @round_began >= longest_round)
 }

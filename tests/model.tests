@@ -63,6 +63,9 @@ type Run {
   ceiling: Int? = none,
   growths_since_congestion: Int = 0,
   is_round_congested: Bool = false,
+  // Whether each acknowledgment of this round was marked, and the round trip that ended the last.
+  round_marks: List<Bool> = [],
+  last_round_trip: Duration = 0s,
   latest_departure: MonotonicTime = MonotonicTime.distant_past(),
 }
 
@@ -151,11 +154,19 @@ fn Run.ack(edit self, id: Int, is_marked: Bool = false) {
   // A quiet spell begins after the start's round is counted, and a mark comes after both.
   is_quiet = model.phase == :quiet
   is_starting = not is_quiet and not @is_start_over()
-  if is_marked and (not is_starting or (@now - message.at) * 2 > @round_trip() * 3) {
+  round_trip = @now - message.at
+  @round_marks.push(is_marked)
+  if is_marked and (not is_starting or round_trip * 2 > @round_trip() * 3) {
+    is_standing = ends_round
+      and not @round_marks.has(false)
+      and [round_trip, @last_round_trip].any(each => each * 32 > @round_trip() * 33)
+    if is_standing and @ceiling is some(ceiling) { @ceiling = (ceiling * 7).ceil_div(8) }
     @congest(@room(), ends_start: is_starting)
   }
 
   if ends_round {
+    @round_marks = []
+    @last_round_trip = round_trip
     if @was_busy(id) and not @is_round_congested { @grow_ceiling() }
     @is_round_congested = false
   }
@@ -363,7 +374,7 @@ test "the model agrees with the log, whatever is reported" (steps: List<Step>, t
 test "the model agrees with the log over a long, busy run" (seed: u32) {
   var rng = random.new(seed), answered = 0
   var run = Run(rng.choice([0, 5, 30, 100]) else panic("there are choices"))
-  mark_chance = rng.choice([0.0, 0.02, 0.3]) else panic("there are choices")
+  mark_chance = rng.choice([0.0, 0.02, 0.3, 0.9]) else panic("there are choices")
   lossy_from = rng.below(200)
   longest_wait = rng.choice([5, 30, 150]) else panic("there are choices")
   change_at = rng.below(300)
