@@ -192,11 +192,7 @@ pub fn Pacer.record_ack(
 
   sample = @flight.acknowledge(id, at, @longest_round()) else panic("the message was found above")
   @learn(sample)
-
-  // A mark belongs to the round that its acknowledgment ends, so it comes first.
-  is_queue_standing = @marks.record(sample, is_marked, @round_trip())
-  if is_marked and not @is_start_burst(sample) { @back_off_at_mark(is_queue_standing) }
-  if sample.ends_round { @end_round(sample) }
+  @move_ceiling(sample, is_marked)
   true
 }
 
@@ -286,6 +282,27 @@ fn Pacer.learn(edit self, sample: Sample) {
     is_drained: @flight.bytes <= @drain_target(),
     bytes_to_show_growth: @bunching.bytes_to_show_growth(@path_size()),
   })
+}
+
+// The claims spare the laws on marks from following all of an acknowledgment at once.
+fn Pacer.move_ceiling(edit self, sample: Sample, is_marked: Bool) {
+  spec is_congestion = is_marked and not (old self).is_start_burst(sample)
+  spec ends_start = is_congestion
+    and old @cycle.phase == :starting
+    and (old self).path_size() >= 4 * old @schedule.max_message_size
+
+  claim @cycle.phase == if ends_start { :draining } else { old @cycle.phase }
+  claim if is_congestion { @ceiling.is_round_congested != sample.ends_round }
+  claim if is_congestion {
+    @ceiling.bytes is some(ceiling)
+      and ceiling
+        == max(min((old self).room(), (old self).most_after_mark(sample)), 4 * @ceiling.full_size)
+  }
+
+  // A mark belongs to the round that its acknowledgment ends, so it comes first.
+  is_queue_standing = @marks.record(sample, is_marked, @round_trip())
+  if is_marked and not @is_start_burst(sample) { @back_off_at_mark(is_queue_standing) }
+  if sample.ends_round { @end_round(sample) }
 }
 
 fn Pacer.is_past_tolerance(self, loss: Loss) -> Bool {
@@ -422,6 +439,18 @@ internal spec fn Pacer.rate(self) -> Int { @delivery_rate.highest }
 internal spec fn Pacer.floor(self) -> Int { @pace_floor }
 internal spec fn Pacer.readings(self) -> RoundTrips { @round_trips }
 internal spec fn Pacer.limit(self) -> Ceiling { @ceiling }
+
+// The most that a mark on `sample` can leave the ceiling at, whatever the room.
+spec fn Pacer.most_after_mark(self, sample: Sample) -> Int {
+  ceiling = @ceiling.bytes else return Int.max_value()
+  longer = max(sample.acked_at - sample.sent_at, @marks.last_round_trip)
+  is_delayed = 32 * longer.micros() > 33 * @round_trip().micros()
+  if sample.ends_round and @marks.is_round_all_marked and is_delayed {
+    ceiling - ceiling / 8
+  } else {
+    ceiling
+  }
+}
 
 // Whether it has kept these settings, and has no rate before it has a round trip.
 internal spec fn Pacer.is_valid_for(self, settings: Settings) -> Bool {

@@ -646,20 +646,24 @@ pub fn mark_sets_ceiling(settings: Settings, history: [Event], trip: Trip) -> Bo
     _ = report(edit pacer, event)
   }
 
-  marks = pacer.marks_seen()
-  is_round_over = pacer.ends_round(trip.id, trip.acked_at)
   ceiling = pacer.model().ceiling
   unmarked = acknowledged(pacer, trip, is_marked: false) else return true
   marked = acknowledged(pacer, trip, is_marked: true) else return false
   before = unmarked.model()
   after = marked.model()
   lowest = before.round_trip else return false
-  round_trip = trip.acked_at - trip.sent_at
-  is_delayed = round_trip.micros() * 2 > lowest.micros() * 3
-  if before.phase == :starting and not is_delayed { return after == before }
+  if before.phase == :starting and not is_delayed(trip, lowest) {
+    prove after.phase == before.phase
+    prove after.delivery_rate == before.delivery_rate and after.round_trip == lowest
+    prove after.in_flight == before.in_flight
+    prove marked.limit() == unmarked.limit()
+    prove after.window == before.window
+    prove after.pacing_rate == before.pacing_rate
+    return after == before
+  }
 
   // The law on raising the ceiling relies on this.
-  prove marked.limit().is_round_congested != is_round_over
+  prove marked.limit().is_round_congested != pacer.ends_round(trip.id, trip.acked_at)
 
   // The two pacers learned the same before the mark, which is shown a part at a time.
   prove after.delivery_rate == before.delivery_rate
@@ -671,19 +675,32 @@ pub fn mark_sets_ceiling(settings: Settings, history: [Event], trip: Trip) -> Bo
   prove if path_size(after) < 4 * settings.max_message_size { after.phase == before.phase }
   prove after.phase == before.phase or after.phase == :draining
   prove if path_size(after) >= 4 * settings.max_message_size { after.phase != :starting }
-  prove if before.phase == :starting and path_size(after) >= 4 * settings.max_message_size {
-    after.phase == :draining
-  }
 
-  is_queue_standing = is_round_over
-    and marks.is_round_all_marked
-    and max(round_trip, marks.last_round_trip).micros() * 32 > lowest.micros() * 33
-  var proposal = path_size(before) + unmarked.largest_bunch()
-  if is_queue_standing and ceiling is some(was) { proposal = min(proposal, was - was / 8) }
+  proposal = mark_proposal(pacer, trip, unmarked)
+  prove proposal == mark_proposal(pacer, trip, marked)
+  prove after.ceiling is not none
+  prove (after.ceiling else 0)
+    == max(min(proposal, ceiling else Int.max_value()), 4 * settings.max_message_size)
   after.delivery_rate == before.delivery_rate
     and after.round_trip == lowest
     and after.in_flight == before.in_flight
     and has_backed_off(Model { ..before, ceiling }, after, settings, proposal, true)
+}
+
+fn is_delayed(trip: Trip, lowest: Duration) -> Bool {
+  (trip.acked_at - trip.sent_at).micros() * 2 > lowest.micros() * 3
+}
+
+// What a mark proposes, given the pacer before the trip's acknowledgment and after it.
+fn mark_proposal(before: Pacer, trip: Trip, after: Pacer) -> i128 {
+  room = path_size(after.model()) + after.largest_bunch()
+  ceiling = before.model().ceiling else return room
+  marks = before.marks_seen()
+  longer = max(trip.acked_at - trip.sent_at, marks.last_round_trip)
+  is_queue_standing = before.ends_round(trip.id, trip.acked_at)
+    and marks.is_round_all_marked
+    and i128(longer.micros()) * 32 > i128((after.model().round_trip else 0s).micros()) * 33
+  if is_queue_standing { min(room, ceiling - ceiling / 8) } else { room }
 }
 
 // The law above goes by the pacer's tally of marks. Each accepted acknowledgment is counted in it,
@@ -794,6 +811,7 @@ pub fn holding_back_gives_no_burst(
   is_at_ceiling = model.ceiling is some(ceiling) and model.in_flight >= ceiling
   must_wait_for_bunch = is_at_ceiling and pacer.largest_bunch() >= first_size
   if model.phase != :quiet and not must_wait_for_bunch { return true }
+  prove pacer.bucket().was_held_back
   if not waits_for(pacer, first_size, first_at) { return false }
   for event in between {
     invariant pacer.bucket().was_held_back
@@ -801,7 +819,11 @@ pub fn holding_back_gives_no_burst(
     if event is not :send(_, _, _) { _ = report(edit pacer, event) }
   }
 
-  not report(edit pacer, second) or waits_for(pacer, second_size, second_at)
+  if not report(edit pacer, second) { return true }
+  prove pacer.bucket().pace == pacer.model().pacing_rate
+  prove pacer.bucket().last_send == second_at
+  prove pacer.bucket().credit <= (pacer.bucket().max_message_size - second_size) * micros_per_second
+  waits_for(pacer, second_size, second_at)
 }
 
 // Whether the next departure, if there is one, leaves time for all of a message that just left.
