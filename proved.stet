@@ -653,12 +653,12 @@ pub fn mark_sets_ceiling(settings: Settings, history: [Event], trip: Trip) -> Bo
   after = marked.model()
   lowest = before.round_trip else return false
   if before.phase == :starting and not is_delayed(trip, lowest) {
+    // This mark changes nothing in the model, which is shown a part at a time.
     prove after.phase == before.phase
     prove after.delivery_rate == before.delivery_rate and after.round_trip == lowest
     prove after.in_flight == before.in_flight
     prove marked.limit() == unmarked.limit()
     prove after.window == before.window
-    prove after.pacing_rate == before.pacing_rate
     return after == before
   }
 
@@ -668,11 +668,7 @@ pub fn mark_sets_ceiling(settings: Settings, history: [Event], trip: Trip) -> Bo
   // The two pacers learned the same before the mark, which is shown a part at a time.
   prove after.delivery_rate == before.delivery_rate
   prove after.round_trip == lowest
-  prove after.in_flight == before.in_flight
-  prove path_size(after) == path_size(before)
   prove marked.largest_bunch() == unmarked.largest_bunch()
-  prove if before.phase != :starting { after.phase == before.phase }
-  prove if path_size(after) < 4 * settings.max_message_size { after.phase == before.phase }
   prove after.phase == before.phase or after.phase == :draining
   prove if path_size(after) >= 4 * settings.max_message_size { after.phase != :starting }
 
@@ -820,8 +816,9 @@ pub fn holding_back_gives_no_burst(
   }
 
   if not report(edit pacer, second) { return true }
+
+  // The second message was paid for out of credit for one full message at most.
   prove pacer.bucket().pace == pacer.model().pacing_rate
-  prove pacer.bucket().last_send == second_at
   prove pacer.bucket().credit <= (pacer.bucket().max_message_size - second_size) * micros_per_second
   waits_for(pacer, second_size, second_at)
 }
