@@ -1,19 +1,19 @@
 # Notes
 
 ## Open questions
-- **May a change of path bring a departure time forward?** Rule 16 would need that after a very slow path, but rule 3 forbids it, and the ticket doesn't name rule 3. So I kept rule 3: the first message on the new path waits for the departure time that the old pace set. That's at most one message's time at that pace, if you sent on time: usually milliseconds, but a minute at a tiny floor of 25 bytes a second. Asking changes nothing in the pacer, so it treats that time as given out whether or not you were told it.
+- **May the window grow for losses that are reported late?** The ticket's list of what may change doesn't have the window, but rule 17 needs it on a short path, where such losses would fill the window by themselves. So it does grow, though only where they'd crowd it, as given below.
 
 ## Rules that must always hold
 1. Having nothing to send never lowers my rate estimate, however long I go on running dry.
 2. However the acknowledgments bunch up, my rate estimate is never faster than I sent the data.
-3. My departure times never go backward, even at a change of path.
+3. My departure times never go backward, even at a change of path, which never brings one forward.
 4. However long I was idle, I get at most one burst before I'm paced again. A change of path earns no other.
 5. The model shows the highest recent delivery rate and the lowest recent round trip, and forgets old ones, and all from before a change of path.
 6. If I always have data, I fill the path and its queue stays short, even if it marks and my acknowledgments come unevenly, within the limits that README.md gives.
 7. A mistaken or repeated report changes nothing, and I'm never told to wait for an acknowledgment when nothing is in flight.
 8. My pace is never below the size of my last acknowledged message over its own round trip, leaving out any that took no time or came before a change of path.
 9. Once a path stops losing my messages or speeds up again, I fill it again soon, however long that took and even if my acknowledgments come in bunches, within the limits that README.md gives.
-10. The floor never floods a slow path, whatever the sizes of my messages.
+10. The floor never floods a slow path that queues, whatever the sizes of my messages.
 11. A clock that's coarser than the round trip never stalls me.
 12. My window is never above my ceiling, and only a busy round without congestion raises or lifts it, unless I report a change of path.
 13. Backing off never stalls me. Once congestion ends, I fill the path again soon.
@@ -21,7 +21,7 @@
 15. After a change of path, no rate, round trip or congestion from the old path shows in my model, whatever I report of its messages.
 16. After a change of path, I fill the new one soon, whatever the old one was like, counting from my next departure time.
 17. Random loss of up to 2%, at the default tolerance, leaves me most of the path, even if I report each loss a second late.
-18. On a path that marks, senders with the same delay keep the queue short and none is starved, whenever they join.
+18. On a path that marks, senders with the same delay keep the queue short and none is starved, whenever they join, within the limits that README.md gives.
 
 ## Other rules
 - A message that's sent ahead of its departure time is accepted, and those after it wait longer. So is one that's sent while the window is full.

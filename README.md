@@ -33,7 +33,7 @@ demo/simulation.stet has a whole sender's loop. The demo runs it on a path that 
 | `next_departure(now)` | Returns when the next message may leave, or none while too much is in flight. Asking reserves nothing. |
 | `record_send(id, size, at)` | Reports a send. Ids have to rise, so a message that's sent again needs a new one. |
 | `record_ack(id, at, is_marked)` | Reports an acknowledgment. They may come in any order of ids. Pass `is_marked: true` if it carries a congestion mark. |
-| `record_loss(id)` | Gives up on a message. Finding losses, and waiting longer between tries when nothing answers, are your job. |
+| `record_loss(id)` | Gives up on a message. Finding losses, and waiting longer between tries when nothing answers, are your job. The sooner you find them, the better: see [Random loss](#random-loss). |
 | `record_idle()` | Reports that you have nothing to send. Without it, a slow sender looks like a slow path. |
 | `record_path_change()` | Reports that you've moved to another path, and gives up on every message in flight. See [When the path changes](#when-the-path-changes). |
 | `is_in_flight(id)` | Says whether a message is still waiting for an acknowledgment or a loss. |
@@ -63,11 +63,11 @@ A message that's sent in a quiet spell gets no burst, and nor does the one that 
 
 With only a few messages in each bunch, one round of speeding up may not show a higher rate. So a speeding up is *long* if the rate has grown by over an eighth since the last one, or if it's the sixth since a long one. If any bunch on this path has been over half of the path's present size, a long one goes on for whole rounds, until twice the largest bunch and five of your largest acknowledged messages have been acknowledged.
 
-If you keep running dry, you spend most of your time speeding up, so that your busy rounds measure the path and not the pace. An acknowledgment whose sample takes in a lull makes a speeding up begin again, as a long one. It also puts the quiet spell off by ten seconds, if its round trip is within an eighth of what the model's was when it was last remeasured. It's remeasured by a quiet spell, a new lowest round trip, or one that's timed with nothing else in flight.
+If you keep running dry, you spend most of your time speeding up, so that your busy rounds measure the path and not the pace. While speeding up, an acknowledgment that doesn't count as busy makes that begin again, as a long one. It also puts the quiet spell off by ten seconds, if its round trip is at most an eighth over the model's when that was last remeasured. The round trip is remeasured by a quiet spell, a new lowest round trip, or one that's timed with nothing else in flight.
 
 Acknowledgments that come unevenly make the highest sample too high. So while they do, and more is in flight than the path and the largest bunch hold, draining and cruising go up to an eighth slower.
 
-In every phase, the pace has a floor: the size of the last message that was acknowledged, over that message's own round trip, rounded down to whole bytes a second. An acknowledgment whose round trip took no time leaves the floor as it was, and there's none until one has set it. So heavy loss doesn't leave you stalled. After ten minutes of 95% loss, full messages fill a path of 10 Mbit/s and 40 ms again in about two seconds.
+In every phase, the pace has a floor: the size of the last message that was acknowledged, over that message's own round trip, rounded down to whole bytes a second. An acknowledgment whose round trip took no time leaves the floor as it was, and there's none until one has set it. So heavy loss doesn't leave you stalled. After ten minutes of 95% loss, full messages fill a path of 10 Mbit/s and 40 ms again in about two seconds. If its acknowledgments come in bunches every 100 ms, that takes about ten seconds, after either heavy loss or a slow spell.
 
 On simulated paths of 10 and 100 Mbit/s with steady delays of 20 to 100 ms, it uses at least 95% of the path, and the mean queue is under an eighth of the delay. When a path slows down and you report no change, the queue is long for ten rounds, until the old rate is forgotten. When the round trip more than doubles, the path is underused for ten seconds, and then until the rate has grown back. At 100 Mbit/s, that's about 12 seconds in all from 40 to 200 ms, and 30 from 20 to 600 ms.
 
@@ -114,8 +114,8 @@ A message that brings the flight up to the ceiling gets no burst if the largest 
 On simulated paths of 10 Mbit/s and 40 ms:
 - One sender on a path that marks a wait of over 5 ms uses about 95% of it, even if acknowledgments come in bunches every 30 or 100 ms, or are up to 20 ms late.
 - Four senders on a buffer of 25 kB lose under 5% of their messages, use 98% of the path, and get about a quarter each.
-- Ten senders on a path that marks a wait of over 5 ms use 99% of it, with a mean queue of 9 ms.
-- When a path with a buffer of 10 kB slows to a tenth, 16% of the messages are lost in the next five seconds.
+- Ten senders on a path that marks a wait of over 5 ms use 99% of it, with a mean queue of 7 ms. At 100 Mbit/s and 100 ms, ten or twenty that join in turn use about 96%, with a mean queue of 5 ms, and each gets over half of an even share.
+- When a path with a buffer of 10 kB slows to a tenth, about a sixth of the messages are lost in the next five seconds.
 
 ### Random loss
 Random loss can't be told from congestion, so **set `loss_tolerance` to at least twice the percentage that your link loses.** It matters most on a path that holds many messages. With a delay of 40 ms, this much of the path's rate is typically delivered:
@@ -124,31 +124,47 @@ Random loss can't be told from congestion, so **set `loss_tolerance` to at least
 |-|-|-|-|
 | 1% | 5 | 96% | 95% |
 | 2% | 5 | 95% | 94% |
-| 5% | 5 | 92% | 17% |
+| 5% | 5 | 92% | 26% |
 | 5% | 10 | 92% | 89% |
-| 10% | 5 | 58% | 6% |
+| 10% | 5 | 72% | 8% |
 | 10% | 20 | 84% | 80% |
-| 15% | 5 | 29% | 2% |
+| 15% | 5 | 39% | 4% |
 | 15% | 30 | 74% | 72% |
 
-At 100 Mbit/s the default begins to cost before 5%: 91% is delivered with 3% lost, and 35% with 4%. Evenly spaced loss can be worse than random. Losing every 20th message leaves 48% of 10 Mbit/s, and 88% at a tolerance of 10.
+At 100 Mbit/s the default begins to cost before 5%: 91% is delivered with 3% lost, and about 65% with 4%. Evenly spaced loss can be worse than random. Losing every 20th message leaves 69% of 10 Mbit/s, and 88% at a tolerance of 10.
+
+Those figures are for even acknowledgments, and losses that are reported when their acknowledgments would have come. With up to 2% lost, bunches cost little. Late reports cost more, since draining and quiet spells wait for the lost messages. At the default tolerance:
+
+| Lost at random | Reports | 10 Mbit/s | 100 Mbit/s |
+|-|-|-|-|
+| 2% | in bunches every 100 ms | 92% | 93% |
+| 2% | each loss 200 ms after its send | 93% | 90% |
+| 2% | each loss 1 s after its send | 81% | 79% |
 
 A tolerance of 100 ignores losses altogether, so don't use it on a network that others share, unless that marks.
 
 ## Limits
 - When acknowledgments come unevenly, a short queue comes before a full path, and the rate is overrated, as the table above shows.
 - A sample can't lower the rate if you had nothing to send, either when its data left or when it was acknowledged. So if you run dry in every round trip, or your batches each leave within one, you never learn that the path has slowed. After a drop from 100 to 1 Mbit/s, batches of 375 kB go on queueing for 1.5 s.
+- If you keep running dry, your batches leave at 125% of the rate, so they queue a little longer than a busy sender's messages. At 10 Mbit/s and 40 ms, batches of 90 kB have a mean queue of 15 ms.
+- Bunches hold whole messages, so they make the rate inexact, whether or not you run dry. It's usually within a few percent, but with under ten messages in each, it can be a tenth too low.
+- If a path has been so slow from its start that it has never shown a bunch, and then speeds up, you can be left at one message in each bunch. That happened in 1 of 5,000 simulated transfers that began badly. Reporting a change of path ends it.
 - Your clock has to be finer than the round trip. A coarser one doesn't stall you, but the pace can settle at one message in each tick.
 - Quiet spells are ten seconds apart on any path, so they cost a long one more: 88% is used with a delay of 600 ms, and 70% with 2 s.
 - Whatever the tolerance, the path isn't filled while about a fifth or more of the messages are lost at random. At 100 Mbit/s, 40 ms and a tolerance of 100, 72% of its rate is delivered with 15% lost, under 60% with 20%, and under 10% with 25%.
 - Growing back from the floor takes tens of round trips. At 10 Mbit/s that's about 5 s with a delay of 100 ms, and 40 s with 600 ms.
 - A tiny message sets a tiny floor. If you mix messages of a byte with full ones, recovering from heavy loss can still take minutes.
 - On a path that holds only one message, the floor is close to its rate, so draining does less. At 100 kbit/s and 5 ms, the mean queue is about 35 ms, where a message takes 120.
-- It backs off less than a sender that halves its window at a loss. With a buffer of 40 ms, it takes about 70% of the path from one.
+- The floor holds behind a rate limiter that drops and doesn't queue, even where it floods it. Behind one of 1 Mbit/s, on a link of 100 Mbit/s and 2 ms, 82% of the messages are lost for as long as you send.
+- One early loss lengthens the start. At 100 Mbit/s and 200 ms, losing the sixth message fills the path after about 11 s, and not 2.
+- On a very slow path, the start queues for seconds. At 9.6 kbit/s it takes a minute, and queues for 15 s.
+- It can crowd out a sender that halves its window at a loss or a mark. With a buffer of 40 ms, it takes about 70% of the path from one. At 100 Mbit/s and 40 ms, with marks at 5 ms or a buffer of 10 ms, it takes 91% and leaves 6%.
+- Many pacers on a small buffer keep losing. At 10 Mbit/s and 40 ms, ten on a buffer of 25 kB lose 12 to 20% of their messages.
+- Pacers with different delays share unevenly. At 100 Mbit/s, with a buffer of 20 ms, one with 10 ms gets about 22%, and one with 100 ms gets 77%. If acknowledgments come in bunches, pacers with the same delay can too: on a path that marks, one may get only a quarter of an even share.
 - A buffer that holds less than half a burst overflows when you resume after a lull, and the ceiling then has to grow back. At 40 ms, with a buffer of three messages, that takes up to a second at 10 Mbit/s and two at 100 Mbit/s. A `burst_messages` of 3 avoids it. If you always have data, 95% of either is used.
-- Departure times never go backward, so the first message after a change of path still waits for the old pace. If you sent on time, that's at most what your last message takes at that pace. It's usually milliseconds, but after a full message at a tiny floor of 25 bytes a second, it's a minute. If you can't wait, make a new `Pacer`.
+- A change of path never brings a departure time forward, so the first message after it still waits for the old pace. If you sent on time, that's at most what your last message takes at that pace. It's usually milliseconds, but after heavy loss with tiny messages it can be many minutes. After ten minutes of 95% loss at 600 ms, with messages of 1,500 bytes and 1 byte in turn, the worst of 400 runs waited for 20 minutes. If you can't wait, make a new `Pacer`.
 - The ceiling only grows while you're busy. If you run dry in every round trip or two, it stays where congestion left it.
-- A path that several pacers share is filled, but if it neither drops nor marks, its queue is long. At 10 Mbit/s and 40 ms, the mean is about 35 ms with two pacers and 155 ms with ten. In an endless buffer, ten that join in turn drive it to 6 s for a while, and to 40 s at 100 kbit/s.
+- A path that several pacers share is filled, but if it neither drops nor marks, its queue is long. At 10 Mbit/s and 40 ms, the mean is about 35 ms with two pacers and 160 ms with ten. In an endless buffer, ten that join in turn drive it to 6 s for a while, and to 40 s at 100 kbit/s.
 
 Memory grows with the messages in flight, at about 120 bytes each.
 
@@ -179,7 +195,7 @@ Reports:
 
 Congestion:
 - The window is never above the ceiling, and the ceiling is never under four full messages.
-- A loss or a mark sets the ceiling and the phase exactly as [Congestion](#congestion) says, and a loss that isn't congestion changes neither. A marked acknowledgment gives the same rate, round trip and bytes in flight as an unmarked one.
+- A loss or a mark sets the ceiling and the phase exactly as [Congestion](#congestion) says, and a loss that isn't congestion changes neither. That goes by the pacer's own measure of the largest bunch, which is only tested. A marked acknowledgment gives the same rate, round trip and bytes in flight as an unmarked one.
 - Short of a change of path, the ceiling is raised or lifted only at the end of a busy round without congestion. It always is then, up to 2^63 - 1 bytes, if the round's last acknowledgment is unmarked. When a round ends, and whether you were busy in it, are only tested.
 - With a tolerance of 100 and no marks, there's never a ceiling, and no loss changes the phase.
 
@@ -197,10 +213,10 @@ tests/model.tests compares the pacer with a plain log of generated reports, whic
 - A lull that you didn't report doesn't lower the rate, if it left the path empty for a round trip. Nor does a message that was sent in a quiet spell.
 - The start ends after three busy rounds in which the rate didn't grow by a quarter, unless congestion ends it.
 - The ceiling grows by steps that double, and is lifted on reaching the window.
-- The pace and the window follow from the rate, the round trip, the phase, the largest bunch and the ceiling, and the pace is raised to exactly the floor if it would be under it.
+- The pace and the window follow from the rate, the round trip, the phase, the largest bunch, the overtaken messages and the ceiling, and the pace is raised to exactly the floor if it would be under it.
 
 The phases are tested by examples. That the path is filled and its queue is short is tested in tests/paths.tests, on simulated paths that are slow, fast, long, lossy, marking, short of buffer, changing or cut off for a time, with acknowledgments that are bunched or late by a random amount, and with a sender whose timer is late or whose messages are small or of mixed sizes. So is how soon the path is filled again after heavy loss or marks, and how soon a new one is filled after a change. tests/clocks.tests checks that a coarse clock doesn't stall the sender.
 
-Filling a path that loses or marks is tested only with acknowledgments that come evenly, and losses that are reported as soon as their acknowledgments would have come. Otherwise far less of it may be used, even after the loss has ended. REVIEWS.md has the cases.
+tests/uneven.tests has paths that lose, mark or slow down while acknowledgments are bunched or late, and losses that are found by a timeout. tests/streams.tests checks that running dry for up to an hour doesn't wear the rate down. That's only tested, since the laws cover just the samples around each lull.
 
-tests/sharing.tests has paths that reorder acknowledgments, and paths that two, four or ten pacers share, some of which drop or mark. No test shares one with another kind of sender.
+tests/sharing.tests has paths that reorder acknowledgments, and paths that up to twenty pacers share, some of which drop or mark. No test shares one with another kind of sender or between different delays, or has a rate limiter.

@@ -116,3 +116,6 @@ These break no rule as it's written, but could hurt a user, or others on the net
 - It can crowd out a sender that halves its window. README.md gives only "about 70%", with a buffer of 40 ms. At 100 Mbit/s and 40 ms, on a path that marks a wait of 5 ms or has a buffer of 10 ms, the pacer takes 91% and leaves the other 6%. Two of the other kind get 42 to 45% each.
 - Senders that share a small buffer still lose much, for as long as they run. README.md gives only the four that lose under 5%. On that same path, ten lose 12 to 15%, and some get under 2% of it. At 10 Mbit/s and 2 ms, with a buffer of 5 ms, four lose 28%.
 - Pacers with different delays share unevenly, which README.md doesn't mention. At 100 Mbit/s, with a buffer of 20 ms or more, one with 10 ms gets 13%, and one with 100 ms gets 85%.
+
+## Since those reviews
+Bugs 1, 2, 3, 5 and 6 are fixed. The owner settled bug 4, and the points that were theirs to decide, as limits, which README.md gives.
