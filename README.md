@@ -124,14 +124,14 @@ Random loss can't be told from congestion, so **set `loss_tolerance` to at least
 |-|-|-|-|
 | 1% | 5 | 96% | 95% |
 | 2% | 5 | 95% | 94% |
-| 5% | 5 | 92% | 26% |
+| 5% | 5 | 92% | 25% |
 | 5% | 10 | 92% | 89% |
 | 10% | 5 | 72% | 8% |
 | 10% | 20 | 84% | 80% |
 | 15% | 5 | 39% | 4% |
 | 15% | 30 | 74% | 72% |
 
-At 100 Mbit/s the default begins to cost before 5%: 91% is delivered with 3% lost, and about 65% with 4%. Evenly spaced loss can be worse than random. Losing every 20th message leaves 69% of 10 Mbit/s, and 88% at a tolerance of 10.
+At 100 Mbit/s the default begins to cost before 5%: 91% is delivered with 3% lost, and about 60% with 4%. Evenly spaced loss can be worse than random. Losing every 20th message leaves 69% of 10 Mbit/s, and 88% at a tolerance of 10.
 
 Those figures are for even acknowledgments, and losses that are reported when their acknowledgments would have come. With up to 2% lost, bunches cost little. Late reports cost more, since draining and quiet spells wait for the lost messages. At the default tolerance:
 

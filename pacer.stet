@@ -284,6 +284,8 @@ fn Pacer.learn(edit self, sample: Sample) {
   })
 }
 
+// Backs off at a mark, and grows the ceiling at a round's end.
+//
 // The claims spare the laws on marks from following all of an acknowledgment at once.
 fn Pacer.move_ceiling(edit self, sample: Sample, is_marked: Bool) {
   spec is_congestion = is_marked and not (old self).is_start_burst(sample)
@@ -309,8 +311,8 @@ fn Pacer.is_past_tolerance(self, loss: Loss) -> Bool {
   i128(loss.toll) * 100 > i128(loss.traffic) * @loss_tolerance
 }
 
-// The path had room for what it didn't lose. The model's room usually stands too, but not
-// once most of the traffic has been lost, since the path may have shrunk.
+// The path had room for what it didn't lose. The model's room usually stands too, but not once
+// most of the traffic has been lost, since the path may have shrunk.
 fn Pacer.back_off_at_loss(edit self, loss: Loss) {
   is_heavy = loss.toll >= @messages(heavy_loss_messages)
   carried = loss.flight - loss.toll
@@ -425,8 +427,9 @@ fn Pacer.phase_window(self) -> ByteCount {
 
   // Twice what the present rate needs, so that there's room to find a higher one. On a short path,
   // losses that wait for a timeout could fill all of that.
-  usual = 2 * @room() + @schedule.burst
-  wanted = Int(min(max(usual, 3 * @room() / 2 + @flight.overtaken()), Int.max_value()))
+  room = @room()
+  usual = 2 * room + @schedule.burst
+  wanted = Int(min(max(usual, room + room / 2 + @flight.overtaken()), Int.max_value()))
   max(wanted, if @cycle.has_filled_path { @messages(min_window_messages) } else { initial })
 }
 
