@@ -1,6 +1,6 @@
 // Runs senders over one bottleneck that they share, and whose acknowledgments can pass each other.
 
-import pacer { Pacer }
+import pacer { MessageCount, Pacer, Settings }
 import random
 
 const message_size = 1500
@@ -17,10 +17,37 @@ type Outcome {
   mean_queue: Duration,
 }
 
+const first_frame = 5s
+
+// A sender that's busy until its first frame, and reports idleness whenever no message is waiting.
+type Video {
+  frame_messages: Int,
+  frames_per_second: Int = 30,
+  // If not, it begins with its first frame, and sends each at once.
+  is_paced: Bool = true,
+  burst_messages: MessageCount = 10,
+  frames: Int = 0,
+  waiting: Int = 0,
+}
+
+// Times are from the start of the trial.
+fn Video.next_frame(self) -> Duration { first_frame + @frames * 1s / @frames_per_second }
+
+fn Video.take_frames(edit self, elapsed: Duration) {
+  while @next_frame() <= elapsed {
+    @frames += 1
+    @waiting += @frame_messages
+  }
+}
+
+fn Video.has_data(self) -> Bool { @waiting > 0 or (@is_paced and @frames == 0) }
+
 type Trial {
   rate: Int,
   delay: Duration,
   senders: Int = 1,
+  // The first sender may be a video. The rest always have data.
+  video: Video? = none,
   // How far apart the senders begin.
   stagger: Duration = 1.3s,
   // A message that would have to queue for longer is dropped.
@@ -44,6 +71,10 @@ fn Trial.run(self, from: Duration, to: Duration, seed: Int = 0) -> Outcome {
   var pacers = List.filled(@senders, Pacer()), replies = Heap<Reply>(), rng = random.new(seed)
   var now = start, free_at = start, id = 0
   var carried = List.filled(@senders, 0), lost = 0, total_queue = 0s
+  var video = @video
+  if video is some(stream) {
+    pacers[0] = Pacer(Settings { burst_messages: stream.burst_messages })
+  }
 
   while now < end {
     while replies.peek() is some(reply) and reply.at <= now {
@@ -59,7 +90,20 @@ fn Trial.run(self, from: Duration, to: Duration, seed: Int = 0) -> Outcome {
 
     var wake = end
     for sender in 0..@senders {
-      departure = pacers[sender].next_departure(max(now, start + sender * @stagger)) else continue
+      var allowed = pacers[sender].next_departure(max(now, start + sender * @stagger))
+      if sender == 0 and edit video is some(stream) {
+        stream.take_frames(now - start)
+        wake = min(wake, start + stream.next_frame())
+        if not stream.has_data() {
+          pacers[sender].record_idle()
+          continue
+        }
+
+        if not stream.is_paced { allowed = now }
+        if allowed == now and stream.waiting > 0 { stream.waiting -= 1 }
+      }
+
+      departure = allowed else continue
       wake = min(wake, departure)
       if departure > now { continue }
 
@@ -177,4 +221,34 @@ test "marks clear any standing queue and share the path out, whenever senders jo
   delay = rng.between(60, 150) * 1ms
   trial = Trial { rate, delay, senders, stagger, mark_queue: 5ms, marks_from }
   expect_short_queue_and_fair_shares(trial.run(marks_from + 40s, marks_from + 80s))
+}
+
+// The medians of nine runs, in which an upload joins the video at different times.
+type Medians { used: Int, video: Int, upload: Int, mean_queue: Duration }
+
+fn beside(video: Video, rate: Int = 1_250_000, delay: Duration = 40ms) -> Medians {
+  trial = Trial { rate, delay, senders: 2, video, mark_queue: 5ms }
+  runs = List.filled_by(9, n => Trial { ..trial, stagger: 10s + n * 710ms }.run(30s, 90s))
+  Medians {
+    used: runs.map(run => run.total_percent_used).sorted()[4],
+    video: runs.map(run => run.percents_used[0]).sorted()[4],
+    upload: runs.map(run => run.percents_used[1]).sorted()[4],
+    mean_queue: runs.map(run => run.mean_queue).sorted()[4],
+  }
+}
+
+test "an upload keeps going beside a video that takes half of a path that marks" {
+  medians = beside(Video { frame_messages: 14 })
+  expect medians.used >= 83 and medians.upload >= 30 and medians.video >= 49
+  expect medians.mean_queue < 10ms
+}
+
+test "an upload takes most of what a smaller video leaves of a path that marks" {
+  (frame_messages, least_used) = each((10, 75), (4, 95))
+  medians = beside(Video { frame_messages })
+  expect medians.used >= least_used and medians.mean_queue < 10ms
+}
+
+test "an upload keeps going beside a video that has no pacer" {
+  expect beside(Video { frame_messages: 8, is_paced: false }).used >= 85
 }
