@@ -252,3 +252,31 @@ test "an upload takes most of what a smaller video leaves of a path that marks" 
 test "an upload keeps going beside a video that has no pacer" {
   expect beside(Video { frame_messages: 8, is_paced: false }).used >= 85
 }
+
+// What an upload gets of the part of a path that a video leaves, as a percentage. The video takes
+// from a third to half of the path.
+fn percent_beside_drawn_video(seed: Int) -> Int {
+  var rng = random.new(seed)
+  messages_per_second = rng.between(400, 1200)
+  frames_per_second = rng.between(24, 60)
+  frame_messages = messages_per_second * rng.between(33, 50) / (100 * frames_per_second)
+  trial = Trial {
+    rate: message_size * messages_per_second,
+    delay: rng.between(10, 100) * 1ms,
+    senders: 2,
+    video: Video { frame_messages, frames_per_second, is_paced: rng.chance(0.5) },
+    stagger: rng.between(6000, 20_000) * 1ms,
+    mark_queue: 5ms,
+  }
+
+  percents = trial.run(30s, 90s).percents_used
+  percents[1] * 100 / (100 - percents[0])
+}
+
+// An upload whose messages fall into step with the frames is held back, so no bound suits every
+// run.
+test "beside nine videos in ten, an upload gets at least half of what's left" {
+  set_time_limit(120s)
+  percents = List.filled_by(200, seed => percent_beside_drawn_video(seed))
+  expect percents.count(percent => percent < 50) <= 20
+}
