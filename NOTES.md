@@ -21,7 +21,8 @@
 15. After a change of path, no rate, round trip or congestion from the old path shows in my model, whatever I report of its messages.
 16. After a change of path, I fill the new one soon, whatever the old one was like, counting from my next departure time.
 17. Random loss of up to 2%, at the default tolerance, leaves me most of the path, even if I report each loss a second late.
-18. On a path that marks, senders with the same delay keep the queue short and none is starved, whenever they join, within the limits that README.md gives.
+18. Marks clear a queue that really stands, so senders with the same delay keep it short and none is starved, whenever they join, within the limits that README.md gives.
+19. If I always have data, another sender's short bursts on a path that marks don't starve me, within the limits that README.md gives.
 
 ## Other rules
 - A message that's sent ahead of its departure time is accepted, and those after it wait longer. So is one that's sent while the window is full.

@@ -103,7 +103,10 @@ A lost message's *flight* is the bytes that were in flight just after it left. I
 | A loss | if the toll is more than the tolerated share of the traffic, and never at a tolerance of 100 | the higher of the room and the flight less the toll. Just the latter if it's heavy and the toll is over half the traffic |
 | A mark | at any tolerance. But if the acknowledgment leaves the phase `starting`, only if its round trip was over one and a half times the model's | the room. If it shows a standing queue, the ceiling less an eighth, if that's lower |
 
-A mark shows a *standing queue* if it ends a round in which every acknowledgment was marked, and its round trip, or the one that ended the round before, was over 33/32 of the model's.
+A mark shows a *standing queue* if all of these hold:
+- It ends a round in which every acknowledgment was marked.
+- The last unmarked acknowledgment on this path, if there was one, came at least 200 ms before it.
+- Its round trip, or the one that ended the round before, was over 33/32 of the model's.
 
 Congestion lowers the ceiling to the proposal, but never under four full messages. If it's a mark or a heavy loss, it also ends `starting`, provided that the path's size is at least four full messages.
 

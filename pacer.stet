@@ -294,6 +294,7 @@ fn Pacer.move_ceiling(edit self, sample: Sample, is_marked: Bool) {
     and (old self).path_size() >= 4 * old @schedule.max_message_size
 
   claim @cycle.phase == if ends_start { :draining } else { old @cycle.phase }
+  claim if not is_congestion { @ceiling == (old self).ceiling_without_mark(sample) }
   claim if is_congestion { @ceiling.is_round_congested != sample.ends_round }
   claim if is_congestion {
     @ceiling.bytes is some(ceiling)
@@ -443,12 +444,20 @@ internal spec fn Pacer.floor(self) -> Int { @pace_floor }
 internal spec fn Pacer.readings(self) -> RoundTrips { @round_trips }
 internal spec fn Pacer.limit(self) -> Ceiling { @ceiling }
 
+// What the ceiling becomes if `sample` shows no congestion.
+spec fn Pacer.ceiling_without_mark(self, sample: Sample) -> Ceiling {
+  var pacer = self
+  if sample.ends_round { pacer.end_round(sample) }
+  pacer.ceiling
+}
+
 // The most that a mark on `sample` can leave the ceiling at, whatever the room.
 spec fn Pacer.most_after_mark(self, sample: Sample) -> Int {
   ceiling = @ceiling.bytes else return Int.max_value()
   longer = max(sample.acked_at - sample.sent_at, @marks.last_round_trip)
   is_delayed = 32 * longer.micros() > 33 * @round_trip().micros()
-  if sample.ends_round and @marks.is_round_all_marked and is_delayed {
+  has_lasted = @marks.last_unmarked is not some(at) or sample.acked_at - at >= 200ms
+  if sample.ends_round and @marks.is_round_all_marked and has_lasted and is_delayed {
     ceiling - ceiling / 8
   } else {
     ceiling

@@ -626,6 +626,17 @@ pub fn loss_sets_ceiling(
   is_heavy = toll >= 4 * settings.max_message_size
   var proposal = flight - toll
   if not (is_heavy and toll * 2 > traffic) { proposal = max(proposal, room) }
+  prove pacer.limit().bytes is not none
+  prove (pacer.limit().bytes else 0)
+    == max(min(proposal, before.ceiling else Int.max_value()), 4 * settings.max_message_size)
+  spec is_path_known = path_size(before) >= 4 * settings.max_message_size
+  prove pacer.model().phase
+    == if is_heavy and before.phase == :starting and is_path_known {
+      :draining
+    } else {
+      before.phase
+    }
+
   has_backed_off(before, pacer.model(), settings, proposal, may_end_start: is_heavy)
 }
 
@@ -695,6 +706,7 @@ fn mark_proposal(before: Pacer, trip: Trip, after: Pacer) -> i128 {
   longer = max(trip.acked_at - trip.sent_at, marks.last_round_trip)
   is_queue_standing = before.ends_round(trip.id, trip.acked_at)
     and marks.is_round_all_marked
+    and (marks.last_unmarked is not some(at) or trip.acked_at - at >= 200ms)
     and i128(longer.micros()) * 32 > i128((after.model().round_trip else 0s).micros()) * 33
   if is_queue_standing { min(room, ceiling - ceiling / 8) } else { room }
 }
@@ -718,6 +730,13 @@ pub fn marks_are_tallied_by_round(edit pacer: Pacer, event: Event) -> Bool {
     :path_change =>
       pacer.marks_seen().is_round_all_marked and pacer.marks_seen().last_round_trip == 0s
     else => pacer.marks_seen() == before
+  }
+
+  // The last unmarked acknowledgment is remembered from one round to the next.
+  claim pacer.marks_seen().last_unmarked == match event {
+    :ack(id, at, false) if result and (old pacer).is_in_flight(id) => some(at)
+    :path_change => none
+    else => before.last_unmarked
   }
 
   report(edit pacer, event)

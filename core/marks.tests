@@ -1,10 +1,16 @@
-// The lowest round trip is 32 ms.
-fn Marks.see(edit self, round_trip: RoundTrip, is_marked: Bool, ends_round: Bool = true) -> Bool {
-  now = Clock.monotonic()
+// The acknowledgment comes at `ms`, and the lowest round trip is 32 ms.
+fn Marks.see(
+  edit self,
+  ms: Int,
+  round_trip: RoundTrip,
+  is_marked: Bool,
+  ends_round: Bool = true,
+) -> Bool {
+  acked_at = MonotonicTime.distant_past() + 1h + ms * 1ms
   sample = Sample {
     size: 1000,
-    sent_at: now,
-    acked_at: now + round_trip,
+    sent_at: acked_at - round_trip,
+    acked_at,
     rate: none,
     is_limited: false,
     was_alone: false,
@@ -17,14 +23,24 @@ fn Marks.see(edit self, round_trip: RoundTrip, is_marked: Bool, ends_round: Bool
 test "a queue stands only if all of a round's acknowledgments are marked" {
   var marks = Marks()
   (is_first_marked, is_last_marked) = (each(false, true), each(false, true))
-  expect not marks.see(50ms, is_first_marked, ends_round: false)
-  expect marks.see(50ms, is_last_marked) == (is_first_marked and is_last_marked)
-  expect marks.see(50ms, is_marked: true)
+  expect not marks.see(0, 50ms, is_first_marked, ends_round: false)
+  expect marks.see(1000, 50ms, is_last_marked) == (is_first_marked and is_last_marked)
+  expect marks.see(2000, 50ms, is_marked: true)
 }
 
 test "a queue stands only if this round or the last ended with a delay" {
   var marks = Marks()
   for (round_trip, is_standing) in [(33ms, false), (33_001us, true), (32ms, true), (32ms, false)] {
-    expect marks.see(round_trip, is_marked: true) == is_standing
+    expect marks.see(0, round_trip, is_marked: true) == is_standing
+  }
+}
+
+test "a queue stands only once no acknowledgment has been unmarked for 200 ms" {
+  var marks = Marks()
+  for began in [0, 1000] {
+    expect not marks.see(began, 50ms, is_marked: false, ends_round: each(false, true))
+    for (ms, is_standing) in [(50, false), (100, false), (199, false), (200, true), (250, true)] {
+      expect marks.see(began + ms, 50ms, is_marked: true) == is_standing
+    }
   }
 }

@@ -33,7 +33,7 @@ type Sent {
   is_in_flight: Bool = true,
 }
 
-type Ack { id: Int, at: MonotonicTime }
+type Ack { id: Int, at: MonotonicTime, is_marked: Bool }
 
 type Run {
   pacer: Pacer,
@@ -113,7 +113,7 @@ fn Run.ack(edit self, id: Int, is_marked: Bool = false) {
   expect @pacer.record_ack(@first_id + id, @now, is_marked) == message.is_in_flight
   if not message.is_in_flight { return }
   @sent[id].is_in_flight = false
-  @acks.push(Ack { id, at: @now })
+  @acks.push(Ack { id, at: @now, is_marked })
 
   ends_round = id >= @sent_before_round or @now - @round_began >= longest_round
   if ends_round {
@@ -159,6 +159,7 @@ fn Run.ack(edit self, id: Int, is_marked: Bool = false) {
   if is_marked and (not is_starting or round_trip * 2 > @round_trip() * 3) {
     is_standing = ends_round
       and not @round_marks.has(false)
+      and @acks.all(ack => ack.is_marked or ack.at <= @now - 200ms)
       and [round_trip, @last_round_trip].any(each => each * 32 > @round_trip() * 33)
     if is_standing and @ceiling is some(ceiling) { @ceiling = (ceiling * 7).ceil_div(8) }
     @congest(@room(), ends_start: is_starting)
