@@ -1,7 +1,7 @@
 # Notes
 
 ## Open questions
-- **May the window grow for losses that are reported late?** The ticket's list of what may change doesn't have the window, but rule 17 needs it on a short path, where such losses would fill the window by themselves. So it does grow, though only where they'd crowd it, as given below.
+None.
 
 ## Rules that must always hold
 1. Having nothing to send never lowers my rate estimate, however long I go on running dry.
