@@ -117,7 +117,8 @@ A message that brings the flight up to the ceiling gets no burst if the largest 
 On simulated paths of 10 Mbit/s and 40 ms:
 - One sender on a path that marks a wait of over 5 ms uses about 95% of it, even if acknowledgments come in bunches every 30 or 100 ms, or are up to 20 ms late.
 - Four senders on a buffer of 25 kB lose under 5% of their messages, use 98% of the path, and get about a quarter each.
-- Ten senders on a path that marks a wait of over 5 ms use 99% of it, with a mean queue of 7 ms. At 100 Mbit/s and 100 ms, ten or twenty that join in turn use about 96%, with a mean queue of 5 ms, and each gets over half of an even share.
+- Ten senders on a path that marks a wait of over 5 ms use 99% of it, with a mean queue of 7 ms. At 100 Mbit/s and 100 ms, ten or twenty that join in turn use about 96%, with a mean queue of about 5 ms, and each gets over half of an even share. With about one spacing in 200, one of ten gets a little less for a while, down to 43% of an even share.
+- Beside a video that sends 14 messages 30 times a second, on a path that marks a wait of over 5 ms, a sender that always has data typically gets 44%. The video keeps its 50%, and the mean queue is 8 ms. With frames of ten messages, 83% of the path is used, and with eight or four, about 98%. [Limits](#limits) has what can go worse.
 - When a path with a buffer of 10 kB slows to a tenth, about a sixth of the messages are lost in the next five seconds.
 
 ### Random loss
@@ -162,6 +163,8 @@ A tolerance of 100 ignores losses altogether, so don't use it on a network that 
 - One early loss lengthens the start. At 100 Mbit/s and 200 ms, losing the sixth message fills the path after about 11 s, and not 2.
 - On a very slow path, the start queues for seconds. At 9.6 kbit/s it takes a minute, and queues for 15 s.
 - It can crowd out a sender that halves its window at a loss or a mark. With a buffer of 40 ms, it takes about 70% of the path from one. At 100 Mbit/s and 40 ms, with marks at 5 ms or a buffer of 10 ms, it takes 91% and leaves 6%.
+- You can't tell whose bursts drew your marks, and your ceiling doesn't grow in a round that has any. So beside a video whose frames draw marks, part of the path can stay empty. At 10 Mbit/s and 20 ms, with marks at 5 ms and frames of ten messages 30 times a second, 66% is used, and you get 30%. **A smaller burst helps:** 98% is used if the video's `burst_messages` is 1.
+- How much you get beside such a video depends on when you join, and on how its frames fall in your round trip. At 40 ms, with frames of 14 messages, one run in a hundred gets under 30% of the path, and the worst of 300 got 16%. Beside videos that take a third to half of a path, about one run in thirty gets under half of what's left. Long bursts can hold you to four messages in flight: at 24 Mbit/s and 33 ms, beside frames of 56 messages that leave at once 17 times a second, you can get 3%, though half is free.
 - Many pacers on a small buffer keep losing. At 10 Mbit/s and 40 ms, ten on a buffer of 25 kB lose 12 to 20% of their messages.
 - Pacers with different delays share unevenly. At 100 Mbit/s, with a buffer of 20 ms, one with 10 ms gets about 22%, and one with 100 ms gets 77%. If acknowledgments come in bunches, pacers with the same delay can too: on a path that marks, one may get only a quarter of an even share.
 - A buffer that holds less than half a burst overflows when you resume after a lull, and the ceiling then has to grow back. At 40 ms, with a buffer of three messages, that takes up to a second at 10 Mbit/s and two at 100 Mbit/s. A `burst_messages` of 3 avoids it. If you always have data, 95% of either is used.
@@ -222,4 +225,4 @@ The phases are tested by examples. That the path is filled and its queue is shor
 
 tests/uneven.tests has paths that lose, mark or slow down while acknowledgments are bunched or late, and losses that are found by a timeout. tests/streams.tests checks that running dry for up to an hour doesn't wear the rate down. That's only tested, since the laws cover just the samples around each lull.
 
-tests/sharing.tests has paths that reorder acknowledgments, and paths that up to twenty pacers share, some of which drop or mark. No test shares one with another kind of sender or between different delays, or has a rate limiter.
+tests/sharing.tests has paths that reorder acknowledgments, and paths that up to twenty pacers share, some of which drop or mark. It also runs an upload beside videos, with and without a pacer, on paths that mark. That their bursts don't starve it is only tested. No test shares a path with a sender that halves its window or between different delays, or has a rate limiter.

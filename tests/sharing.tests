@@ -226,8 +226,8 @@ test "marks clear any standing queue and share the path out, whenever senders jo
 // The medians of nine runs, in which an upload joins the video at different times.
 type Medians { used: Int, video: Int, upload: Int, mean_queue: Duration }
 
-fn beside(video: Video, rate: Int = 1_250_000, delay: Duration = 40ms) -> Medians {
-  trial = Trial { rate, delay, senders: 2, video, mark_queue: 5ms }
+fn beside(video: Video, delay: Duration = 40ms) -> Medians {
+  trial = Trial { rate: 1_250_000, delay, senders: 2, video, mark_queue: 5ms }
   runs = List.filled_by(9, n => Trial { ..trial, stagger: 10s + n * 710ms }.run(30s, 90s))
   Medians {
     used: runs.map(run => run.total_percent_used).sorted()[4],
@@ -251,6 +251,11 @@ test "an upload takes most of what a smaller video leaves of a path that marks" 
 
 test "an upload keeps going beside a video that has no pacer" {
   expect beside(Video { frame_messages: 8, is_paced: false }).used >= 85
+}
+
+test "part of a short path stays empty beside a video, unless its burst is small" {
+  (burst_messages, least_used) = each((10, 65), (1, 98))
+  expect beside(Video { frame_messages: 10, burst_messages }, delay: 20ms).used >= least_used
 }
 
 // What an upload gets of the part of a path that a video leaves, as a percentage. The video takes
