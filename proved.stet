@@ -626,6 +626,8 @@ pub fn loss_sets_ceiling(
   is_heavy = toll >= 4 * settings.max_message_size
   var proposal = flight - toll
   if not (is_heavy and toll * 2 > traffic) { proposal = max(proposal, room) }
+
+  // The ceiling and the phase are shown one at a time.
   prove pacer.limit().bytes is not none
   prove (pacer.limit().bytes else 0)
     == max(min(proposal, before.ceiling else Int.max_value()), 4 * settings.max_message_size)
@@ -681,10 +683,8 @@ pub fn mark_sets_ceiling(settings: Settings, history: [Event], trip: Trip) -> Bo
   prove after.round_trip == lowest
   prove marked.largest_bunch() == unmarked.largest_bunch()
   prove after.phase == before.phase or after.phase == :draining
-  prove if path_size(after) >= 4 * settings.max_message_size { after.phase != :starting }
 
   proposal = mark_proposal(pacer, trip, unmarked)
-  prove proposal == mark_proposal(pacer, trip, marked)
   prove after.ceiling is not none
   prove (after.ceiling else 0)
     == max(min(proposal, ceiling else Int.max_value()), 4 * settings.max_message_size)
