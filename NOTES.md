@@ -8,40 +8,46 @@ None.
 2. However the acknowledgments bunch up, my rate estimate is never faster than I sent the data.
 3. My departure times never go backward, even at a change of path, which never brings one forward.
 4. However long I was idle, I get at most one burst before I'm paced again. A change of path earns no other.
-5. The model shows the highest recent delivery rate and the lowest recent round trip, and forgets old ones, and all from before a change of path.
-6. If I always have data, I fill the path and its queue stays short, even if it marks and my acknowledgments come unevenly, within the limits that README.md gives.
+5. The model shows the highest recent delivery rate and the lowest recent round trip, and forgets old ones. After a change of path, it shows no rate, round trip or congestion from the old path, whatever I report of that path's messages.
+6. If I always have data, I fill the path and its queue stays short, within the limits that README.md gives. That holds even if the path marks and my acknowledgments come unevenly. Marks clear a queue that really stands, so senders with the same delay keep it short and none is starved, whenever they join. Another sender's short bursts on a path that marks don't starve me either. Random loss of up to 2%, at the default tolerance, leaves me most of the path, even if I report each loss a second late.
 7. A mistaken or repeated report changes nothing, and I'm never told to wait for an acknowledgment when nothing is in flight.
 8. My pace is never below the size of my last acknowledged message over its own round trip, leaving out any that took no time or came before a change of path.
-9. Once a path stops losing my messages or speeds up again, I fill it again soon, however long that took and even if my acknowledgments come in bunches, within the limits that README.md gives.
+9. Backing off never stalls me. Once congestion ends, or a path stops losing my messages or speeds up again, I fill it again soon. That holds however long the trouble lasted and even if my acknowledgments come in bunches, within the limits that README.md gives.
 10. The floor never floods a slow path that queues, whatever the sizes of my messages.
 11. A clock that's coarser than the round trip never stalls me.
 12. My window is never above my ceiling, and only a busy round without congestion raises or lifts it, unless I report a change of path.
-13. Backing off never stalls me. Once congestion ends, I fill the path again soon.
-14. With a loss tolerance of 100 and no marks, there's never a ceiling, and no loss ends the start.
-15. After a change of path, no rate, round trip or congestion from the old path shows in my model, whatever I report of its messages.
-16. After a change of path, I fill the new one soon, whatever the old one was like, counting from my next departure time.
-17. Random loss of up to 2%, at the default tolerance, leaves me most of the path, even if I report each loss a second late.
-18. Marks clear a queue that really stands, so senders with the same delay keep it short and none is starved, whenever they join, within the limits that README.md gives.
-19. If I always have data, another sender's short bursts on a path that marks don't starve me, within the limits that README.md gives.
+13. With a loss tolerance of 100 and no marks, there's never a ceiling, and no loss ends the start.
+14. After a change of path, I fill the new one soon, whatever the old one was like, counting from my next departure time.
 
 ## Other rules
+README.md explains the terms, and gives the rest of the rules.
+
+Sends:
+- A send that's wrong in several ways is refused for its size first, then its id, and then its time.
 - A message that's sent ahead of its departure time is accepted, and those after it wait longer. So is one that's sent while the window is full.
 - A send may be reported after an acknowledgment that came later than it left. Its send rate is then measured up to that acknowledgment.
+- The first send on a path counts as following a lull. For any other, how long the path has been empty goes by the last acknowledgment or departure time, since a loss has no time. So a flight that timed out looks like a lull too.
+
+The pace:
 - A change of pace takes effect at the next send, so a departure time that has been given out stays good until then.
-- The floor doesn't affect the window, so a bunch of acknowledgments is measured against the pace without it.
+- The pace that a send sets is worked out with that message already in flight.
+- Until the start is over, the pace goes by at least ten messages in each round trip.
+- When draining or cruising slows down for uneven acknowledgments, it leaves out the same share of the rate as the largest bunch has of the room, up to an eighth.
+
+The window:
 - A departure time is given while less than the window is in flight, so the flight can pass the window by part of a message.
-- Without a ceiling, the window is ten messages until the first acknowledgment. After that it's twice the room and one burst, where a bunch counts for up to 200 ms of acknowledgments. If it's more, it's one and a half times the room plus what's been overtaken, which is the bytes in flight less all that were sent after the newest acknowledged message. Outside a quiet spell it's at least four messages, or ten until the start is over. Those are full messages, but a quiet spell allows two of any size, so its window is twice the mean size of those in flight.
-- Until the start is over, the pace goes by at least ten messages in each round trip. Only rounds in which the sender was busy, and that took time on its clock, count toward ending it.
-- While draining or cruising with more in flight than the path and the largest recent bunch hold, the pace leaves out the bunch's share of those two, up to an eighth of the rate.
-- A send into a path that's been empty for a round trip counts as following a lull. A loss has no time, so that goes by the last acknowledgment or departure time, and a flight that timed out looks like a lull too.
-- The first send after a change of path counts as following a lull, as a new pacer's does.
+- Without a ceiling, the window is ten messages until the first acknowledgment. After that it's twice the room and one burst. If it's more, it's one and a half times the room plus what's been overtaken, which is the bytes in flight less all that were sent after the newest acknowledged message.
+- Outside a quiet spell, the window without a ceiling is at least four messages, or ten until the start is over. Those are full messages, but a quiet spell allows two of any size, so its window is twice the mean size of those in flight.
+- A bunch is measured against the rate, or against the pace without its floor if that's higher. It counts for up to 200 ms of acknowledgments.
+
+Rounds and phases:
 - A round also ends once it has lasted both four of the lowest round trips and 200 ms.
-- Messages that are sent in a quiet spell get no burst, and their samples never lower the rate.
-- A message that follows one that got no burst for a quiet spell or the ceiling gets none either, however much later it leaves, and even after a change of path.
-- A new lowest round trip, or one that was timed with nothing else in flight, puts the next quiet spell off by ten seconds.
+- Only rounds in which the sender was busy, and that took time on its clock, count toward ending the start.
 - A quiet spell begins the six rounds of cruising again. But if there's been no whole round of speeding up since the last spell, the rounds so far still count, and the spell waits for a speeding up that's under way. If a round of that ends in which the sender wasn't busy, the spell begins, and the speeding up goes on after it.
-- An acknowledgment of a message that was reported lost is ignored.
+
+Congestion:
 - A round's congestion is forgotten when it ends, even if the sender wasn't busy. A busy round grows the ceiling even if it took no time on the clock.
-- The ceiling can grow during a quiet spell, but isn't lifted until it next grows outside one.
 - While a quiet spell interrupts the start, any mark is congestion, and no congestion ends the start.
+
+Ranges:
 - Rates are whole bytes a second, up to 10^15. A message has up to 2^32 - 1 bytes, and a burst up to 2^24 messages. The window and the ceiling stop at 2^63 - 1 bytes.

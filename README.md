@@ -59,11 +59,11 @@ A round is about one round trip. The rate is the highest of the last ten rounds 
 | `cruising` | 99% | six rounds, or less if the rate has just grown |
 | `quiet` | 50%, with two messages in flight | until the queue has gone, and then for the longer of 200 ms and a round trip. It comes every ten seconds, unless it's put off |
 
-A message that's sent in a quiet spell gets no burst, and nor does the one that follows it.
+A message that's sent in a quiet spell gets no burst, and nor does the one that follows it, however much later that leaves, and even after a change of path.
 
 With only a few messages in each bunch, one round of speeding up may not show a higher rate. So a speeding up is *long* if the rate has grown by over an eighth since the last one, or if it's the sixth since a long one. If any bunch on this path has been over half of the path's present size, a long one goes on for whole rounds, until twice the largest bunch and five of your largest acknowledged messages have been acknowledged.
 
-If you keep running dry, you spend most of your time speeding up, so that your busy rounds measure the path and not the pace. While speeding up, an acknowledgment that doesn't count as busy makes that begin again, as a long one. It also puts the quiet spell off by ten seconds, if its round trip is at most an eighth over the model's when that was last remeasured. The round trip is remeasured by a quiet spell, a new lowest round trip, or one that's timed with nothing else in flight.
+If you keep running dry, you spend most of your time speeding up, so that your busy rounds measure the path and not the pace. While speeding up, an acknowledgment that doesn't count as busy makes that begin again, as a long one. It also puts the quiet spell off by ten seconds, if its round trip is at most an eighth over the model's when that was last remeasured. The round trip is remeasured by a quiet spell, a new lowest round trip, or one that's timed with nothing else in flight, and each of those puts the next spell off by ten seconds.
 
 Acknowledgments that come unevenly make the highest sample too high. So while they do, and more is in flight than the path and the largest bunch hold, draining and cruising go up to an eighth slower.
 
@@ -110,9 +110,9 @@ A mark shows a *standing queue* if all of these hold:
 
 Congestion lowers the ceiling to the proposal, but never under four full messages. If it's a mark or a heavy loss, it also ends `starting`, provided that the path's size is at least four full messages.
 
-The ceiling grows when a round without congestion ends, if you were busy: by one full message, then two, then four, and so on until the next congestion. Outside a quiet spell, it's lifted when it grows to the window that you'd have without it.
+The ceiling grows when a round without congestion ends, if you were busy: by one full message, then two, then four, and so on until the next congestion. It's lifted when it grows to the window that you'd have without it. It can grow during a quiet spell, but isn't lifted until it next grows outside one.
 
-A message that brings the flight up to the ceiling gets no burst if the largest bunch is at least its size, and nor does the one that follows it.
+A message that brings the flight up to the ceiling gets no burst if the largest bunch is at least its size, and nor does the one that follows it, however much later that leaves, and even after a change of path.
 
 On simulated paths of 10 Mbit/s and 40 ms:
 - One sender on a path that marks a wait of over 5 ms uses about 95% of it, even if acknowledgments come in bunches every 30 or 100 ms, or are up to 20 ms late.
