@@ -1,4 +1,4 @@
-fn time(ms: Int) -> MonotonicTime { MonotonicTime.distant_past() + 1h + ms * 1ms }
+import /tests/helpers/times { time }
 
 // Has sent messages 0 to 9, of 1000 bytes, at time 0.
 fn after_first_burst() -> Pacer {

@@ -1,7 +1,7 @@
 // A law passes over the reports that don't meet its conditions. These show that real runs do meet
 // them, and come close to the bounds.
 
-fn time(ms: Int) -> MonotonicTime { MonotonicTime.distant_past() + 1h + ms * 1ms }
+import /tests/helpers/times { time }
 
 const settings = Settings { max_message_size: 1000 }
 

@@ -1,17 +1,11 @@
+import ./samples { sample_at }
+
 // Acknowledges 1000 messages of 1000 bytes at a megabyte a second, `per_bunch` at a time.
 fn Bunching.see(edit self, per_bunch: Int, start: MonotonicTime) {
   for n in 0..1000 {
-    sample = Sample {
-      size: 1000,
-      sent_at: start,
-      acked_at: start + n / per_bunch * per_bunch * 1ms,
-      rate: none,
-      is_limited: false,
-      was_alone: false,
-      ends_round: n % per_bunch == 0,
-    }
-
-    @record(sample, 1_000_000)
+    since_start = n / per_bunch * per_bunch * 1ms
+    sample = sample_at(start + since_start, round_trip: since_start)
+    @record(Sample { ..sample, ends_round: n % per_bunch == 0 }, 1_000_000)
   }
 }
 

@@ -1,17 +1,8 @@
-fn time(ms: Int) -> MonotonicTime { MonotonicTime.distant_past() + 1h + ms * 1ms }
+import /tests/helpers/times { time }
+import ./samples { sample_at }
 
 // A sample that ends a round of 100 ms.
-fn round_at(ms: Int) -> Sample {
-  Sample {
-    size: 1000,
-    sent_at: time(ms - 100),
-    acked_at: time(ms),
-    rate: 100,
-    is_limited: false,
-    was_alone: false,
-    ends_round: true,
-  }
-}
+fn round_at(ms: Int) -> Sample { Sample { ..sample_at(time(ms), 100ms), rate: 100 } }
 
 const queued = Findings {
   rate: 1000,

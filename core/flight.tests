@@ -1,4 +1,4 @@
-fn time(ms: Int) -> MonotonicTime { MonotonicTime.distant_past() + 1h + ms * 1ms }
+import /tests/helpers/times { time }
 
 fn Flight.ack(edit self, id: Int, at: MonotonicTime) -> Sample? {
   require @sent_at(id) is not some(sent_at) or sent_at <= at

@@ -1,3 +1,6 @@
+import /tests/helpers/times { time }
+import ./samples { sample_at }
+
 // The acknowledgment comes at `ms`, and the lowest round trip is 32 ms.
 fn Marks.see(
   edit self,
@@ -6,17 +9,7 @@ fn Marks.see(
   is_marked: Bool,
   ends_round: Bool = true,
 ) -> Bool {
-  acked_at = MonotonicTime.distant_past() + 1h + ms * 1ms
-  sample = Sample {
-    size: 1000,
-    sent_at: acked_at - round_trip,
-    acked_at,
-    rate: none,
-    is_limited: false,
-    was_alone: false,
-    ends_round,
-  }
-
+  sample = Sample { ..sample_at(time(ms), round_trip), ends_round }
   @record(sample, is_marked, lowest: 32ms)
 }
 

@@ -1,16 +1,8 @@
-fn Peak.see(edit self, value: Value, ends_round: Bool = true, is_limited: Bool = false) {
-  now = Clock.monotonic()
-  sample = Sample {
-    size: 1,
-    sent_at: now,
-    acked_at: now,
-    rate: value,
-    is_limited,
-    was_alone: false,
-    ends_round,
-  }
+import /tests/helpers/times { time }
+import ./samples { sample_at }
 
-  @record(sample, value)
+fn Peak.see(edit self, value: Value, ends_round: Bool = true, is_limited: Bool = false) {
+  @record(Sample { ..sample_at(time(0)), rate: value, is_limited, ends_round }, value)
 }
 
 test "the highest value lasts ten rounds, and then the next highest takes over" {

@@ -1,8 +1,7 @@
 // Reports changes of path by hand, and checks what's forgotten and what's kept.
 
 import pacer { Model, Pacer, Settings }
-
-fn time(ms: Int) -> MonotonicTime { MonotonicTime.distant_past() + 1h + ms * 1ms }
+import /tests/helpers/times { time }
 
 const new_model = Model {
   phase: :starting,

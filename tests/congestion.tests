@@ -1,8 +1,7 @@
 // Reports losses and marks by hand, and checks what they do to the ceiling and the phase.
 
 import pacer { Pacer, Phase, Settings }
-
-fn time(ms: Int) -> MonotonicTime { MonotonicTime.distant_past() + 1h + ms * 1ms }
+import /tests/helpers/times { time }
 
 // The path's size is 15,000, the largest bunch is 13,500, and messages 11 to 50 left at 100 ms.
 fn with_forty_in_flight(settings: Settings = Settings {}) -> Pacer {
