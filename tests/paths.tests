@@ -4,15 +4,7 @@
 import pacer { Phase, Settings }
 import random
 import /demo/simulation { Link, Transfer }
-
-// 10 Mbit/s. With a message's 1.2 ms in the bottleneck, its round trip is 41.2 ms.
-const broadband = Link { rate: 1_250_000, delay: 40ms }
-
-fn under_way(link: Link, settings: Settings = Settings {}) -> Transfer {
-  var transfer = Transfer(link, settings)
-  _ = transfer.run(3s)
-  transfer
-}
+import ./helpers/transfers { after_spell, broadband, under_way }
 
 test "it finds a path's rate and round trip, and fills it with little queue" {
   link = Link { rate: each(1_250_000, 12_500_000), delay: each(20ms, 40ms, 100ms) }
@@ -90,22 +82,19 @@ test "it fills a path that has hardly any buffer" {
 }
 
 test "it fills a fast path whose buffer holds three messages" {
-  var transfer = Transfer(Link { ..broadband, rate: 12_500_000, max_queue: 360us })
-  _ = transfer.run(5s)
+  var transfer = under_way(Link { ..broadband, rate: 12_500_000, max_queue: 360us }, lead_in: 5s)
   expect transfer.run(30s).percent_used >= 93
 }
 
 test "it fills the path with a burst of one message" {
-  var transfer = Transfer(broadband, Settings { burst_messages: 1 })
-  _ = transfer.run(3s)
+  var transfer = under_way(broadband, Settings { burst_messages: 1 })
   expect transfer.run(20s).percent_used >= 95
 }
 
 test "it drains a path that holds only a message or two" {
   link = Link { rate: each(3000, 125_000, 1_250_000), delay: each(100us, 2ms) }
   message_time = 1500s / link.rate
-  var transfer = Transfer(link)
-  _ = transfer.run(40s)
+  var transfer = under_way(link, lead_in: 40s)
   report = transfer.run(60s)
   expect report.percent_used >= 85
   expect report.mean_queue <= 2 * message_time
@@ -143,8 +132,7 @@ test "it keeps the queue short when acknowledgments are late by a random amount"
     (12_500_000, 40ms, 20ms, 89, 4ms, 7),
   )
 
-  var transfer = Transfer(Link { rate, delay, ack_jitter }, seed: each(0..3))
-  _ = transfer.run(3s)
+  var transfer = under_way(Link { rate, delay, ack_jitter }, seed: each(0..3))
   report = transfer.run(20s)
   expect report.percent_used >= least_used
   expect report.mean_queue <= most_queue
@@ -153,12 +141,8 @@ test "it keeps the queue short when acknowledgments are late by a random amount"
 
 test "acknowledgments that are late by half the delay overrate the median run by 19% at most" {
   link = Link { ..broadband, delay: 20ms, ack_jitter: 10ms }
-  rates = List.filled_by(21, seed => {
-    var transfer = Transfer(link, seed: seed)
-    _ = transfer.run(23s)
-    transfer.pacer.model().delivery_rate
-  })
-
+  transfers = List.filled_by(21, seed => under_way(link, lead_in: 23s, seed: seed))
+  rates = transfers.map(transfer => transfer.pacer.model().delivery_rate)
   expect rates.sorted()[10] <= link.rate + link.rate * 19 / 100
 }
 
@@ -175,11 +159,9 @@ test "a sender whose timer is late fills the path with a burst that lasts as lon
 }
 
 test "it fills the path again within a second of losing everything" {
-  var transfer = Transfer(broadband)
-  _ = transfer.run(each(1ms, 100ms, 3s, 10.2s))  // The last ends in a quiet spell.
-  transfer.link.loss_interval = 1
-  _ = transfer.run(each(200ms, 2s, 30s))
-  transfer.link.loss_interval = none
+  lead_in = each(1ms, 100ms, 3s, 10.2s)  // The last ends in a quiet spell.
+  outage = Link { ..broadband, loss_interval: 1 }
+  var transfer = after_spell(broadband, outage, each(200ms, 2s, 30s), lead_in)
   _ = transfer.run(1s)
   report = transfer.run(5s)
   expect report.percent_used >= 93
@@ -188,11 +170,8 @@ test "it fills the path again within a second of losing everything" {
 
 test "it fills the path again within five seconds of heavy loss ending" {
   (loss_percent, length) = each((95, 600s), (90, 60s))
-  var transfer = Transfer(broadband, seed: each(0..8))
-  _ = transfer.run(5s)
-  transfer.link.loss_percent = loss_percent
-  _ = transfer.run(length)
-  transfer.link = broadband
+  var transfer =
+    after_spell(broadband, Link { ..broadband, loss_percent }, length, seed: each(0..8))
   _ = transfer.run(5s)
   expect transfer.run(5s).percent_used >= 90
 }
@@ -202,25 +181,18 @@ test "it fills a path within 80 round trips of any loss ending, however long it 
   var rng = random.new(seed)
   size = rng.between(100, 1500)
   link = Link { rate: size * rng.between(100, 1000), delay: rng.between(10, 100) * 1ms }
-  var transfer = Transfer(link, seed: seed)
-  transfer.message_sizes = [size]
-  before_loss = rng.below(5000) * 1ms
-  if before_loss > 0s { _ = transfer.run(before_loss) }
-  transfer.link.loss_percent = rng.between(30, 100)
-  _ = transfer.run(rng.between(1, 1 << rng.below(11)) * 1s)
-  transfer.link = link
+  lead_in = rng.below(5000) * 1ms
+  lossy = Link { ..link, loss_percent: rng.between(30, 100) }
+  length = rng.between(1, 1 << rng.below(11)) * 1s
+  var transfer = after_spell(link, lossy, length, lead_in, seed, message_sizes: [size])
   _ = transfer.run(80 * (link.delay + size * 1s / link.rate))
   expect transfer.run(10s).percent_used >= 90
 }
 
 test "the flood of acknowledgments after a stall doesn't raise the rate" {
-  var transfer = under_way(broadband)
-
   // Replies stay in order, so a few that are late hold up all the rest.
   stall = each(200ms, 2s, 30s)
-  transfer.link.delay = stall
-  _ = transfer.run(2ms)
-  transfer.link = broadband
+  var transfer = after_spell(broadband, Link { ..broadband, delay: stall }, 2ms, lead_in: 3s)
   _ = transfer.run(stall - 1ms)
   for _ in 0..1000 {
     _ = transfer.run(1ms)
@@ -235,9 +207,9 @@ test "the flood of acknowledgments after a stall doesn't raise the rate" {
 // The start overshoots by ten of the largest messages, so the quiet spells have a queue to clear.
 test "it fills the path with messages that are far smaller than the largest" {
   (rate, max_message_size) = each((125_000, 65_535), (12_500, 16_384))
-  var transfer = Transfer(Link { ..broadband, rate }, Settings { max_message_size })
-  transfer.message_sizes = [each(100, 1200)]
-  _ = transfer.run(60s)
+  link = Link { ..broadband, rate }
+  settings = Settings { max_message_size }
+  var transfer = under_way(link, settings, lead_in: 60s, message_sizes: [each(100, 1200)])
   report = transfer.run(60s)
   expect report.percent_used >= 95
   expect report.mean_queue <= 10ms
@@ -245,10 +217,9 @@ test "it fills the path with messages that are far smaller than the largest" {
 
 // A full message in each round trip would be thirteen times this path's rate.
 test "a large limit on sizes doesn't make it flood a slow path" {
-  var transfer =
-    Transfer(Link { ..broadband, rate: 125_000 }, Settings { max_message_size: 65_536 })
-  transfer.message_sizes = [100]
-  _ = transfer.run(30s)
+  link = Link { ..broadband, rate: 125_000 }
+  settings = Settings { max_message_size: 65_536 }
+  var transfer = under_way(link, settings, lead_in: 30s, message_sizes: [100])
   report = transfer.run(60s)
   expect report.percent_used >= 95
   expect report.mean_queue < 10ms
@@ -256,9 +227,8 @@ test "a large limit on sizes doesn't make it flood a slow path" {
 
 // The lowest round trip is a small message's, and a full one takes fifteen times as long.
 test "a few small messages don't make it flood a slow path" {
-  var transfer = Transfer(Link { rate: 12_500, delay: 5ms })
-  transfer.message_sizes = List.filled_by(10, n => if n == 0 { 40 } else { 1500 })
-  _ = transfer.run(30s)
+  sizes = List.filled_by(10, n => if n == 0 { 40 } else { 1500 })
+  var transfer = under_way(Link { rate: 12_500, delay: 5ms }, lead_in: 30s, message_sizes: sizes)
   report = transfer.run(60s)
   expect report.percent_used >= 88
   expect report.mean_queue < 20ms
@@ -269,9 +239,8 @@ test "a slow path's queue stays under a message, whatever their sizes" (seed: u3
   largest = rng.between(100, 65_536)
   sizes = [largest] + List.filled_by(rng.below(8), _ => max(largest >> rng.below(12), 1))
   link = Link { rate: largest * rng.between(2, 25), delay: rng.between(100, 40_000) * 1us }
-  var transfer = Transfer(link, Settings { max_message_size: largest * rng.between(1, 3) })
-  transfer.message_sizes = sizes
-  _ = transfer.run(120s)
+  settings = Settings { max_message_size: largest * rng.between(1, 3) }
+  var transfer = under_way(link, settings, lead_in: 120s, message_sizes: sizes)
   expect transfer.run(60s).mean_queue < largest * 1s / link.rate
 }
 
@@ -289,8 +258,7 @@ test "it keeps up with a path whose round trip takes seconds" {
 
 // The buffer has 10 kB at either rate.
 test "it loses little when a path with a small buffer gets far slower" {
-  var transfer = Transfer(Link { ..broadband, max_queue: 8ms })
-  _ = transfer.run(5s)
+  var transfer = under_way(Link { ..broadband, max_queue: 8ms }, lead_in: 5s)
   transfer.link = Link { ..broadband, rate: 125_000, max_queue: 80ms }
   expect transfer.run(5s).percent_lost < 25
 }
@@ -303,16 +271,14 @@ test "a sender of batches stops overflowing a small buffer" {
 }
 
 test "it fills a long path that marks" {
-  var transfer = Transfer(Link { ..broadband, delay: 600ms, mark_queue: 5ms })
-  _ = transfer.run(10s)
+  var transfer = under_way(Link { ..broadband, delay: 600ms, mark_queue: 5ms }, lead_in: 10s)
   expect transfer.run(20s).percent_used >= 80
 }
 
 test "it keeps most of a path whose random loss is within the tolerance" {
   (loss_percent, loss_tolerance, least_used) = each((1, 5, 95), (5, 5, 88), (15, 30, 70))
   link = Link { ..broadband, loss_percent }
-  var transfer = Transfer(link, Settings { loss_tolerance }, seed: each(0..3))
-  _ = transfer.run(5s)
+  var transfer = under_way(link, Settings { loss_tolerance }, lead_in: 5s, seed: each(0..3))
   expect transfer.run(25s).percent_used >= least_used
 }
 
@@ -320,28 +286,23 @@ test "it keeps most of a path whose random loss is within the tolerance" {
 test "it fills a path within 20 round trips of its marks ending" (seed: u32) {
   var rng = random.new(seed)
   link = Link { rate: 1500 * rng.between(100, 1000), delay: rng.between(10, 100) * 1ms }
-  var transfer = Transfer(link)
-  before_marks = rng.below(1 << rng.below(13)) * 1ms
-  if before_marks > 0s { _ = transfer.run(before_marks) }
-  transfer.link.mark_queue = -1us  // Every message is marked.
-  _ = transfer.run(rng.between(1, 1 << rng.below(7)) * 1s)
+  lead_in = rng.below(1 << rng.below(13)) * 1ms
+  marking = Link { ..link, mark_queue: -1us }  // Every message is marked.
+  var transfer = after_spell(link, marking, rng.between(1, 1 << rng.below(7)) * 1s, lead_in)
   expect transfer.pacer.model().ceiling is not none or transfer.pacer.model().phase == :starting
-  transfer.link = link
   _ = transfer.run(20 * (link.delay + 1500s / link.rate))
   expect transfer.run(10s).percent_used >= 90
 }
 
 test "it fills a much longer path within two seconds of being told of the change" {
-  var transfer = Transfer(broadband)
-  _ = transfer.run(5s)
+  var transfer = under_way(broadband, lead_in: 5s)
   transfer.change_path(Link { ..broadband, delay: 200ms }, keeps_queue: each(false, true))
   _ = transfer.run(2s)
   expect transfer.run(7s).percent_used >= 95
 }
 
 test "it doesn't flood a far slower path when it's told of the change" {
-  var transfer = Transfer(Link { ..broadband, rate: 12_500_000 })
-  _ = transfer.run(5s)
+  var transfer = under_way(Link { ..broadband, rate: 12_500_000 }, lead_in: 5s)
   transfer.change_path(Link { ..broadband, rate: 250_000 }, keeps_queue: each(false, true))
   report = transfer.run(3s)
   expect report.longest_queue < 200ms and report.percent_used >= 90
@@ -362,9 +323,9 @@ test "it fills a new path within 15 round trips of its first send, whatever the 
     loss_percent: rng.choice([0, 0, 10, 50, 95, 100]),
   }
 
-  var transfer = Transfer(old_link, seed: seed)
-  transfer.message_sizes = if rng.chance(0.3) { [1, 1500, 1] } else { [1500] }
-  _ = transfer.run(rng.between(1, 1 << rng.below(17)) * 1ms)
+  message_sizes: List<Int> = if rng.chance(0.3) { [1, 1500, 1] } else { [1500] }
+  lead_in = rng.between(1, 1 << rng.below(17)) * 1ms
+  var transfer = under_way(old_link, Settings {}, lead_in, seed, message_sizes)
 
   link = Link { rate: 1500 * rng.between(100, 1000), delay: rng.between(10, 100) * 1ms }
   transfer.change_path(link)
@@ -375,8 +336,8 @@ test "it fills a new path within 15 round trips of its first send, whatever the 
 }
 
 test "it fills a new path within a second of leaving one that lost nearly everything" {
-  var transfer = Transfer(Link { ..broadband, loss_percent: each(95, 100) }, seed: each(0..8))
-  _ = transfer.run(600s)
+  lossy = Link { ..broadband, loss_percent: each(95, 100) }
+  var transfer = under_way(lossy, lead_in: 600s, seed: each(0..8))
   transfer.change_path(broadband)
   _ = transfer.run(1s)
   expect transfer.run(1s).percent_used >= 95

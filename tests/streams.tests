@@ -2,17 +2,14 @@
 
 import random
 import /demo/simulation { Link, Transfer }
-
-const broadband = Link { rate: 1_250_000, delay: 40ms }
+import ./helpers/transfers { broadband, under_way }
 
 // Gets `batch` more messages after each `interval`, and reports idleness whenever none is waiting.
 type Stream { transfer: Transfer, batch: Int, interval: Duration, waiting: Int = 0 }
 
 // It's busy for long enough to learn the path first.
 fn Stream.new(link: Link, batch: Int, interval: Duration, busy_time: Duration = 5s) -> Stream {
-  var transfer = Transfer(link)
-  _ = transfer.run(busy_time)
-  Stream { transfer, batch, interval }
+  Stream { transfer: under_way(link, lead_in: busy_time), batch, interval }
 }
 
 fn Stream.rate(self) -> Int { @transfer.pacer.model().delivery_rate }

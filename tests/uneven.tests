@@ -1,25 +1,13 @@
 // Runs transfers whose acknowledgments come unevenly, or whose losses are found late.
 
 import random
-import /demo/simulation { Link, Transfer }
-
-const broadband = Link { rate: 1_250_000, delay: 40ms }
-
-// The paths hold from about two messages to a hundred. Acknowledgments are bunched, or else late by
-// a random time.
-fn uneven_link(edit rng: random.Rng, message_size: Int = 1500) -> Link {
-  link = Link { rate: message_size * rng.between(200, 1000), delay: rng.between(5, 100) * 1ms }
-  if rng.chance(0.8) {
-    return Link { ..link, ack_interval: rng.between(5, 100) * 1ms }
-  }
-
-  Link { ..link, ack_jitter: rng.between(1, 20) * 1ms }
-}
+import /demo/simulation { Link }
+import ./helpers/transfers { after_spell, broadband, under_way, uneven_link }
 
 test "it fills a path that marks, though its acknowledgments come unevenly" {
   (ack_interval, ack_jitter, least_used) = each((30ms, 0s, 80), (100ms, 0s, 75), (1us, 20ms, 80))
-  var transfer = Transfer(Link { ..broadband, mark_queue: 5ms, ack_interval, ack_jitter })
-  _ = transfer.run(20s)
+  link = Link { ..broadband, mark_queue: 5ms, ack_interval, ack_jitter }
+  var transfer = under_way(link, lead_in: 20s)
   report = transfer.run(40s)
   expect report.percent_used >= least_used and report.mean_queue < 10ms
 }
@@ -31,23 +19,21 @@ test "a path that marks or drops at a short queue is mostly used, however it's a
   var link = uneven_link(edit rng)
   limit = rng.between(5, 20) * 1ms
   if rng.chance(0.7) { link.mark_queue = limit } else { link.max_queue = limit }
-  var transfer = Transfer(link, seed: seed)
-  _ = transfer.run(15s)
+  var transfer = under_way(link, lead_in: 15s, seed: seed)
   report = transfer.run(20s)
   expect report.percent_used >= 70 and report.mean_queue < 2 * limit and report.percent_lost < 10
 }
 
 test "light loss leaves most of a fast path, though it's found by a timeout" {
   (loss_percent, loss_timeout, least_used) = each((2, 200ms, 85), (1, 1s, 75))
-  var transfer = Transfer(Link { ..broadband, rate: 12_500_000, loss_percent, loss_timeout })
-  _ = transfer.run(5s)
+  link = Link { ..broadband, rate: 12_500_000, loss_percent, loss_timeout }
+  var transfer = under_way(link, lead_in: 5s)
   expect transfer.run(55s).percent_used >= least_used
 }
 
 test "light loss leaves most of a path whose acknowledgments are bunched" {
   link = Link { ..broadband, loss_percent: 1, ack_interval: 100ms }
-  var transfer = Transfer(link, seed: each(0..5))
-  _ = transfer.run(20s)
+  var transfer = under_way(link, lead_in: 20s, seed: each(0..5))
   expect transfer.run(40s).percent_used >= 85
 }
 
@@ -64,19 +50,8 @@ test "random loss of up to 2% leaves most of any path, even if it's reported a s
 
   link.loss_percent = rng.between(1, 2)
   link.loss_timeout = if rng.chance(0.5) { 1s } else { rng.between(300, 1000) * 1ms }
-  var transfer = Transfer(link, seed: seed)
-  _ = transfer.run(15s)
+  var transfer = under_way(link, lead_in: 15s, seed: seed)
   expect transfer.run(20s).percent_used >= 65
-}
-
-// Runs on `link` for five seconds, and then on `spell` for `length`.
-fn after_spell(link: Link, spell: Link, length: Duration, seed: Int = 0) -> Transfer {
-  var transfer = Transfer(link, seed: seed)
-  _ = transfer.run(5s)
-  transfer.link = spell
-  _ = transfer.run(length)
-  transfer.link = link
-  transfer
 }
 
 test "with bunched acknowledgments, it fills the path again after heavy loss" {
@@ -101,20 +76,16 @@ test "it fills a path within half a minute of any bad spell, however it's acknow
   largest = rng.between(100, 1500)
   sizes = [largest] + List.filled_by(rng.below(3), _ => rng.between(largest / 10, largest))
   link = uneven_link(edit rng, largest)
-  var transfer = Transfer(link, seed: seed)
-  transfer.message_sizes = sizes
-  _ = transfer.run(rng.between(1, 3000) * 1ms)
-
-  if rng.chance(0.5) {
-    transfer.link.rate /= rng.between(10, 100)
+  lead_in = rng.between(1, 3000) * 1ms
+  spell = if rng.chance(0.5) {
+    Link { ..link, rate: link.rate / rng.between(10, 100) }
   } else {
-    transfer.link.loss_percent = rng.between(30, 95)
+    Link { ..link, loss_percent: rng.between(30, 95) }
   }
 
-  _ = transfer.run(rng.between(2, 60) * 1s)
+  var transfer = after_spell(link, spell, rng.between(2, 60) * 1s, lead_in, seed, sizes)
 
   // What's already queued still passes at the old rate, so the spell lasts until that has gone.
-  transfer.link = link
   _ = transfer.run(transfer.queue() + 30s)
   expect transfer.run(10s).percent_used >= 85
 }
