@@ -2,7 +2,7 @@
 
 import random
 import /demo/simulation { Link, Transfer }
-import ./helpers/transfers { broadband, under_way }
+import /tests/helpers/transfers { broadband, under_way }
 
 // Gets `batch` more messages after each `interval`, and reports idleness whenever none is waiting.
 type Stream { transfer: Transfer, batch: Int, interval: Duration, waiting: Int = 0 }
@@ -25,6 +25,15 @@ fn Stream.run(edit self, length: Duration) -> Int {
   }
 
   lowest
+}
+
+test "a long trickle leaves the rate as it was, and the path is filled again at once" {
+  var transfer = under_way(broadband)
+  rate = transfer.pacer.model().delivery_rate
+  for _ in 0..3000 { _ = transfer.run(10ms, messages: 1) }
+  expect transfer.pacer.model().delivery_rate >= rate
+  _ = transfer.run(50ms)
+  expect transfer.run(500ms).percent_used >= 95
 }
 
 test "a steady stream keeps its rate for an hour" {
