@@ -40,6 +40,39 @@ test "the first round of acknowledgments gives a model" {
   }
 }
 
+test "a guess of no time gives the highest pace, until a round trip has been timed" {
+  var pacer = Pacer(Settings { initial_round_trip: 0s })
+  expect pacer.model().pacing_rate == 1_000_000_000_000_000 and pacer.model().window == 15_000
+  for id in 1..=10 { pacer.record_send(id, 1500, time(0)) }
+  expect pacer.next_departure(time(0)) is none
+
+  for id in 1..=10 { pacer.record_ack(id, time(100)) }
+  model = pacer.model()
+  expect model.delivery_rate == 150_000 and model.pacing_rate == 415_500 and model.window == 72_000
+}
+
+// Message 34 is the first to take the flight past the room, which slows draining by an eighth.
+test "the pace that a send sets counts that message as in flight" {
+  var pacer = Pacer(Settings { burst_messages: 1 })
+  for id in 1..=10 { pacer.record_send(id, 1500, time(0)) }
+  for id in 1..=10 { pacer.record_ack(id, time(100)) }
+  for id in 11..=14 {
+    pacer.record_send(id, 1500, time((id - 10) * 100))
+    pacer.record_ack(id, time((id - 9) * 100))
+  }
+
+  expect pacer.model().phase == :draining and pacer.model().delivery_rate == 150_000
+  expect pacer.room() == 28_500
+
+  var now = time(500)
+  for id in 15..=34 {
+    pacer.record_send(id, 1500, now)
+    (pace, wait) = if id < 34 { (112_500, 13_334us) } else { (98_438, 15_239us) }
+    expect pacer.model().pacing_rate == pace and pacer.next_departure(now) == now + wait
+    now += wait
+  }
+}
+
 test "a full window waits for an acknowledgment, or a loss that isn't congestion" {
   var pacer = after_first_burst()
   pacer.loss_tolerance = 25
@@ -81,6 +114,14 @@ test "a report that can't be right is refused, and changes nothing" {
   expect pacer.record_ack(1, time(49), is_marked: each(false, true)) fails :time_out_of_order
   expect pacer.record_ack(10, time(59)) fails :time_out_of_order
   expect pacer == before
+}
+
+test "a send is refused for its size first, then its id, and then its time" {
+  var pacer = Pacer()
+  pacer.record_send(5, 1500, time(100))
+  expect pacer.record_send(5, 0, time(99)) fails :bad_size
+  expect pacer.record_send(5, 1500, time(99)) fails :id_out_of_order
+  expect pacer.record_send(6, 1500, time(99)) fails :time_out_of_order
 }
 
 test "a report of a message that isn't in flight is ignored" {

@@ -100,6 +100,21 @@ test "what a change gives up adds to no toll" {
   expect pacer.model().ceiling is none and pacer.model().in_flight == 43_500
 }
 
+test "the old path's unmarked acknowledgments don't keep a queue from standing" {
+  var pacer = Pacer()
+  for id in 1..=10 { pacer.record_send(id, 1500, time(0)) }
+  for id in 1..=10 { pacer.record_ack(id, time(40)) }
+  pacer.record_path_change()
+  for id in 11..=20 { pacer.record_send(id, 1500, time(40)) }
+  for id in 11..=19 { pacer.record_ack(id, time(80), is_marked: true) }
+  pacer.record_ack(20, time(101), is_marked: true)
+  expect pacer.model().ceiling == 25_500
+
+  pacer.record_send(21, 1500, time(101))
+  pacer.record_ack(21, time(145), is_marked: true)
+  expect pacer.model().ceiling == 22_313
+}
+
 test "a change opens a full window" {
   var pacer = Pacer()
   for id in 1..=10 { pacer.record_send(id, 1500, time(0)) }

@@ -161,6 +161,25 @@ test "a mark that isn't congestion doesn't keep the ceiling from growing" {
   expect lone_round(edit pacer, 100, is_marked: true) == 7500
 }
 
+test "a queue stands once the last unmarked acknowledgment is 200 ms old" {
+  var pacer = Pacer()
+  for id in 1..=10 { pacer.record_send(id, 1500, time(0)) }
+  for id in 1..=9 { pacer.record_ack(id, time(40)) }
+  pacer.record_ack(10, time(61), is_marked: true)
+  expect pacer.model().ceiling == 25_500
+
+  for (id, sent_ms, acked_ms) in [(11, 61, 105), (12, 105, 150), (13, 150, 195)] {
+    pacer.record_send(id, 1500, time(sent_ms))
+    pacer.record_ack(id, time(acked_ms), is_marked: true)
+    expect pacer.model().ceiling == 25_500
+  }
+
+  (ms, ceiling) = each((239, 25_500), (240, 22_313))
+  pacer.record_send(14, 1500, time(195))
+  pacer.record_ack(14, time(ms), is_marked: true)
+  expect pacer.model().ceiling == ceiling
+}
+
 // The first ten acknowledgments come `gap` apart, and the last one's mark sets a ceiling.
 test "the message after one that fills the ceiling gets no burst, if acknowledgments are bunched" {
   (gap, has_burst) = each((0, false), (10, true))

@@ -1,7 +1,7 @@
 // Runs senders that get their data a little at a time, and so keep running dry.
 
 import random
-import /demo/simulation { Link, Transfer }
+import /demo/simulation { Link, Report, Transfer }
 import /tests/helpers/transfers { broadband, under_way }
 
 // Gets `batch` more messages after each `interval`, and reports idleness whenever none is waiting.
@@ -14,13 +14,19 @@ fn Stream.new(link: Link, batch: Int, interval: Duration, busy_time: Duration = 
 
 fn Stream.rate(self) -> Int { @transfer.pacer.model().delivery_rate }
 
+fn Stream.run_interval(edit self) -> Report {
+  @waiting += @batch
+  report = @transfer.run(@interval, messages: @waiting)
+  @waiting -= report.messages_sent
+  report
+}
+
 // Returns the lowest that the estimate was at the end of any interval.
 fn Stream.run(edit self, length: Duration) -> Int {
   end = @transfer.now + length
   var lowest = @rate()
   while @transfer.now < end {
-    @waiting += @batch
-    @waiting -= @transfer.run(@interval, messages: @waiting).messages_sent
+    _ = @run_interval()
     lowest = min(lowest, @rate())
   }
 
@@ -58,6 +64,22 @@ test "a stream builds no long queue on a path that has become just too slow for 
     _ = stream.run(1s)
     expect stream.transfer.queue() < 400ms
   }
+}
+
+// The queue grows by under a millisecond in ten seconds. If each round trip were compared with a
+// recent one, and not with the last that was remeasured, the quiet spell would never come.
+test "a stream notices a queue that grows very slowly" {
+  var stream = Stream(broadband, 1, 4ms), sent = 0, total_queue = 0s
+  _ = stream.run(20s)
+  stream.transfer.link.rate = 374_970
+  end = stream.transfer.now + 40m
+  while stream.transfer.now < end {
+    report = stream.run_interval()
+    sent += report.messages_sent
+    total_queue += report.messages_sent * report.mean_queue
+  }
+
+  expect total_queue / sent < 10ms
 }
 
 test "a stream learns of a path that has become too slow for it" {
