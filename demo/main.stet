@@ -1,7 +1,8 @@
 // Sends over a simulated path whose rate changes, and prints what the pacer makes of it.
 // simulation.stet has the sender's loop.
 
-import ./simulation { Link, Transfer }
+import ./bottleneck { Link }
+import ./simulation { Transfer }
 
 fn megabits(rate: Int) -> Text { (F64(rate) / 125_000.0).to_fixed(1) }
 fn millis(length: Duration) -> Text { (length.float_seconds() * 1000.0).to_fixed(1) }

@@ -1,28 +1,8 @@
-// A sender that uses the pacer, on a simulated path with one bottleneck.
+// A sender that uses the pacer, on a simulated path. `Transfer.run` is the loop to copy, and
+// bottleneck.stet stands in for the network.
 
 import pacer { Pacer, Settings }
-import random
-
-pub data Link {
-  // Bytes per second.
-  rate: Int,
-  // The round trip with no queue, apart from a message's own time in the bottleneck.
-  delay: Duration,
-  // A message that would have to queue for longer is dropped.
-  max_queue: Duration = 1h,
-  // A message that has to queue for longer is marked.
-  mark_queue: Duration? = none,
-  // Acknowledgments are held, and released together this often.
-  ack_interval: Duration = 1us,
-  // Each acknowledgment is late by a random time of up to this. They still come in order.
-  ack_jitter: Duration = 0s,
-  // One message in this many is lost after the bottleneck.
-  loss_interval: Int? = none,
-  // This share of the messages is lost there too, at random.
-  loss_percent: Int? = none,
-  // A loss is reported this long after its send, or else when its acknowledgment would have come.
-  loss_timeout: Duration? = none,
-}
+import ./bottleneck { Bottleneck, Link }
 
 pub data Report {
   messages_sent: Int,
@@ -48,10 +28,9 @@ pub type Transfer {
   pub readonly pacer: Pacer,
   pub readonly now: MonotonicTime,
   start: MonotonicTime,
-  rng: random.Rng,
+  bottleneck: Bottleneck,
   next_id: Int = 0,
-  // When the bottleneck will be free, in nanoseconds from the start.
-  free_at: Int = 0,
+  // These come in order, so one that's late holds up those behind it.
   replies: Deque<Reply> = Deque(),
   // These are kept apart, since they don't hold up the replies to later messages.
   timeouts: Deque<Reply> = Deque(),
@@ -59,7 +38,7 @@ pub type Transfer {
 
 pub fn Transfer.new(link: Link, settings: Settings = Settings {}, seed: Int = 0) -> Transfer {
   start = MonotonicTime.distant_past() + 1h
-  Transfer { link, pacer: Pacer(settings), now: start, start, rng: random.new(seed) }
+  Transfer { link, pacer: Pacer(settings), now: start, start, bottleneck: Bottleneck(seed) }
 }
 
 // Runs for `length`, with `messages` to send in that time, or else with no end of them.
@@ -101,15 +80,13 @@ pub fn Transfer.change_path(edit self, link: Link, keeps_queue: Bool = false) {
   @link = link
   @pacer.record_path_change()
   if keeps_queue { return }
-  @free_at = 0
+  @bottleneck.clear()
   @replies = Deque()
   @timeouts = Deque()
 }
 
 // How long a message that left now would wait for the bottleneck.
-pub fn Transfer.queue(self) -> Duration { max(@free_at - @nanos(), 0) / 1000 * 1us }
-
-fn Transfer.nanos(self) -> Int { (@now - @start).micros() * 1000 }
+pub fn Transfer.queue(self) -> Duration { @bottleneck.queue(@now - @start) }
 
 fn Transfer.next_reply(edit self) -> Reply? {
   if @replies.first() is some(reply) and reply.at <= @now { return @replies.pop_front() }
@@ -136,24 +113,9 @@ fn Transfer.send(edit self) -> Duration? {
   size = @message_sizes[id % @message_sizes.size]
   @pacer.record_send(id, size, @now)
 
-  queue = @queue()
-  is_dropped = queue > @link.max_queue
-  if not is_dropped {
-    @free_at = max(@free_at, @nanos()) + size * 1_000_000_000 / @link.rate
-  }
-
-  is_lost = is_dropped
-    or (@link.loss_interval is some(interval) and (id + 1) % interval == 0)
-    or (@link.loss_percent is some(percent) and @rng.below(100) < percent)
-  is_marked = @link.mark_queue is some(longest) and queue > longest
-  jitter = @rng.between(0, @link.ack_jitter.micros()) * 1us
-  back = (@free_at.ceil_div(1000) * 1us + @link.delay + jitter).round_up(@link.ack_interval)
-  reply = Reply { id, size, at: @start + back, is_lost, is_marked }
-  if is_lost and @link.loss_timeout is some(timeout) {
-    @timeouts.push_back(Reply { ..reply, at: @now + timeout })
-  } else {
-    @replies.push_back(reply)
-  }
-
-  if is_lost { none } else { queue }
+  fate = @bottleneck.carry(@link, size, @now - @start)
+  at = @start + fate.reported_at
+  reply = Reply { id, size, at, is_lost: fate.is_lost, is_marked: fate.is_marked }
+  if fate.is_timeout { @timeouts.push_back(reply) } else { @replies.push_back(reply) }
+  if fate.is_lost { none } else { fate.queue }
 }

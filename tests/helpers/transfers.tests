@@ -2,7 +2,8 @@
 
 import pacer { Settings }
 import random
-import /demo/simulation { Link, Transfer }
+import /demo/bottleneck { Link }
+import /demo/simulation { Transfer }
 
 // 10 Mbit/s. With a message's 1.2 ms in the bottleneck, its round trip is 41.2 ms.
 pub const broadband = Link { rate: 1_250_000, delay: 40ms }

@@ -1,7 +1,8 @@
 // Runs transfers over paths that drop or mark messages once a short queue has built up.
 
 import pacer { Settings }
-import /demo/simulation { Link, Transfer }
+import /demo/bottleneck { Link }
+import /demo/simulation { Transfer }
 import /tests/helpers/transfers { broadband, under_way }
 
 test "it fills a path that has hardly any buffer" {

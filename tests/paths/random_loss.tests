@@ -2,7 +2,7 @@
 
 import pacer { Settings }
 import random
-import /demo/simulation { Link }
+import /demo/bottleneck { Link }
 import /tests/helpers/transfers { broadband, under_way, uneven_link }
 
 test "random losses don't make it give up the path" {

@@ -1,7 +1,7 @@
 // Checks how soon a path is filled again after a spell of loss, marks or slowness.
 
 import random
-import /demo/simulation { Link }
+import /demo/bottleneck { Link }
 import /tests/helpers/transfers { after_spell, broadband, uneven_link }
 
 test "it fills the path again within a second of losing everything" {

@@ -2,7 +2,7 @@
 
 import pacer { Settings }
 import random
-import /demo/simulation { Link }
+import /demo/bottleneck { Link }
 import /tests/helpers/transfers { broadband, under_way }
 
 // The start overshoots by ten of the largest messages, so the quiet spells have a queue to clear.

@@ -2,7 +2,8 @@
 // are short.
 
 import pacer { Phase, Settings }
-import /demo/simulation { Link, Transfer }
+import /demo/bottleneck { Link }
+import /demo/simulation { Transfer }
 import /tests/helpers/transfers { broadband, under_way }
 
 test "it finds a path's rate and round trip, and fills it with little queue" {

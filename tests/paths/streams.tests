@@ -1,7 +1,8 @@
 // Runs senders that get their data a little at a time, and so keep running dry.
 
 import random
-import /demo/simulation { Link, Report, Transfer }
+import /demo/bottleneck { Link }
+import /demo/simulation { Report, Transfer }
 import /tests/helpers/transfers { broadband, under_way }
 
 // Gets `batch` more messages after each `interval`, and reports idleness whenever none is waiting.

@@ -2,7 +2,7 @@
 
 import pacer { Settings }
 import random
-import /demo/simulation { Link }
+import /demo/bottleneck { Link }
 import /tests/helpers/transfers { broadband, under_way }
 
 test "it fills a path that gets ten times faster within two seconds" {

@@ -1,7 +1,7 @@
 // Runs transfers whose acknowledgments come in bunches, or late by a random amount.
 
 import random
-import /demo/simulation { Link }
+import /demo/bottleneck { Link }
 import /tests/helpers/transfers { after_spell, broadband, under_way, uneven_link }
 
 test "it fills a path whose acknowledgments come in bunches, without overrating it" {
