@@ -2,6 +2,8 @@
 
 import pacer { MessageCount, Pacer, Settings }
 import random
+import /demo/bottleneck { Bottleneck, Link }
+import /tests/helpers/transfers { broadband }
 
 const message_size = 1500
 
@@ -43,33 +45,22 @@ fn Video.take_frames(edit self, elapsed: Duration) {
 fn Video.has_data(self) -> Bool { @waiting > 0 or (@is_paced and @frames == 0) }
 
 type Trial {
-  rate: Int,
-  delay: Duration,
+  link: Link,
   senders: Int = 1,
   // The first sender may be a video. The rest always have data.
   video: Video? = none,
   // How far apart the senders begin.
   stagger: Duration = 1.3s,
-  // A message that would have to queue for longer is dropped.
-  max_queue: Duration = 1h,
-  // A message that has to queue for longer is marked.
-  mark_queue: Duration = 1h,
   // Nothing is marked until this long after the start.
   marks_from: Duration = 0s,
-  // Each acknowledgment is late by a random time of up to this.
-  ack_jitter: Duration = 0s,
-  // Acknowledgments are held, and released together this often.
-  ack_interval: Duration = 1us,
-  // A loss is reported this long after its send, or else when its acknowledgment would have come.
-  loss_timeout: Duration? = none,
 }
 
 // The senders get until `from` to settle, and are measured from then until `to`.
 fn Trial.run(self, from: Duration, to: Duration, seed: Int = 0) -> Outcome {
   start = Clock.monotonic()
   end = start + to
-  var pacers = List.filled(@senders, Pacer()), replies = Heap<Reply>(), rng = random.new(seed)
-  var now = start, free_at = start, id = 0
+  var pacers = List.filled(@senders, Pacer()), replies = Heap<Reply>()
+  var bottleneck = Bottleneck(seed), now = start, id = 0
   var carried = List.filled(@senders, 0), lost = 0, total_queue = 0s
   var video = @video
   if video is some(stream) {
@@ -109,29 +100,26 @@ fn Trial.run(self, from: Duration, to: Duration, seed: Int = 0) -> Outcome {
 
       id += 1
       pacers[sender].record_send(id, message_size, now)
-      queue = max(free_at - now, 0s)
-      is_lost = queue > @max_queue
+      fate = bottleneck.carry(@link, message_size, now - start)
+      is_lost = fate.is_lost
       if now >= start + from {
         if is_lost {
           lost += 1
         } else {
           carried[sender] += 1
-          total_queue += queue
+          total_queue += fate.queue
         }
       }
 
-      if not is_lost { free_at = now + queue + message_size * 1s / @rate }
-      back = free_at + @delay + rng.between(0, @ack_jitter.micros()) * 1us
-      var at = start + (back - start).round_up(@ack_interval)
-      if is_lost and @loss_timeout is some(timeout) { at = now + timeout }
-      is_marked = queue > @mark_queue and now >= start + @marks_from
+      at = start + fate.reported_at
+      is_marked = fate.is_marked and now >= start + @marks_from
       replies.push(Reply { at, id, sender, is_lost, is_marked }, is_earlier)
     }
 
     now = min(wake, replies.peek()?.at else end)
   }
 
-  capacity = @rate * (to - from).ms() / 1000
+  capacity = @link.rate * (to - from).ms() / 1000
   Outcome {
     percents_used: carried.map(count => count * message_size * 100 / capacity),
     percents_of_even_share: carried.map(count => count * message_size * 100 * @senders / capacity),
@@ -141,10 +129,16 @@ fn Trial.run(self, from: Duration, to: Duration, seed: Int = 0) -> Outcome {
   }
 }
 
+// The buffer has 25 kB.
+const small_buffer = Link { ..broadband, max_queue: 20ms }
+
+const marking = Link { ..broadband, mark_queue: 5ms }
+const fast_marking = Link { ..marking, rate: 12_500_000, delay: 100ms }
+
 test "it fills a path that reorders acknowledgments, with little queue" {
   (rate, ack_jitter, least_used, most_queue) =
     each((1_250_000, 5ms, 97, 7ms), (1_250_000, 20ms, 93, 7ms), (12_500_000, 20ms, 90, 3ms))
-  outcome = Trial { rate, delay: 40ms, ack_jitter }.run(10s, 20s, seed: each(0..3))
+  outcome = Trial { link: Link { ..broadband, rate, ack_jitter } }.run(10s, 20s, seed: each(0..3))
   expect outcome.percents_used[0] >= least_used
   expect outcome.mean_queue <= most_queue
 }
@@ -153,41 +147,32 @@ test "it fills a path that reorders acknowledgments, with little queue" {
 test "senders that share a path fill it, and each gets over half of an even share" {
   (senders, rate, delay, most_queue) =
     each((2, 5_000_000, 100ms, 20ms), (2, 1_250_000, 40ms, 50ms), (4, 1_250_000, 40ms, 85ms))
-  outcome = Trial { rate, delay, senders }.run(100s, 200s)
+  outcome = Trial { link: Link { rate, delay }, senders }.run(100s, 200s)
   expect outcome.percents_used.sum() >= 94
   expect outcome.percents_used.all(percent => percent * senders > 50)
   expect outcome.mean_queue <= most_queue
 }
 
-// The buffer has 25 kB.
 test "senders that share a small buffer lose little, and each gets its share" {
-  trial = Trial { rate: 1_250_000, delay: 40ms, senders: 4, stagger: 1s, max_queue: 20ms }
+  trial = Trial { link: small_buffer, senders: 4, stagger: 1s }
   outcome = trial.run(20s, 60s)
   expect outcome.percent_lost < 8 and outcome.total_percent_used >= 95
   expect outcome.percents_used.all(percent => percent >= 18)
 }
 
 test "ten senders keep the queue short on a path that marks" {
-  outcome = Trial { rate: 1_250_000, delay: 40ms, senders: 10, mark_queue: 5ms }.run(30s, 50s)
+  outcome = Trial { link: marking, senders: 10 }.run(30s, 50s)
   expect outcome.total_percent_used >= 95 and outcome.mean_queue < 20ms
 }
 
 test "senders that share a small buffer still back off if they find their losses late" {
-  trial = Trial {
-    rate: 1_250_000,
-    delay: 40ms,
-    senders: 4,
-    stagger: 1s,
-    max_queue: 20ms,
-    loss_timeout: 200ms,
-  }
-
+  trial = Trial { link: Link { ..small_buffer, loss_timeout: 200ms }, senders: 4, stagger: 1s }
   outcome = trial.run(20s, 60s)
   expect outcome.percent_lost < 10 and outcome.total_percent_used >= 95
 }
 
 test "ten senders still keep the queue short at marks if their acknowledgments are bunched" {
-  trial = Trial { rate: 1_250_000, delay: 40ms, senders: 10, mark_queue: 5ms, ack_interval: 30ms }
+  trial = Trial { link: Link { ..marking, ack_interval: 30ms }, senders: 10 }
   outcome = trial.run(30s, 60s)
   expect outcome.total_percent_used >= 80 and outcome.mean_queue < 25ms
 }
@@ -200,12 +185,12 @@ fn expect_short_queue_and_fair_shares(outcome: Outcome) {
 test "senders that join a fast, long path that marks aren't starved behind a queue" {
   set_time_limit(120s)
   (senders, stagger) = each((10, 1.3s), (20, 1s))
-  trial = Trial { rate: 12_500_000, delay: 100ms, senders, stagger, mark_queue: 5ms }
+  trial = Trial { link: fast_marking, senders, stagger }
   expect_short_queue_and_fair_shares(trial.run(100s, 200s))
 }
 
 test "a queue that stands when the last sender joins is soon cleared by marks" {
-  trial = Trial { rate: 12_500_000, delay: 100ms, senders: 10, stagger: 900ms, mark_queue: 5ms }
+  trial = Trial { link: fast_marking, senders: 10, stagger: 900ms }
   expect_short_queue_and_fair_shares(trial.run(40s, 60s))
 }
 
@@ -219,7 +204,7 @@ test "marks clear any standing queue and share the path out, whenever senders jo
   marks_from = senders * stagger
   rate = message_size * rng.between(1000, 2000)
   delay = rng.between(60, 150) * 1ms
-  trial = Trial { rate, delay, senders, stagger, mark_queue: 5ms, marks_from }
+  trial = Trial { link: Link { ..marking, rate, delay }, senders, stagger, marks_from }
   expect_short_queue_and_fair_shares(trial.run(marks_from + 40s, marks_from + 80s))
 }
 
@@ -227,7 +212,7 @@ test "marks clear any standing queue and share the path out, whenever senders jo
 type Medians { used: Int, video: Int, upload: Int, mean_queue: Duration }
 
 fn beside(video: Video, delay: Duration = 40ms) -> Medians {
-  trial = Trial { rate: 1_250_000, delay, senders: 2, video, mark_queue: 5ms }
+  trial = Trial { link: Link { ..marking, delay }, senders: 2, video }
   runs = List.filled_by(9, n => Trial { ..trial, stagger: 10s + n * 710ms }.run(30s, 90s))
   Medians {
     used: runs.map(run => run.total_percent_used).sorted()[4],
@@ -266,12 +251,14 @@ fn percent_beside_drawn_video(seed: Int) -> Int {
   frames_per_second = rng.between(24, 60)
   frame_messages = messages_per_second * rng.between(33, 50) / (100 * frames_per_second)
   trial = Trial {
-    rate: message_size * messages_per_second,
-    delay: rng.between(10, 100) * 1ms,
+    link: Link {
+      ..marking,
+      rate: message_size * messages_per_second,
+      delay: rng.between(10, 100) * 1ms,
+    },
     senders: 2,
     video: Video { frame_messages, frames_per_second, is_paced: rng.chance(0.5) },
     stagger: rng.between(6000, 20_000) * 1ms,
-    mark_queue: 5ms,
   }
 
   percents = trial.run(30s, 90s).percents_used
