@@ -221,8 +221,8 @@ tests/model.tests compares the pacer with a plain log of generated reports, whic
 - The ceiling grows by steps that double, and is lifted on reaching the window.
 - The pace and the window follow from the rate, the round trip, the phase, the largest bunch, the overtaken messages and the ceiling, and the pace is raised to exactly the floor if it would be under it.
 
-The phases are tested by examples. That the path is filled and its queue is short is tested in tests/paths/, on simulated paths that are slow, fast, long, lossy, marking, short of buffer, changing or cut off for a time, with acknowledgments that are bunched or late by a random amount, and with a sender whose timer is late or whose messages are small or of mixed sizes. So is how soon the path is filled again after heavy loss or marks, and how soon a new one is filled after a change. tests/clocks.tests checks that a coarse clock doesn't stall the sender.
+The phases are tested by examples. That the path is filled and its queue is short is tested in tests/paths/, on simulated paths that are slow, fast, long, lossy, marking, short of buffer, changing or cut off for a time, with acknowledgments that are bunched, reordered or late by a random amount, and with a sender whose timer is late or whose messages are small or of mixed sizes. So is how soon the path is filled again after heavy loss or marks, and how soon a new one is filled after a change. tests/clocks.tests checks that a coarse clock doesn't stall the sender.
 
 That folder also has paths that lose, mark or slow down while acknowledgments are bunched or late, and losses that are found by a timeout. tests/paths/streams.tests checks that running dry for up to an hour doesn't wear the rate down. That's only tested, since the laws cover just the samples around each lull.
 
-tests/paths/sharing.tests has paths that reorder acknowledgments, and paths that up to twenty pacers share, some of which drop or mark. It also runs an upload beside videos, with and without a pacer, on paths that mark. That their bursts don't starve it is only tested. No test shares a path with a sender that halves its window or between different delays, or has a rate limiter.
+tests/paths/sharing.tests has paths that up to twenty pacers share, some of which drop or mark. tests/paths/video.tests runs an upload beside videos, with and without a pacer, on paths that mark. That their bursts don't starve it is only tested. No test shares a path with a sender that halves its window or between different delays, or has a rate limiter.

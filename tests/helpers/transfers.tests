@@ -8,6 +8,8 @@ import /demo/simulation { Transfer }
 // 10 Mbit/s. With a message's 1.2 ms in the bottleneck, its round trip is 41.2 ms.
 pub const broadband = Link { rate: 1_250_000, delay: 40ms }
 
+pub const marking = Link { ..broadband, mark_queue: 5ms }
+
 // The paths hold from about two messages to a hundred. Acknowledgments are bunched, or else late by
 // a random time.
 pub fn uneven_link(edit rng: random.Rng, message_size: Int = 1500) -> Link {

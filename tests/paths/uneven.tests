@@ -1,8 +1,9 @@
-// Runs transfers whose acknowledgments come in bunches, or late by a random amount.
+// Runs transfers whose acknowledgments come in bunches, late by a random amount, or out of order.
 
 import random
 import /demo/bottleneck { Link }
-import /tests/helpers/transfers { after_spell, broadband, under_way, uneven_link }
+import /tests/helpers/transfers { after_spell, broadband, marking, under_way, uneven_link }
+import /tests/helpers/trials { Trial, uploads }
 
 test "it fills a path whose acknowledgments come in bunches, without overrating it" {
   link = Link { rate: 12_500_000, delay: each(2ms, 40ms), ack_interval: each(10ms, 30ms, 100ms) }
@@ -39,6 +40,15 @@ test "acknowledgments that are late by half the delay overrate the median run by
   expect rates.sorted()[10] <= link.rate + link.rate * 19 / 100
 }
 
+test "it fills a path that reorders acknowledgments, with little queue" {
+  (rate, ack_jitter, least_used, most_queue) =
+    each((1_250_000, 5ms, 97, 7ms), (1_250_000, 20ms, 93, 7ms), (12_500_000, 20ms, 90, 3ms))
+  link = Link { ..broadband, rate, ack_jitter }
+  outcome = Trial { link, senders: uploads(1) }.run(10s, 20s, seed: each(0..3))
+  expect outcome.percents_used[0] >= least_used
+  expect outcome.mean_queue <= most_queue
+}
+
 test "the flood of acknowledgments after a stall doesn't raise the rate" {
   // Replies stay in order, so a few that are late hold up all the rest.
   stall = each(200ms, 2s, 30s)
@@ -56,7 +66,7 @@ test "the flood of acknowledgments after a stall doesn't raise the rate" {
 
 test "it fills a path that marks, though its acknowledgments come unevenly" {
   (ack_interval, ack_jitter, least_used) = each((30ms, 0s, 80), (100ms, 0s, 75), (1us, 20ms, 80))
-  link = Link { ..broadband, mark_queue: 5ms, ack_interval, ack_jitter }
+  link = Link { ..marking, ack_interval, ack_jitter }
   var transfer = under_way(link, lead_in: 20s)
   report = transfer.run(40s)
   expect report.percent_used >= least_used and report.mean_queue < 10ms
