@@ -158,8 +158,8 @@ pub fn Pacer.record_send(edit self, id: Int, size: Int, at: MonotonicTime) fails
   // While it's quiet, a burst would queue behind itself and spoil the round trip that's measured.
   // One that was saved up by the spell's end would overflow a small buffer.
   is_quiet = @cycle.phase == :quiet
-  @flight.send(id, size, at, is_held_back: is_quiet)
-  @schedule.spend(size, at, @pace(), is_held_back: is_quiet or @must_wait_for_bunch(size))
+  @flight.send(id, size, at, is_quiet)
+  @schedule.spend(size, at, @pace(), gives_up_burst: is_quiet or @must_wait_for_bunch(size))
 }
 
 // Reports that a message's acknowledgment arrived at `at`. If one covers several messages, report

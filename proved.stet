@@ -286,9 +286,9 @@ pub fn rate_when_sent_in_bursts(
   events: [Event],
 ) -> Int {
   require round_trip > 0s
-  spec ceiling = limit + burst * micros_per_second / round_trip.micros()
+  spec max_estimate = limit + burst * micros_per_second / round_trip.micros()
 
-  claim result <= ceiling
+  claim result <= max_estimate
 
   var pacer = Pacer(settings), sent_at = Map<Int, MonotonicTime>(), last_send: MonotonicTime? = none
 
@@ -303,12 +303,12 @@ pub fn rate_when_sent_in_bursts(
       rate: limit,
       burst,
       round_trip: round_trip.micros(),
-      ceiling,
+      max_estimate,
       first_send,
       used,
     }
 
-    invariant pacer.rate() <= ceiling and flight.has_kept_to(allowance)
+    invariant pacer.rate() <= max_estimate and flight.has_kept_to(allowance)
     invariant last_send == flight.last_send()
     invariant every id: Int {
       flight.sent_at(id) is none or flight.sent_at(id) == sent_at.get(id)
@@ -826,10 +826,10 @@ pub fn holding_back_gives_no_burst(
   is_at_ceiling = model.ceiling is some(ceiling) and model.in_flight >= ceiling
   must_wait_for_bunch = is_at_ceiling and pacer.largest_bunch() >= first_size
   if model.phase != :quiet and not must_wait_for_bunch { return true }
-  prove pacer.bucket().was_held_back
+  prove pacer.bucket().has_given_up_burst
   if not waits_for(pacer, first_size, first_at) { return false }
   for event in between {
-    invariant pacer.bucket().was_held_back
+    invariant pacer.bucket().has_given_up_burst
 
     if event is not :send(_, _, _) { _ = report(edit pacer, event) }
   }

@@ -9,7 +9,7 @@ pub spec data Allowance {
   // No acknowledgment comes sooner after its message than this many microseconds.
   round_trip: Int,
   // The most that an estimate may be, which is the rate plus one burst in each round trip.
-  ceiling: Int,
+  max_estimate: Int,
   first_send: MonotonicTime,
   // How much of the burst was in use after the last send, in millionths of a byte.
   used: Int,
@@ -19,8 +19,8 @@ pub spec fn Allowance.is_valid(self) -> Bool {
   @rate >= 0
     and 0 <= @used <= @burst * micros_per_second
     and @round_trip > 0
-    and @ceiling >= @rate
-    and (@ceiling + 1 - @rate) * @round_trip > @burst * micros_per_second
+    and @max_estimate >= @rate
+    and (@max_estimate + 1 - @rate) * @round_trip > @burst * micros_per_second
 }
 
 // What it is once `size` bytes have been sent, `gap` after the last. It's no longer valid if those
@@ -29,18 +29,18 @@ pub spec fn Allowance.after(self, size: Int, gap: Duration) -> Allowance {
   Allowance { ..self, used: max(@used - @rate * gap.micros(), 0) + size * micros_per_second }
 }
 
-// Over a round trip or more, what the allowance lets through can't be rated above the ceiling.
-proof fn stays_under_ceiling(allowance: Allowance, bytes: Int, micros: Int, rate: Int) {
+// Over a round trip or more, what the allowance lets through can't be rated above its maximum.
+proof fn stays_under_max_estimate(allowance: Allowance, bytes: Int, micros: Int, rate: Int) {
   require allowance.is_valid() and micros >= allowance.round_trip
   require (bytes - allowance.burst) * micros_per_second <= allowance.rate * micros
   require rate * micros <= bytes * micros_per_second
 
-  claim rate <= allowance.ceiling
+  claim rate <= allowance.max_estimate
 }
 
-// Whether everything was sent within the allowance, so that no sample to come can pass its ceiling.
+// Whether everything was sent within the allowance, so that no sample to come can pass its maximum.
 //
-// A message's send rate is measured over at least a round trip, which keeps it under the ceiling.
+// A message's send rate is measured over at least a round trip, which keeps it under the maximum.
 // Those that left before any acknowledgment are the exception, and for them the acknowledgments'
 // own rate is measured from the first send.
 pub spec fn Flight.has_kept_to(self, allowance: Allowance) -> Bool {
@@ -58,9 +58,9 @@ pub spec fn Flight.has_kept_to(self, allowance: Allowance) -> Bool {
       (@last_ack - @newest_acked.at).micros() >= allowance.round_trip
     })
     and every _, message in @messages {
-      message.mark.is_within(allowance, lowest_lead)
-        and message.mark.at <= @newest_sent.at
-        and ((message.send_rate else 0) <= allowance.ceiling
+      message.point.is_within(allowance, lowest_lead)
+        and message.point.at <= @newest_sent.at
+        and ((message.send_rate else 0) <= allowance.max_estimate
           or message.ack_before == allowance.first_send)
     }
 }
@@ -69,7 +69,7 @@ spec fn Allowance.first_lead(self) -> Int {
   0 - @rate * (@first_send - MonotonicTime.distant_past()).micros()
 }
 
-spec fn Mark.is_within(self, allowance: Allowance, lowest_lead: Int) -> Bool {
+spec fn SendPoint.is_within(self, allowance: Allowance, lowest_lead: Int) -> Bool {
   @at >= allowance.first_send
     and lowest_lead <= @lead(allowance.rate)
     and @lead(allowance.rate) <= allowance.first_lead() + allowance.burst * micros_per_second
@@ -102,7 +102,7 @@ pub proof fn send_keeps_to(
       spec elapsed = (max(at, after.last_ack) - since.at).micros()
       prove lead - since.lead(allowance.rate) <= allowance.burst * micros_per_second
       prove allowance.rate * (at - since.at).micros() <= allowance.rate * elapsed
-      stays_under_ceiling(allowance, after.newest_sent.sent - since.sent, elapsed, rate)
+      stays_under_max_estimate(allowance, after.newest_sent.sent - since.sent, elapsed, rate)
     }
   }
 }
@@ -120,7 +120,7 @@ proof fn ack_keeps_to(
   require before.sent_at(id) is some(sent_at) and (at - sent_at).micros() >= allowance.round_trip
 
   claim after.has_kept_to(allowance)
-  claim (rate else 0) <= allowance.ceiling
+  claim (rate else 0) <= allowance.max_estimate
 
   prove after.has_kept_to(allowance)
 
@@ -135,6 +135,6 @@ proof fn ack_keeps_to(
     prove after.delivered <= newest.sent
     prove (newest.sent - allowance.burst) * micros_per_second
       <= allowance.rate * (newest.at - allowance.first_send).micros()
-    stays_under_ceiling(allowance, after.delivered, elapsed, shown)
+    stays_under_max_estimate(allowance, after.delivered, elapsed, shown)
   }
 }

@@ -9,12 +9,12 @@ part bursts
 import ./rates { ByteCount, MessageSize, Rate, micros_per_second, rate_of }
 
 // Where the sender stood just after a message left.
-type Mark { at: MonotonicTime, sent: ByteCount, pauses: Int }
+type SendPoint { at: MonotonicTime, sent: ByteCount, pauses: Int }
 
 type Message {
   size: MessageSize,
-  mark: Mark,
-  was_held_back: Bool,
+  point: SendPoint,
+  was_quiet: Bool,
   // The bytes in flight just after it left, and all that had been lost by then.
   flight: ByteCount,
   lost_before: ByteCount,
@@ -31,7 +31,7 @@ pub data Sample {
   acked_at: MonotonicTime,
   // None if there was nothing to measure it over.
   rate: Rate?,
-  // The sender paused or was held back, so the path may be faster than `rate`.
+  // The sender paused or was in a quiet spell, so the path may be faster than `rate`.
   is_limited: Bool,
   // Nothing else was in flight when the message left, so it met no queue of the sender's making.
   was_alone: Bool,
@@ -55,8 +55,8 @@ pub type Flight {
   pub readonly last_id: Int?,
   pub readonly last_ack: MonotonicTime,
   messages: Map<Int, Message>,
-  newest_sent: Mark,
-  newest_acked: Mark,
+  newest_sent: SendPoint,
+  newest_acked: SendPoint,
   delivered: ByteCount,
   lost: ByteCount,
   sent_before_round: ByteCount,
@@ -69,11 +69,11 @@ pub type Flight {
   claim @bytes + @delivered + @lost <= @newest_sent.sent and @newest_acked.sent <= @newest_sent.sent
   claim @newest_acked.pauses <= @pauses
   claim every _, message in @messages {
-    message.mark.sent <= @newest_sent.sent
+    message.point.sent <= @newest_sent.sent
       and message.delivered_before <= @delivered
       and message.lost_before <= @lost
       and message.pauses_before <= @pauses
-      and message.mark.pauses <= @pauses
+      and message.point.pauses <= @pauses
   }
   // No byte is counted twice, so no more is delivered than was sent up to the newest acknowledged.
   claim every sent: ByteCount {
@@ -81,7 +81,7 @@ pub type Flight {
   }
 
 pub fn Flight.new() -> Flight {
-  start = Mark { at: MonotonicTime.distant_past(), sent: 0, pauses: 0 }
+  start = SendPoint { at: MonotonicTime.distant_past(), sent: 0, pauses: 0 }
   Flight {
     bytes: 0,
     last_id: none,
@@ -98,7 +98,7 @@ pub fn Flight.new() -> Flight {
 }
 
 // When a message was sent, or none if it isn't in flight.
-pub fn Flight.sent_at(self, id: Int) -> MonotonicTime? { @messages.get(id)?.mark.at }
+pub fn Flight.sent_at(self, id: Int) -> MonotonicTime? { @messages.get(id)?.point.at }
 
 // The mean size of the messages in flight, if there are any.
 pub fn Flight.mean_size(self) -> MessageSize? {
@@ -113,13 +113,13 @@ pub fn Flight.overtaken(self) -> ByteCount {
   max(@bytes - (@newest_sent.sent - @newest_acked.sent), 0)
 }
 
-// `is_held_back` says that the sender is keeping well under the path's rate on purpose.
+// `is_quiet` says that it's a quiet spell, when the sender keeps well under the path's rate.
 pub fn Flight.send(
   edit self,
   id: Int,
   size: MessageSize,
   at: MonotonicTime,
-  is_held_back: Bool = false,
+  is_quiet: Bool = false,
 ) {
   proved require @last_id is not some(last) or id > last
   claim every limit: Rate {
@@ -131,10 +131,10 @@ pub fn Flight.send(
   claim @follows_send(old self, id, size, at)
 
   sent = @newest_sent.sent.checked_add(size) else panic("under 2^63 bytes are ever sent")
-  mark = Mark { at, sent, pauses: @pauses }
+  point = SendPoint { at, sent, pauses: @pauses }
   is_first = @last_id is none
   if is_first {
-    @newest_acked = Mark { ..mark, pauses: @newest_acked.pauses }
+    @newest_acked = SendPoint { ..point, pauses: @newest_acked.pauses }
     @last_ack = at
   }
 
@@ -142,24 +142,24 @@ pub fn Flight.send(
   // could then cover just one burst, and put no limit on a bunch of acknowledgments.
   since = @newest_acked
   elapsed = max(at, @last_ack) - since.at
-  send_rate: Rate? = if is_first { none } else { rate_of(mark.sent - since.sent, elapsed) }
+  send_rate: Rate? = if is_first { none } else { rate_of(point.sent - since.sent, elapsed) }
   prove every limit: Rate {
     if not is_first and (old self).has_waited(size, at, limit) {
-      mark.lead(limit) <= @newest_sent.lead(limit)
+      point.lead(limit) <= @newest_sent.lead(limit)
     }
   }
 
   prove every limit: Rate {
-    if send_rate is some(rate) and mark.lead(limit) <= since.lead(limit) { rate <= limit }
+    if send_rate is some(rate) and point.lead(limit) <= since.lead(limit) { rate <= limit }
   } by {
     prove limit * (at - since.at).micros() <= limit * elapsed.micros()
-    prove (mark.sent - since.sent) * micros_per_second <= limit * elapsed.micros()
+    prove (point.sent - since.sent) * micros_per_second <= limit * elapsed.micros()
   }
 
   @messages[id] = Message {
     size,
-    mark,
-    was_held_back: is_held_back,
+    point,
+    was_quiet: is_quiet,
     flight: @bytes + size,
     lost_before: @lost,
     send_rate,
@@ -170,7 +170,7 @@ pub fn Flight.send(
 
   @bytes += size
   @last_id = id
-  @newest_sent = mark
+  @newest_sent = point
 }
 
 // Notes that the sender has no data. That limits the samples of the messages in flight, and of
@@ -190,7 +190,7 @@ pub fn Flight.acknowledge(
         and at >= old @last_ack
         and result is some(sample)
         and (at - sample.sent_at).micros() >= allowance.round_trip {
-      @has_kept_to(allowance) and (sample.rate else 0) <= allowance.ceiling
+      @has_kept_to(allowance) and (sample.rate else 0) <= allowance.max_estimate
     }
   } by {
     ack_keeps_to(allowance, old self, self, id, at, result?.rate)
@@ -200,9 +200,9 @@ pub fn Flight.acknowledge(
   @bytes -= message.size
   @delivered += message.size
   @last_ack = at
-  if message.mark.sent > @newest_acked.sent { @newest_acked = message.mark }
+  if message.point.sent > @newest_acked.sent { @newest_acked = message.point }
 
-  ends_round = message.mark.sent > @sent_before_round or at - @round_began >= longest_round
+  ends_round = message.point.sent > @sent_before_round or at - @round_began >= longest_round
   if ends_round {
     @sent_before_round = @newest_sent.sent
     @round_began = at
@@ -210,10 +210,10 @@ pub fn Flight.acknowledge(
 
   Sample {
     size: message.size,
-    sent_at: message.mark.at,
+    sent_at: message.point.at,
     acked_at: at,
     rate: message.delivery_rate(@delivered, at),
-    is_limited: message.was_held_back or message.pauses_before != @pauses,
+    is_limited: message.was_quiet or message.pauses_before != @pauses,
     was_alone: message.flight == message.size,
     ends_round,
   }
@@ -244,15 +244,13 @@ pub spec fn Flight.size_of(self, id: Int) -> Int? { @messages.get(id)?.size }
 
 // Whether a message is in flight, and its sample won't be limited.
 pub spec fn Flight.is_busy(self, id: Int) -> Bool {
-  @messages.get(id) is some(message)
-    and not message.was_held_back
-    and message.pauses_before == @pauses
+  @messages.get(id) is some(message) and not message.was_quiet and message.pauses_before == @pauses
 }
 
 // Whether a message is in flight, and acknowledging it at `at` would end the round.
 pub fn Flight.ends_round(self, id: Int, at: MonotonicTime, longest_round: Duration) -> Bool {
   @messages.get(id) is some(message)
-    and (message.mark.sent > @sent_before_round or at - @round_began >= longest_round)
+    and (message.point.sent > @sent_before_round or at - @round_began >= longest_round)
 }
 
 // Whether a message is in flight, and losing it now would show this flight and toll, with
@@ -276,7 +274,7 @@ pub spec fn Flight.has_just_paused(self) -> Bool { @newest_acked.pauses < @pause
 pub spec fn Flight.has_paused_before(self, first_new_id: Int?) -> Bool {
   (first_new_id is not some(first) or (@last_id is some(last) and first <= last))
     and every id, message in @messages {
-      message.mark.pauses < @pauses or (first_new_id is some(first) and id >= first)
+      message.point.pauses < @pauses or (first_new_id is some(first) and id >= first)
     }
 }
 
@@ -292,19 +290,19 @@ pub spec fn Flight.has_waited(self, size: Int, at: MonotonicTime, limit: Int) ->
 // Whether all the data that a sample may yet cover was sent no faster than `limit`.
 pub spec fn Flight.was_sent_within(self, limit: Int) -> Bool {
   @newest_sent.lead(limit) <= @newest_acked.lead(limit) and every _, message in @messages {
-    @newest_sent.lead(limit) <= message.mark.lead(limit)
+    @newest_sent.lead(limit) <= message.point.lead(limit)
       and (message.send_rate is not some(rate) or rate <= limit)
   }
 }
 
 // How far the sender was ahead of a steady rate. It never grows while the sender keeps to that
 // rate.
-spec fn Mark.lead(self, rate: Int) -> Int {
+spec fn SendPoint.lead(self, rate: Int) -> Int {
   @sent * micros_per_second - rate * (@at - MonotonicTime.distant_past()).micros()
 }
 
 spec fn Flight.bytes_through(self, sent: Int) -> Int {
-  @messages.values().sum(message => if message.mark.sent <= sent { message.size } else { 0 })
+  @messages.values().sum(message => if message.point.sent <= sent { message.size } else { 0 })
 }
 
 // What a send changes of all that a rate is worked out from.
@@ -325,7 +323,7 @@ pub spec fn Flight.follows_send(
     and @newest_sent.sent == before.newest_sent.sent + size
     and @newest_acked.at == (if is_first { at } else { before.newest_acked.at })
     and @newest_acked.sent == (if is_first { @newest_sent.sent } else { before.newest_acked.sent })
-    and message.mark == @newest_sent
+    and message.point == @newest_sent
     and message.ack_before == @last_ack
     and (message.send_rate is not some(rate)
       or rate * (max(at, @last_ack) - @newest_acked.at).micros()
@@ -346,7 +344,7 @@ pub spec fn Flight.follows_ack(
     and @delivered > 0
     and @last_ack == at
     and @newest_sent == before.newest_sent
-    and (@newest_acked == message.mark or @newest_acked == before.newest_acked)
+    and (@newest_acked == message.point or @newest_acked == before.newest_acked)
     and (rate is not some(shown)
       or (shown <= (message.send_rate else 0)
         and at > message.ack_before

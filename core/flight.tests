@@ -72,9 +72,9 @@ test "a round that a long queue holds up ends anyway" {
   expect ends == [20, 24, 28]
 }
 
-test "holding a message back limits only its own sample" {
+test "a message that's sent in a quiet spell limits only its own sample" {
   var flight = steady_flight()
-  flight.send(30, 1000, time(300), is_held_back: true)
+  flight.send(30, 1000, time(300), is_quiet: true)
   flight.send(31, 1000, time(310))
   expect [29, 30, 31].map(id => flight.ack(id, time(410))?.is_limited == true)
     == [false, true, false]

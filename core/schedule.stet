@@ -22,8 +22,8 @@ pub type Schedule {
   // When there will be credit for a full message. It doesn't depend on the next message's size, or
   // a small one could be given an earlier time than a large one had been.
   pub readonly due: MonotonicTime,
-  // Whether the last message was held back.
-  pub readonly was_held_back: Bool,
+  // Whether the last message gave up its burst, so that the next gets none either.
+  pub readonly has_given_up_burst: Bool,
 }
   claim @max_message_size <= @burst and @last_send <= @due
   claim @credit <= @burst * micros_per_second
@@ -40,18 +40,18 @@ pub fn Schedule.new(max_message_size: MessageSize, burst: ByteCount) -> Schedule
     credit: i128(burst) * micros_per_second,
     pace: 1,
     due: MonotonicTime.distant_past(),
-    was_held_back: false,
+    has_given_up_burst: false,
   }
 }
 
-// Pays for a message, and earns credit at `pace` from then on. If it or the last message is held
-// back, credit for more than one full message is given up first.
+// Pays for a message, and earns credit at `pace` from then on. If it or the last message gives up
+// its burst, credit for more than one full message is dropped first.
 pub fn Schedule.spend(
   edit self,
   size: MessageSize,
   at: MonotonicTime,
   pace: Pace,
-  is_held_back: Bool = false,
+  gives_up_burst: Bool = false,
 ) {
   proved require at >= @last_send
   claim @pace == pace and @last_send == at
@@ -60,12 +60,12 @@ pub fn Schedule.spend(
   }
 
   earned = i128(@pace) * (at - @last_send).micros()
-  most = if is_held_back or @was_held_back { @max_message_size } else { @burst }
+  most = if gives_up_burst or @has_given_up_burst { @max_message_size } else { @burst }
   left = min(@credit + earned, i128(most) * micros_per_second) - i128(size) * micros_per_second
   @credit = Credit.of(left) else panic("under 2^80 bytes are ever sent")
   @last_send = at
   @pace = pace
-  @was_held_back = is_held_back
+  @has_given_up_burst = gives_up_burst
 
   // If this message left early and the pace has risen, its debt may be paid off before the time
   // that was already given out.

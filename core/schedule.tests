@@ -53,6 +53,6 @@ test "an early send at a higher pace doesn't bring a departure time forward" {
 test "giving up the burst spaces out the very next message" {
   start = Clock.monotonic()
   var schedule = Schedule(1000, 10_000)
-  schedule.spend(1000, start, 100_000, is_held_back: true)
+  schedule.spend(1000, start, 100_000, gives_up_burst: true)
   expect schedule.due == start + 10ms
 }

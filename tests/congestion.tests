@@ -109,7 +109,7 @@ test "the ceiling grows in a quiet spell, but is only lifted after it" {
     expect pacer.model().phase == :quiet and pacer.model().ceiling == ceiling
   }
 
-  // The message that ends the spell was held back, so its round isn't busy.
+  // The message that ends the spell was sent during it, so its round isn't busy.
   pacer.record_send(8, 1500, time(11_000))
   pacer.record_ack(8, time(11_001))
   model = pacer.model()
