@@ -20,7 +20,12 @@ fn Cycle.after(edit self, sample: Sample, findings: Findings) -> Phase {
 }
 
 fn cruising_cycle() -> Cycle {
-  Cycle { phase: :cruising, has_filled_path: true, baseline: 1000, remeasured_at: time(0) }
+  Cycle {
+    phase: :cruising,
+    has_filled_path: true,
+    cruising: Cruising { rate_before_speed_up: 1000 },
+    spell_timer: SpellTimer { began_at: time(0) },
+  }
 }
 
 test "starting ends after three rounds without growth" {
@@ -128,7 +133,11 @@ test "a round trip that met no queue puts the quiet spell off" {
 }
 
 test "a start that a quiet spell interrupts carries on" {
-  var cycle = Cycle { remeasured_at: time(0), baseline: 1000, flat_rounds: 1 }
+  var cycle = Cycle {
+    starting: Starting { grown_rate: 1000, flat_rounds: 1 },
+    spell_timer: SpellTimer { began_at: time(0) },
+  }
+
   for ms in [10_000, 10_100] { expect cycle.after(round_at(ms), drained) == :quiet }
   expect cycle.after(round_at(10_300), drained) == :starting
   expect cycle.after(round_at(10_400), drained) == :draining
@@ -158,7 +167,9 @@ test "it speeds up for a whole busy round in every 16 that aren't quiet" (
 
 test "a quiet spell begins the cruise again only if it has sped up since the last" {
   (has_sped_up, rounds_left) = each((true, 6), (false, 2))
-  var cycle = Cycle { ..cruising_cycle(), rounds_cruised: 3, has_sped_up }
+  var cycle = cruising_cycle()
+  cycle.cruising.rounds = 3
+  cycle.speeding_up.has_finished_since_spell = has_sped_up
   for ms in [10_000, 10_100] { expect cycle.after(round_at(ms), drained) == :quiet }
   for _ in 0..rounds_left { expect cycle.after(round_at(10_300), drained) == :cruising }
   expect cycle.after(round_at(10_300), drained) == :speeding_up
