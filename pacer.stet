@@ -84,7 +84,15 @@ const heavy_loss_messages = 4
 pub type Pacer {
   initial_round_trip: RoundTrip,
   loss_tolerance: Percent,
-  schedule: Schedule,
+  internal readonly schedule: Schedule,
+  internal readonly path: PathState,
+  // Where ids and acknowledgments had got to at the last change of path.
+  id_before_change: Int?,
+  ack_before_change: MonotonicTime,
+}
+
+// All that belongs to one path, and is forgotten when the path changes.
+internal data PathState {
   flight: Flight,
   delivery_rate: Peak,
   round_trips: RoundTrips,
@@ -94,9 +102,19 @@ pub type Pacer {
   ceiling: Ceiling,
   // The least that the pace can be, which is 0 until a round trip has been timed.
   pace_floor: Rate,
-  // Where ids and acknowledgments had got to at the last change of path.
-  id_before_change: Int?,
-  ack_before_change: MonotonicTime,
+}
+
+fn PathState.new(max_message_size: MessageSize) -> PathState {
+  PathState {
+    flight: Flight(),
+    delivery_rate: Peak(),
+    round_trips: RoundTrips(),
+    bunching: Bunching(),
+    cycle: Cycle(),
+    marks: Marks(),
+    ceiling: Ceiling(max_message_size),
+    pace_floor: 0,
+  }
 }
 
 pub fn Pacer.new(settings: Settings = Settings {}) -> Pacer {
@@ -105,14 +123,7 @@ pub fn Pacer.new(settings: Settings = Settings {}) -> Pacer {
     initial_round_trip: settings.initial_round_trip,
     loss_tolerance: settings.loss_tolerance,
     schedule: Schedule(size, size * settings.burst_messages),
-    flight: Flight(),
-    delivery_rate: Peak(),
-    round_trips: RoundTrips(),
-    bunching: Bunching(),
-    cycle: Cycle(),
-    marks: Marks(),
-    ceiling: Ceiling(size),
-    pace_floor: 0,
+    path: PathState(size),
     id_before_change: none,
     ack_before_change: MonotonicTime.distant_past(),
   }
@@ -125,7 +136,7 @@ pub fn Pacer.next_departure(self, now: MonotonicTime) -> MonotonicTime? {
   claim if @model().in_flight == 0 { result is not none }
   claim if result is some(departure) { departure >= now and departure >= @schedule.last_send }
 
-  if @flight.bytes >= @window() { return none }
+  if @path.flight.bytes >= @window() { return none }
   max(now, @schedule.due)
 }
 
@@ -141,24 +152,24 @@ pub fn Pacer.record_send(edit self, id: Int, size: Int, at: MonotonicTime) fails
       and ((old self).last_id() is not some(last) or id > last))
   claim if fails { identical(self, old self) }
   claim if succeeds {
-    @flight.sent_at(id) == at and @flight.bytes == old @flight.bytes + size
+    @path.flight.sent_at(id) == at and @path.flight.bytes == old @path.flight.bytes + size
   }
 
-  claim if succeeds { @flight.last_id == id and @schedule.last_send == at }
+  claim if succeeds { @path.flight.last_id == id and @schedule.last_send == at }
   claim every other: Int {
-    other == id or @flight.sent_at(other) == (old @flight).sent_at(other)
+    other == id or @path.flight.sent_at(other) == (old @path.flight).sent_at(other)
   }
 
   if not (1 <= size <= @schedule.max_message_size) { fail :bad_size }
   if @last_id() is some(last) and id <= last { fail :id_out_of_order }
   if at < @schedule.last_send { fail :time_out_of_order }
 
-  if @has_left_path_empty(at) { @flight.pause() }
+  if @has_left_path_empty(at) { @path.flight.pause() }
 
   // While it's quiet, a burst would queue behind itself and spoil the round trip that's measured.
   // One that was saved up by the spell's end would overflow a small buffer.
-  is_quiet = @cycle.phase == :quiet
-  @flight.send(id, size, at, is_quiet)
+  is_quiet = @path.cycle.phase == :quiet
+  @path.flight.send(id, size, at, is_quiet)
   @schedule.spend(size, at, @pace(), gives_up_burst: is_quiet or @must_wait_for_bunch(size))
 }
 
@@ -172,7 +183,7 @@ pub fn Pacer.record_ack(
   at: MonotonicTime,
   is_marked: Bool = false,
 ) -> ignorable Bool fails Refusal {
-  claim match (old self).flight.sent_at(id) {
+  claim match (old self).path.flight.sent_at(id) {
     some(sent_at) => fails == (at < sent_at or at < (old self).last_ack())
     none => succeeds
   }
@@ -182,15 +193,16 @@ pub fn Pacer.record_ack(
   }
 
   claim if fails or not result { identical(self, old self) }
-  claim if succeeds and result { @flight.last_ack == at }
+  claim if succeeds and result { @path.flight.last_ack == at }
   claim every other: Int {
-    other == id or @flight.sent_at(other) == (old @flight).sent_at(other)
+    other == id or @path.flight.sent_at(other) == (old @path.flight).sent_at(other)
   }
 
-  sent_at = @flight.sent_at(id) else return false
+  sent_at = @path.flight.sent_at(id) else return false
   if at < sent_at or at < @last_ack() { fail :time_out_of_order }
 
-  sample = @flight.acknowledge(id, at, @longest_round()) else panic("the message was found above")
+  sample =
+    @path.flight.acknowledge(id, at, @longest_round()) else panic("the message was found above")
   @learn(sample)
   @move_ceiling(sample, is_marked)
   true
@@ -202,16 +214,16 @@ pub fn Pacer.record_loss(edit self, id: Int) -> ignorable Bool {
   claim result == (old self).is_in_flight(id) and not @is_in_flight(id)
   claim if not result { identical(self, old self) }
   claim every other: Int {
-    other == id or @flight.sent_at(other) == (old @flight).sent_at(other)
+    other == id or @path.flight.sent_at(other) == (old @path.flight).sent_at(other)
   }
 
-  loss = @flight.lose(id) else return false
+  loss = @path.flight.lose(id) else return false
   if @is_past_tolerance(loss) { @back_off_at_loss(loss) }
   true
 }
 
 // Reports that the sender has nothing to send, so that the lull isn't mistaken for a slow path.
-pub fn Pacer.record_idle(edit self) { @flight.pause() }
+pub fn Pacer.record_idle(edit self) { @path.flight.pause() }
 
 // Reports that the path has changed, so that the new one is learned as a new pacer would learn it.
 // Every message in flight is given up, which isn't congestion. Resending is the caller's job.
@@ -223,64 +235,58 @@ pub fn Pacer.record_path_change(edit self) {
 
   @id_before_change = @last_id()
   @ack_before_change = @last_ack()
-  @flight = Flight()
-  @delivery_rate = Peak()
-  @round_trips = RoundTrips()
-  @bunching = Bunching()
-  @cycle = Cycle()
-  @marks = Marks()
-  @ceiling = Ceiling(@schedule.max_message_size)
-  @pace_floor = 0
+  @path = PathState(@schedule.max_message_size)
 }
 
 // Whether a message has been sent, and not yet acknowledged or given up on.
-pub fn Pacer.is_in_flight(self, id: Int) -> Bool { @flight.sent_at(id) is not none }
+pub fn Pacer.is_in_flight(self, id: Int) -> Bool { @path.flight.sent_at(id) is not none }
 
 pub fn Pacer.model(self) -> Model {
   Model {
-    phase: @cycle.phase,
-    delivery_rate: @delivery_rate.highest,
-    round_trip: @round_trips.lowest(),
+    phase: @path.cycle.phase,
+    delivery_rate: @path.delivery_rate.highest,
+    round_trip: @path.round_trips.lowest(),
     pacing_rate: @pace(),
     window: @window(),
-    in_flight: @flight.bytes,
-    ceiling: @ceiling.bytes,
+    in_flight: @path.flight.bytes,
+    ceiling: @path.ceiling.bytes,
   }
 }
 
 // A report has to be in order with those of earlier paths too.
-internal fn Pacer.last_id(self) -> Int? { @flight.last_id else @id_before_change }
-internal fn Pacer.last_ack(self) -> MonotonicTime { max(@flight.last_ack, @ack_before_change) }
+internal fn Pacer.last_id(self) -> Int? { @path.flight.last_id else @id_before_change }
+internal fn Pacer.last_ack(self) -> MonotonicTime { max(@path.flight.last_ack, @ack_before_change) }
 
-internal fn Pacer.largest_bunch(self) -> ByteCount { @bunching.largest() }
-internal fn Pacer.marks_seen(self) -> Marks { @marks }
+internal fn Pacer.largest_bunch(self) -> ByteCount { @path.bunching.largest() }
 
 // Whether the message that just left has filled the ceiling, and acknowledgments come in bunches.
 // A burst that was saved up while waiting for the next would bring the congestion straight back.
 fn Pacer.must_wait_for_bunch(self, size: MessageSize) -> Bool {
-  @ceiling.bytes is some(ceiling) and @flight.bytes >= ceiling and @largest_bunch() >= size
+  @path.ceiling.bytes is some(ceiling)
+    and @path.flight.bytes >= ceiling
+    and @largest_bunch() >= size
 }
 
 fn Pacer.learn(edit self, sample: Sample) {
-  @delivery_rate.record(sample, sample.rate)
+  @path.delivery_rate.record(sample, sample.rate)
 
   // While speeding up, acknowledgments can outrun the estimate with no bunching at all.
-  @bunching.record(sample, max(@delivery_rate.highest, @phase_pace()))
+  @path.bunching.record(sample, max(@path.delivery_rate.highest, @phase_pace()))
 
   // The path has just carried this message in this time, however many others it lost. Going by the
   // largest size or the lowest round trip instead would flood a slow path.
   round_trip = sample.acked_at - sample.sent_at
-  if round_trip > 0s { @pace_floor = rate_of(sample.size, round_trip) }
+  if round_trip > 0s { @path.pace_floor = rate_of(sample.size, round_trip) }
 
-  before = @round_trips.lowest()
-  lowest = @round_trips.record(round_trip, sample.acked_at)
+  before = @path.round_trips.lowest()
+  lowest = @path.round_trips.record(round_trip, sample.acked_at)
 
-  @cycle.advance(sample, Findings {
-    rate: @delivery_rate.highest,
+  @path.cycle.advance(sample, Findings {
+    rate: @path.delivery_rate.highest,
     round_trip: lowest,
     is_new_lowest_round_trip: before is not some(previous) or lowest < previous,
-    is_drained: @flight.bytes <= @drain_target(),
-    bytes_to_show_growth: @bunching.bytes_to_show_growth(@path_size()),
+    is_drained: @path.flight.bytes <= @drain_target(),
+    bytes_to_show_growth: @path.bunching.bytes_to_show_growth(@path_size()),
   })
 }
 
@@ -290,20 +296,22 @@ fn Pacer.learn(edit self, sample: Sample) {
 fn Pacer.move_ceiling(edit self, sample: Sample, is_marked: Bool) {
   spec is_congestion = is_marked and not (old self).is_start_burst(sample)
   spec ends_start = is_congestion
-    and old @cycle.phase == :starting
+    and old @path.cycle.phase == :starting
     and (old self).path_size() >= 4 * old @schedule.max_message_size
 
-  claim @cycle.phase == if ends_start { :draining } else { old @cycle.phase }
-  claim if not is_congestion { @ceiling == (old self).ceiling_without_mark(sample) }
-  claim if is_congestion { @ceiling.is_round_congested != sample.ends_round }
+  claim @path.cycle.phase == if ends_start { :draining } else { old @path.cycle.phase }
+  claim if not is_congestion { @path.ceiling == (old self).ceiling_without_mark(sample) }
+  claim if is_congestion { @path.ceiling.is_round_congested != sample.ends_round }
   claim if is_congestion {
-    @ceiling.bytes is some(ceiling)
-      and ceiling
-        == max(min((old self).room(), (old self).most_after_mark(sample)), 4 * @ceiling.full_size)
+    @path.ceiling.bytes is some(ceiling)
+      and ceiling == max(
+        min((old self).room(), (old self).most_after_mark(sample)),
+        4 * @path.ceiling.full_size,
+      )
   }
 
   // A mark belongs to the round that its acknowledgment ends, so it comes first.
-  is_queue_standing = @marks.record(sample, is_marked, @round_trip())
+  is_queue_standing = @path.marks.record(sample, is_marked, @round_trip())
   if is_marked and not @is_start_burst(sample) { @back_off_at_mark(is_queue_standing) }
   if sample.ends_round { @end_round(sample) }
 }
@@ -318,49 +326,49 @@ fn Pacer.back_off_at_loss(edit self, loss: Loss) {
   is_heavy = loss.toll >= @messages(heavy_loss_messages)
   carried = loss.flight - loss.toll
   is_mostly_lost = is_heavy and loss.toll > loss.traffic - loss.toll
-  @ceiling.lower(if is_mostly_lost { carried } else { max(carried, @room()) })
+  @path.ceiling.lower(if is_mostly_lost { carried } else { max(carried, @room()) })
   if is_heavy { @cut_start_short() }
 }
 
 // The start's own bursts draw marks long before the path is full. A queue that stands shows in the
 // round trip too.
 fn Pacer.is_start_burst(self, sample: Sample) -> Bool {
-  @cycle.phase == :starting
+  @path.cycle.phase == :starting
     and 2 * (sample.acked_at - sample.sent_at).micros() <= 3 * @round_trip().micros()
 }
 
 // If the queue stands, the room may take it in, so the ceiling comes down whatever the model says.
 fn Pacer.back_off_at_mark(edit self, is_queue_standing: Bool) {
   var proposal = @room()
-  if is_queue_standing and @ceiling.bytes is some(ceiling) {
+  if is_queue_standing and @path.ceiling.bytes is some(ceiling) {
     proposal = min(proposal, ceiling - ceiling / 8)
   }
 
-  @ceiling.lower(proposal)
+  @path.ceiling.lower(proposal)
   @cut_start_short()
 }
 
 // If the start ended with hardly any estimate, it would take tens of rounds to find the rate.
 fn Pacer.cut_start_short(edit self) {
-  if @cycle.phase == :starting and @path_size() >= @messages(min_window_messages) {
-    @cycle.end_start(@delivery_rate.highest)
+  if @path.cycle.phase == :starting and @path_size() >= @messages(min_window_messages) {
+    @path.cycle.end_start(@path.delivery_rate.highest)
   }
 }
 
 // Reaching a quiet spell's small window would say nothing about what the path can take.
 fn Pacer.end_round(edit self, sample: Sample) {
-  lift_at: ByteCount? = if @cycle.phase == :quiet { none } else { @phase_window() }
-  @ceiling.end_round(is_busy: not sample.is_limited, lift_at)
+  lift_at: ByteCount? = if @path.cycle.phase == :quiet { none } else { @phase_window() }
+  @path.ceiling.end_round(is_busy: not sample.is_limited, lift_at)
 }
 
 // Whether the sender could have sent into an empty path for a whole round trip, and didn't. Then it
 // was idle, even if it didn't say so. A wait for the old path's pace says nothing about a new path.
 fn Pacer.has_left_path_empty(self, at: MonotonicTime) -> Bool {
-  due = if @flight.last_id is none { MonotonicTime.distant_past() } else { @schedule.due }
-  @flight.bytes == 0 and at - max(due, @flight.last_ack) > @round_trip()
+  due = if @path.flight.last_id is none { MonotonicTime.distant_past() } else { @schedule.due }
+  @path.flight.bytes == 0 and at - max(due, @path.flight.last_ack) > @round_trip()
 }
 
-fn Pacer.round_trip(self) -> RoundTrip { @round_trips.lowest() else @initial_round_trip }
+fn Pacer.round_trip(self) -> RoundTrip { @path.round_trips.lowest() else @initial_round_trip }
 
 // Old rates are forgotten by the round, and a rate that's too high builds a queue that makes rounds
 // longer. Without this limit, the worse the estimate was, the longer it would be kept.
@@ -370,21 +378,21 @@ fn Pacer.messages(self, count: MessageCount) -> ByteCount { count * @schedule.ma
 
 // Heavy loss drags the estimate down without limit. The floor keeps messages going, and so keeps
 // rounds short enough for the estimate to grow back quickly.
-fn Pacer.pace(self) -> Pace { max(@phase_pace(), @pace_floor) }
+fn Pacer.pace(self) -> Pace { max(@phase_pace(), @path.pace_floor) }
 
 // The pace that the estimate and the phase call for.
 fn Pacer.phase_pace(self) -> Pace {
-  var rate = @delivery_rate.highest
+  var rate = @path.delivery_rate.highest
 
   // Early samples may cover only a message or two, so the start doesn't go by those alone.
-  if not @cycle.has_filled_path {
+  if not @path.cycle.has_filled_path {
     rate = max(rate, rate_of(@messages(initial_window_messages), @round_trip()))
   }
 
-  if @cycle.phase is :draining | :cruising { rate -= @suspect_rate() }
+  if @path.cycle.phase is :draining | :cruising { rate -= @suspect_rate() }
 
   // Rounding up lets even the lowest rate grow.
-  (rate * @cycle.phase.gain).ceil_div(100).clamp(1, max_rate)
+  (rate * @path.cycle.phase.gain).ceil_div(100).clamp(1, max_rate)
 }
 
 // The part of the estimate to do without while a queue stands. If acknowledgments come unevenly,
@@ -392,26 +400,26 @@ fn Pacer.phase_pace(self) -> Pace {
 // faster than draining clears it. A round trip that has grown looks like a queue too, so this is
 // never more than an eighth.
 fn Pacer.suspect_rate(self) -> Rate {
-  rate = @delivery_rate.highest
+  rate = @path.delivery_rate.highest
   bunch = @largest_bunch()
   room = @room()
-  if bunch == 0 or @flight.bytes <= room { return 0 }
+  if bunch == 0 or @path.flight.bytes <= room { return 0 }
   Int(min(i128(rate) * bunch / room, rate / 8))
 }
 
 // The bytes that the path holds with no queue, which is its bandwidth-delay product.
-fn Pacer.path_size(self) -> i128 { bytes_in(@round_trip(), @delivery_rate.highest) }
+fn Pacer.path_size(self) -> i128 { bytes_in(@round_trip(), @path.delivery_rate.highest) }
 
 // The most that can be in flight with no queue, counting what only waits for its acknowledgment.
 fn Pacer.room(self) -> i128 { @path_size() + @largest_bunch() }
 
 fn Pacer.drain_target(self) -> i128 {
-  if @cycle.phase == :quiet { @window() } else { @path_size() }
+  if @path.cycle.phase == :quiet { @window() } else { @path_size() }
 }
 
 fn Pacer.window(self) -> ByteCount {
   window = @phase_window()
-  min(window, @ceiling.bytes else window)
+  min(window, @path.ceiling.bytes else window)
 }
 
 // The window that the estimate and the phase call for. The pace normally keeps the flight well
@@ -419,45 +427,37 @@ fn Pacer.window(self) -> ByteCount {
 // catches up.
 fn Pacer.phase_window(self) -> ByteCount {
   // Room for two of the largest messages could hold a long queue of small ones.
-  if @cycle.phase == :quiet {
-    return quiet_window_messages * (@flight.mean_size() else @schedule.max_message_size)
+  if @path.cycle.phase == :quiet {
+    return quiet_window_messages * (@path.flight.mean_size() else @schedule.max_message_size)
   }
 
   initial = @messages(initial_window_messages)
-  if @round_trips.lowest() is none { return initial }
+  if @path.round_trips.lowest() is none { return initial }
 
   // Twice what the present rate needs, so that there's room to find a higher one. On a short path,
   // losses that wait for a timeout could fill all of that.
   room = @room()
   usual = 2 * room + @schedule.burst
-  wanted = Int(min(max(usual, room + room / 2 + @flight.overtaken()), Int.max_value()))
-  max(wanted, if @cycle.has_filled_path { @messages(min_window_messages) } else { initial })
+  wanted = Int(min(max(usual, room + room / 2 + @path.flight.overtaken()), Int.max_value()))
+  max(wanted, if @path.cycle.has_filled_path { @messages(min_window_messages) } else { initial })
 }
 
 // These let proved.stet state its conditions, and what its loops preserve.
-
-internal spec fn Pacer.is_start_over(self) -> Bool { @cycle.has_filled_path }
-internal spec fn Pacer.bucket(self) -> Schedule { @schedule }
-internal spec fn Pacer.messages_in_flight(self) -> Flight { @flight }
-internal spec fn Pacer.rate(self) -> Int { @delivery_rate.highest }
-internal spec fn Pacer.floor(self) -> Int { @pace_floor }
-internal spec fn Pacer.readings(self) -> RoundTrips { @round_trips }
-internal spec fn Pacer.limit(self) -> Ceiling { @ceiling }
 
 // What the ceiling becomes if `sample` shows no congestion.
 spec fn Pacer.ceiling_without_mark(self, sample: Sample) -> Ceiling {
   var pacer = self
   if sample.ends_round { pacer.end_round(sample) }
-  pacer.ceiling
+  pacer.path.ceiling
 }
 
 // The most that a mark on `sample` can leave the ceiling at, whatever the room.
 spec fn Pacer.most_after_mark(self, sample: Sample) -> Int {
-  ceiling = @ceiling.bytes else return Int.max_value()
-  longer = max(sample.acked_at - sample.sent_at, @marks.last_round_trip)
+  ceiling = @path.ceiling.bytes else return Int.max_value()
+  longer = max(sample.acked_at - sample.sent_at, @path.marks.last_round_trip)
   is_delayed = 32 * longer.micros() > 33 * @round_trip().micros()
-  has_lasted = @marks.last_unmarked is not some(at) or sample.acked_at - at >= 200ms
-  if sample.ends_round and @marks.is_round_all_marked and has_lasted and is_delayed {
+  has_lasted = @path.marks.last_unmarked is not some(at) or sample.acked_at - at >= 200ms
+  if sample.ends_round and @path.marks.is_round_all_marked and has_lasted and is_delayed {
     ceiling - ceiling / 8
   } else {
     ceiling
@@ -469,21 +469,18 @@ internal spec fn Pacer.is_valid_for(self, settings: Settings) -> Bool {
   @schedule.max_message_size == settings.max_message_size
     and @schedule.burst == settings.max_message_size * settings.burst_messages
     and @initial_round_trip == settings.initial_round_trip
-    and @ceiling.full_size == settings.max_message_size
+    and @path.ceiling.full_size == settings.max_message_size
     and @loss_tolerance == settings.loss_tolerance
-    and (@round_trips.lowest() is not none or @delivery_rate.highest == 0)
+    and (@path.round_trips.lowest() is not none or @path.delivery_rate.highest == 0)
 }
 
-// Whether the two know all the same of their paths.
+// Whether the two have the same settings, and know all the same of their paths.
 internal spec fn Pacer.has_learned_same(self, other: Pacer) -> Bool {
   @schedule.max_message_size == other.schedule.max_message_size
     and @schedule.burst == other.schedule.burst
-    and identical(self, Pacer {
-      ..other,
-      schedule: @schedule,
-      id_before_change: @id_before_change,
-      ack_before_change: @ack_before_change,
-    })
+    and @initial_round_trip == other.initial_round_trip
+    and @loss_tolerance == other.loss_tolerance
+    and identical(@path, other.path)
 }
 
 // Whether it refuses every report that the other finds out of order.
@@ -494,5 +491,5 @@ internal spec fn Pacer.is_as_strict_as(self, other: Pacer) -> Bool {
 }
 
 internal fn Pacer.ends_round(self, id: Int, at: MonotonicTime) -> Bool {
-  @flight.ends_round(id, at, @longest_round())
+  @path.flight.ends_round(id, at, @longest_round())
 }

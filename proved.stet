@@ -16,8 +16,10 @@ pub type Event =
 
 // Returns false if the report was refused.
 pub fn report(edit pacer: Pacer, event: Event) -> Bool {
-  claim if event is not :send(_, _, _) { pacer.bucket() == (old pacer).bucket() }
-  claim if event is not :ack(_, _, _) | :path_change { pacer.rate() == (old pacer).rate() }
+  claim if event is not :send(_, _, _) { pacer.schedule == (old pacer).schedule }
+  claim if event is not :ack(_, _, _) | :path_change {
+    pacer.path.delivery_rate.highest == (old pacer).path.delivery_rate.highest
+  }
 
   match event {
     :send(id, size, at) => pacer.record_send(id, size, at) catch _ { return false }
@@ -40,7 +42,7 @@ pub fn departures_never_go_backward(
 
   first = pacer.next_departure(now) else return true
   for event in events {
-    invariant first <= max(now, pacer.bucket().due)
+    invariant first <= max(now, pacer.schedule.due)
 
     _ = report(edit pacer, event)
   }
@@ -69,13 +71,15 @@ pub fn bytes_sent_on_time(
   for event in history { _ = report(edit pacer, event) }
 
   for event in events {
-    spec bucket = pacer.bucket()
+    spec schedule = pacer.schedule
 
     invariant sent == 0
-      or (start <= bucket.last_send <= end and bucket.pace <= highest_pace and bucket.credit >= 0)
+      or (start <= schedule.last_send <= end
+        and schedule.pace <= highest_pace
+        and schedule.credit >= 0)
     invariant sent == 0
-      or (sent - burst) * micros_per_second + bucket.credit
-        <= highest_pace * (bucket.last_send - start).micros()
+      or (sent - burst) * micros_per_second + schedule.credit
+        <= highest_pace * (schedule.last_send - start).micros()
 
     :send(_, size, at) = event else {
       _ = report(edit pacer, event)
@@ -91,18 +95,19 @@ pub fn bytes_sent_on_time(
     if not report(edit pacer, event) { continue }
 
     // The credit that was earned since the last send is no more than the bound has grown by.
-    spec gap = (at - bucket.last_send).micros()
-    prove (pacer.bucket().credit + size * micros_per_second) <= bucket.credit + bucket.pace * gap
+    spec gap = (at - schedule.last_send).micros()
+    prove (pacer.schedule.credit + size * micros_per_second)
+      <= schedule.credit + schedule.pace * gap
 
     // After the first message, that credit was earned at a pace that the bound covers.
-    prove if sent != 0 { bucket.pace * gap <= highest_pace * gap }
+    prove if sent != 0 { schedule.pace * gap <= highest_pace * gap }
 
     // The first message is paid for by the burst alone, and the bound is never below that.
     prove highest_pace * (at - start).micros() >= 0
     prove highest_pace * (at - start).micros()
-      == highest_pace * (bucket.last_send - start).micros() + highest_pace * gap
-    prove pacer.bucket().last_send == at
-      and pacer.bucket().credit + size * micros_per_second <= burst * micros_per_second
+      == highest_pace * (schedule.last_send - start).micros() + highest_pace * gap
+    prove pacer.schedule.last_send == at
+      and pacer.schedule.credit + size * micros_per_second <= burst * micros_per_second
     sent += size
   }
 
@@ -138,9 +143,9 @@ pub fn pace_is_never_under_floor(settings: Settings, events: [Event]) -> Bool {
   var pacer = Pacer(settings), sent_at = Map<Int, MonotonicTime>(), sizes = Map<Int, Int>()
   var floor: i128 = 0
   for event in events {
-    spec flight = pacer.messages_in_flight()
+    spec flight = pacer.path.flight
 
-    invariant pacer.floor() == floor
+    invariant pacer.path.pace_floor == floor
     invariant every id: Int {
       flight.sent_at(id) is none
         or (flight.sent_at(id) == sent_at.get(id) and flight.size_of(id) == sizes.get(id))
@@ -186,14 +191,14 @@ fn report_trip(edit pacer: Pacer, trip: Trip) -> Bool {
   spec micros = (trip.acked_at - trip.sent_at).micros()
 
   claim if result and micros > 0 {
-    pacer.floor() * micros <= trip.size * micros_per_second
-      and (pacer.floor() == max_rate
-        or (pacer.floor() + 1) * micros > trip.size * micros_per_second)
+    pacer.path.pace_floor * micros <= trip.size * micros_per_second
+      and (pacer.path.pace_floor == max_rate
+        or (pacer.path.pace_floor + 1) * micros > trip.size * micros_per_second)
   }
 
   if not report(edit pacer, :send(trip.id, trip.size, trip.sent_at)) { return false }
   for event in trip.meanwhile {
-    spec flight = pacer.messages_in_flight()
+    spec flight = pacer.path.flight
 
     invariant pacer.last_id() is some(last) and trip.id <= last
     invariant flight.sent_at(trip.id) is none
@@ -219,7 +224,13 @@ pub fn wait_is_at_most_two_round_trips(edit pacer: Pacer, trip: Trip, next_id: I
 
   departure = pacer.next_departure(at) else return true
   round_trip = trip.acked_at - trip.sent_at
-  proof wait_at_floor(pacer.bucket().pace, pacer.floor(), trip.size, round_trip, departure - at)
+  proof wait_at_floor(
+    pacer.schedule.pace,
+    pacer.path.pace_floor,
+    trip.size,
+    round_trip,
+    departure - at,
+  )
   departure - at <= max(2 * round_trip, 5us)
 }
 
@@ -243,7 +254,10 @@ proof fn wait_at_floor(
 pub fn floor_never_outruns_path(edit pacer: Pacer, trip: Trip, path_rate: Pace) -> Bool {
   spec micros = (trip.acked_at - trip.sent_at).micros()
 
-  claim if trip.size * micros_per_second <= path_rate * micros and pacer.is_start_over() { result }
+  claim if trip.size * micros_per_second <= path_rate * micros
+      and pacer.path.cycle.has_filled_path {
+    result
+  }
 
   if not report_trip(edit pacer, trip) { return true }
   model = pacer.model()
@@ -258,8 +272,8 @@ pub fn rate_when_sent_within(settings: Settings, limit: Rate, events: [Event]) -
 
   var pacer = Pacer(settings), last_send: MonotonicTime? = none
   for event in events {
-    invariant pacer.rate() <= limit and pacer.messages_in_flight().was_sent_within(limit)
-    invariant last_send == pacer.messages_in_flight().last_send()
+    invariant pacer.path.delivery_rate.highest <= limit and pacer.path.flight.was_sent_within(limit)
+    invariant last_send == pacer.path.flight.last_send()
 
     :send(_, size, at) = event else {
       _ = report(edit pacer, event)
@@ -298,7 +312,7 @@ pub fn rate_when_sent_in_bursts(
   // When the first message on this path left, once there's been one.
   var first_send = MonotonicTime.distant_past()
   for event in events {
-    spec flight = pacer.messages_in_flight()
+    spec flight = pacer.path.flight
     spec allowance = Allowance {
       rate: limit,
       burst,
@@ -308,7 +322,7 @@ pub fn rate_when_sent_in_bursts(
       used,
     }
 
-    invariant pacer.rate() <= max_estimate and flight.has_kept_to(allowance)
+    invariant pacer.path.delivery_rate.highest <= max_estimate and flight.has_kept_to(allowance)
     invariant last_send == flight.last_send()
     invariant every id: Int {
       flight.sent_at(id) is none or flight.sent_at(id) == sent_at.get(id)
@@ -323,7 +337,7 @@ pub fn rate_when_sent_in_bursts(
         if ahead > i128(burst) * micros_per_second { continue }
         pacer.record_send(id, size, at) catch _ { continue }
         spec begun = Allowance { ..allowance, first_send }
-        proof send_keeps_to(begun, flight, pacer.messages_in_flight(), id, size, at)
+        proof send_keeps_to(begun, flight, pacer.path.flight, id, size, at)
         used = ahead
         last_send = at
         sent_at[id] = at
@@ -361,11 +375,11 @@ pub fn idleness_never_lowers_rate(
   pacer.record_idle()
   var first_new_id: Int? = none
   for event in resumed {
-    spec flight = pacer.messages_in_flight()
+    spec flight = pacer.path.flight
 
     invariant flight.has_just_paused() and flight.has_paused_before(first_new_id)
     invariant every last: Int { flight.is_limited_through(last) }
-    invariant pacer.rate() >= rate
+    invariant pacer.path.delivery_rate.highest >= rate
 
     if event is :path_change { continue }
     if event is :ack(acked, _, _) and first_new_id is some(first) and acked >= first { continue }
@@ -377,7 +391,7 @@ pub fn idleness_never_lowers_rate(
   if pacer.model().delivery_rate < rate { return false }
   if not pacer.is_in_flight(id) { return true }
   for event in events {
-    invariant pacer.messages_in_flight().is_limited_through(id)
+    invariant pacer.path.flight.is_limited_through(id)
     invariant pacer.last_id() is some(last) and id <= last
 
     _ = report(edit pacer, event)
@@ -401,8 +415,8 @@ pub fn round_trip_is_lowest_recent(
   var pacer = Pacer(settings), sent_at = Map<Int, MonotonicTime>()
   var lowest: Duration? = none, has_reached_end = false
   for event in events {
-    spec flight = pacer.messages_in_flight()
-    spec readings = pacer.readings()
+    spec flight = pacer.path.flight
+    spec round_trips = pacer.path.round_trips
 
     invariant every id: Int {
       flight.sent_at(id) is none or flight.sent_at(id) == sent_at.get(id)
@@ -411,13 +425,13 @@ pub fn round_trip_is_lowest_recent(
     invariant lowest is not some(low)
       or (flight.last_id is not none
         and flight.last_ack >= since
-        and readings.has_as_low(low, since))
+        and round_trips.has_as_low(low, since))
     invariant every low: Duration {
-      (lowest is some(least) and least < low) or readings.has_none_under(low, since)
+      (lowest is some(least) and least < low) or round_trips.has_none_under(low, since)
     }
 
     invariant not has_reached_end
-      or (lowest is not none and flight.last_ack == end and readings.is_fresh_at(end))
+      or (lowest is not none and flight.last_ack == end and round_trips.is_fresh_at(end))
 
     match event {
       :send(id, _, at) => if report(edit pacer, event) { sent_at[id] = at }
@@ -439,7 +453,7 @@ pub fn round_trip_is_lowest_recent(
   }
 
   if not has_reached_end { return true }
-  proof lowest_is(pacer.readings(), lowest else 0s, end)
+  proof lowest_is(pacer.path.round_trips, lowest else 0s, end)
   pacer.model().round_trip == lowest
 }
 
@@ -456,10 +470,10 @@ pub fn reports_agree_with_record(
   var pacer = Pacer(settings), in_flight = Map<Int, MonotonicTime>(), last_id: Int? = none
   var last_send = MonotonicTime.distant_past(), last_ack = MonotonicTime.distant_past()
   for event in events {
-    spec flight = pacer.messages_in_flight()
+    spec flight = pacer.path.flight
 
-    invariant pacer.bucket().max_message_size == settings.max_message_size
-    invariant last_id == pacer.last_id() and last_send == pacer.bucket().last_send
+    invariant pacer.schedule.max_message_size == settings.max_message_size
+    invariant last_id == pacer.last_id() and last_send == pacer.schedule.last_send
     invariant every id: Int { flight.sent_at(id) == in_flight.get(id) }
 
     // Until a path's first acknowledgment, the pacer goes by its first send, which refuses no more.
@@ -496,7 +510,7 @@ pub fn reports_agree_with_record(
   }
 
   if in_flight.is_empty() {
-    proof no_bytes_without_messages(pacer.messages_in_flight())
+    proof no_bytes_without_messages(pacer.path.flight)
   }
 
   pacer.is_in_flight(asked) == in_flight.has(asked)
@@ -533,7 +547,7 @@ pub fn full_tolerance_never_backs_off(settings: Settings, events: [Event]) -> Bo
 
   var pacer = Pacer(settings)
   for event in events {
-    invariant pacer.is_valid_for(settings) and pacer.limit().bytes is none
+    invariant pacer.is_valid_for(settings) and pacer.path.ceiling.bytes is none
 
     if event is :ack(_, _, true) { continue }
     phase = pacer.model().phase
@@ -547,20 +561,20 @@ pub fn full_tolerance_never_backs_off(settings: Settings, events: [Event]) -> Bo
 // Short of a change of path, only a busy acknowledgment that ends a round without congestion raises
 // or lifts the ceiling. The two laws that follow show that congestion is always noted.
 pub fn only_clear_round_raises_ceiling(edit pacer: Pacer, event: Event) -> Bool {
-  spec ceiling = (old pacer).limit().bytes
+  spec ceiling = (old pacer).path.ceiling.bytes
 
-  claim if has_risen(ceiling, pacer.limit().bytes) {
+  claim if has_risen(ceiling, pacer.path.ceiling.bytes) {
     ends_clear_round(old pacer, event) or event is :path_change
   }
 
   // Such a round always does, if there's a ceiling with any room above it.
   claim if result and event is :ack(_, _, false) and ends_clear_round(old pacer, event) {
-    has_risen(ceiling, pacer.limit().bytes) or ceiling is none or ceiling == Int.max_value()
+    has_risen(ceiling, pacer.path.ceiling.bytes) or ceiling is none or ceiling == Int.max_value()
   }
 
   // Congestion is remembered until its round ends, and no longer.
-  claim if (old pacer).limit().is_round_congested and event is not :path_change {
-    pacer.limit().is_round_congested != (result and ends_round(old pacer, event))
+  claim if (old pacer).path.ceiling.is_round_congested and event is not :path_change {
+    pacer.path.ceiling.is_round_congested != (result and ends_round(old pacer, event))
   }
 
   report(edit pacer, event)
@@ -577,8 +591,8 @@ spec fn ends_round(pacer: Pacer, event: Event) -> Bool {
 spec fn ends_clear_round(pacer: Pacer, event: Event) -> Bool {
   event is :ack(id, at, _)
     and pacer.ends_round(id, at)
-    and pacer.messages_in_flight().is_busy(id)
-    and not pacer.limit().is_round_congested
+    and pacer.path.flight.is_busy(id)
+    and not pacer.path.ceiling.is_round_congested
 }
 
 // A message is sent and later lost, with any reports before and in between. Its flight, toll and
@@ -598,11 +612,9 @@ pub fn loss_sets_ceiling(
   flight = pacer.model().in_flight
   var toll: i128 = size, acked: i128 = 0
   for event in meanwhile {
-    spec messages = pacer.messages_in_flight()
-
     invariant pacer.is_valid_for(settings)
     invariant pacer.last_id() is some(last) and id <= last
-    invariant messages.sent_at(id) is none or messages.would_lose(id, flight, toll, acked)
+    invariant not pacer.is_in_flight(id) or pacer.path.flight.would_lose(id, flight, toll, acked)
 
     in_flight = pacer.model().in_flight
     _ = report(edit pacer, event)
@@ -610,26 +622,26 @@ pub fn loss_sets_ceiling(
     if event is :ack(_, _, _) { acked += in_flight - pacer.model().in_flight }
   }
 
-  spec limit = pacer.limit()
+  spec ceiling = pacer.path.ceiling
   before = pacer.model()
   room = path_size(before) + pacer.largest_bunch()
   if not pacer.record_loss(id) { return true }
   traffic = max(toll + acked, flight)
   if settings.loss_tolerance == 100 or toll * 100 <= traffic * settings.loss_tolerance {
     // The round and the step are left alone too.
-    prove pacer.limit() == limit
+    prove pacer.path.ceiling == ceiling
     return pacer.model().ceiling == before.ceiling and pacer.model().phase == before.phase
   }
 
   // The law above relies on this.
-  prove pacer.limit().is_round_congested
+  prove pacer.path.ceiling.is_round_congested
   is_heavy = toll >= 4 * settings.max_message_size
   var proposal = flight - toll
   if not (is_heavy and toll * 2 > traffic) { proposal = max(proposal, room) }
 
   // The ceiling and the phase are shown one at a time.
-  prove pacer.limit().bytes is not none
-  prove (pacer.limit().bytes else 0)
+  prove pacer.path.ceiling.bytes is not none
+  prove (pacer.path.ceiling.bytes else 0)
     == max(min(proposal, before.ceiling else Int.max_value()), 4 * settings.max_message_size)
   spec is_path_known = path_size(before) >= 4 * settings.max_message_size
   prove pacer.model().phase
@@ -650,7 +662,7 @@ pub fn mark_sets_ceiling(settings: Settings, history: [Event], trip: Trip) -> Bo
   var pacer = after_history(settings, history)
   if not report(edit pacer, :send(trip.id, trip.size, trip.sent_at)) { return true }
   for event in trip.meanwhile {
-    spec flight = pacer.messages_in_flight()
+    spec flight = pacer.path.flight
 
     invariant pacer.is_valid_for(settings)
     invariant pacer.last_id() is some(last) and trip.id <= last
@@ -670,13 +682,13 @@ pub fn mark_sets_ceiling(settings: Settings, history: [Event], trip: Trip) -> Bo
     prove after.phase == before.phase
     prove after.delivery_rate == before.delivery_rate and after.round_trip == lowest
     prove after.in_flight == before.in_flight
-    prove marked.limit() == unmarked.limit()
+    prove marked.path.ceiling == unmarked.path.ceiling
     prove after.window == before.window
     return after == before
   }
 
   // The law on raising the ceiling relies on this.
-  prove marked.limit().is_round_congested != pacer.ends_round(trip.id, trip.acked_at)
+  prove marked.path.ceiling.is_round_congested != pacer.ends_round(trip.id, trip.acked_at)
 
   // The two pacers learned the same before the mark, which is shown a part at a time.
   prove after.delivery_rate == before.delivery_rate
@@ -702,7 +714,7 @@ fn is_delayed(trip: Trip, lowest: Duration) -> Bool {
 fn mark_proposal(before: Pacer, trip: Trip, after: Pacer) -> i128 {
   room = path_size(after.model()) + after.largest_bunch()
   ceiling = before.model().ceiling else return room
-  marks = before.marks_seen()
+  marks = before.path.marks
   longer = max(trip.acked_at - trip.sent_at, marks.last_round_trip)
   is_queue_standing = before.ends_round(trip.id, trip.acked_at)
     and marks.is_round_all_marked
@@ -714,26 +726,25 @@ fn mark_proposal(before: Pacer, trip: Trip, after: Pacer) -> i128 {
 // The law above goes by the pacer's tally of marks. Each accepted acknowledgment is counted in it,
 // a round's end or a change of path begins it again, and nothing else touches it.
 pub fn marks_are_tallied_by_round(edit pacer: Pacer, event: Event) -> Bool {
-  spec before = (old pacer).marks_seen()
+  spec before = (old pacer).path.marks
 
   claim match event {
     :ack(id, at, is_marked)
       if result
-        and (old pacer).messages_in_flight().sent_at(id)
-          is some(sent_at) => if (old pacer).ends_round(id, at) {
-            pacer.marks_seen().is_round_all_marked
-              and pacer.marks_seen().last_round_trip == at - sent_at
-          } else {
-            pacer.marks_seen().is_round_all_marked == (before.is_round_all_marked and is_marked)
-              and pacer.marks_seen().last_round_trip == before.last_round_trip
-          }
-    :path_change =>
-      pacer.marks_seen().is_round_all_marked and pacer.marks_seen().last_round_trip == 0s
-    else => pacer.marks_seen() == before
+        and (old pacer).path.flight.sent_at(id) is some(sent_at) => if (old pacer).ends_round(
+          id, at,
+        ) {
+          pacer.path.marks.is_round_all_marked and pacer.path.marks.last_round_trip == at - sent_at
+        } else {
+          pacer.path.marks.is_round_all_marked == (before.is_round_all_marked and is_marked)
+            and pacer.path.marks.last_round_trip == before.last_round_trip
+        }
+    :path_change => pacer.path.marks.is_round_all_marked and pacer.path.marks.last_round_trip == 0s
+    else => pacer.path.marks == before
   }
 
   // The last unmarked acknowledgment is remembered from one round to the next.
-  claim pacer.marks_seen().last_unmarked == match event {
+  claim pacer.path.marks.last_unmarked == match event {
     :ack(id, at, false) if result and (old pacer).is_in_flight(id) => some(at)
     :path_change => none
     else => before.last_unmarked
@@ -826,10 +837,10 @@ pub fn holding_back_gives_no_burst(
   is_at_ceiling = model.ceiling is some(ceiling) and model.in_flight >= ceiling
   must_wait_for_bunch = is_at_ceiling and pacer.largest_bunch() >= first_size
   if model.phase != :quiet and not must_wait_for_bunch { return true }
-  prove pacer.bucket().has_given_up_burst
+  prove pacer.schedule.has_given_up_burst
   if not waits_for(pacer, first_size, first_at) { return false }
   for event in between {
-    invariant pacer.bucket().has_given_up_burst
+    invariant pacer.schedule.has_given_up_burst
 
     if event is not :send(_, _, _) { _ = report(edit pacer, event) }
   }
@@ -837,8 +848,8 @@ pub fn holding_back_gives_no_burst(
   if not report(edit pacer, second) { return true }
 
   // The second message was paid for out of credit for one full message at most.
-  prove pacer.bucket().pace == pacer.model().pacing_rate
-  prove pacer.bucket().credit <= (pacer.bucket().max_message_size - second_size) * micros_per_second
+  prove pacer.schedule.pace == pacer.model().pacing_rate
+  prove pacer.schedule.credit <= (pacer.schedule.max_message_size - second_size) * micros_per_second
   waits_for(pacer, second_size, second_at)
 }
 
@@ -874,7 +885,7 @@ pub fn learns_as_new_pacer(settings: Settings, history: [Event], events: [Event]
 spec fn are_in_step(pacer: Pacer, fresh: Pacer) -> Bool {
   pacer.has_learned_same(fresh)
     and pacer.is_as_strict_as(fresh)
-    and fresh.last_ack() == fresh.messages_in_flight().last_ack
+    and fresh.last_ack() == fresh.path.flight.last_ack
 }
 
 fn send_both(edit pacer: Pacer, edit fresh: Pacer, id: Int, size: Int, at: MonotonicTime) {
