@@ -86,10 +86,15 @@ pub type Pacer {
   loss_tolerance: Percent,
   internal readonly schedule: Schedule,
   internal readonly path: PathState,
-  // Where ids and acknowledgments had got to at the last change of path.
-  id_before_change: Int?,
-  ack_before_change: MonotonicTime,
+  // A report has to be in order with these and the schedule's last send, whichever path they were
+  // on.
+  internal readonly last_id: Int?,
+  internal readonly last_ack: MonotonicTime,
 }
+  claim every id: Int {
+    @path.flight.sent_at(id) is none or (@last_id is some(last) and id <= last)
+  }
+  claim @path.flight.has_no_ack_after(@last_ack)
 
 // All that belongs to one path, and is forgotten when the path changes.
 internal data PathState {
@@ -124,8 +129,8 @@ pub fn Pacer.new(settings: Settings = Settings {}) -> Pacer {
     loss_tolerance: settings.loss_tolerance,
     schedule: Schedule(size, size * settings.burst_messages),
     path: PathState(size),
-    id_before_change: none,
-    ack_before_change: MonotonicTime.distant_past(),
+    last_id: none,
+    last_ack: MonotonicTime.distant_past(),
   }
 }
 
@@ -149,19 +154,19 @@ pub fn Pacer.record_send(edit self, id: Int, size: Int, at: MonotonicTime) fails
   claim succeeds
     == (1 <= size <= @schedule.max_message_size
       and at >= old @schedule.last_send
-      and ((old self).last_id() is not some(last) or id > last))
+      and (old @last_id is not some(last) or id > last))
   claim if fails { identical(self, old self) }
   claim if succeeds {
     @path.flight.sent_at(id) == at and @path.flight.bytes == old @path.flight.bytes + size
   }
 
-  claim if succeeds { @path.flight.last_id == id and @schedule.last_send == at }
+  claim if succeeds { @last_id == id and @schedule.last_send == at }
   claim every other: Int {
     other == id or @path.flight.sent_at(other) == (old @path.flight).sent_at(other)
   }
 
   if not (1 <= size <= @schedule.max_message_size) { fail :bad_size }
-  if @last_id() is some(last) and id <= last { fail :id_out_of_order }
+  if @last_id is some(last) and id <= last { fail :id_out_of_order }
   if at < @schedule.last_send { fail :time_out_of_order }
 
   if @has_left_path_empty(at) { @path.flight.pause() }
@@ -170,6 +175,7 @@ pub fn Pacer.record_send(edit self, id: Int, size: Int, at: MonotonicTime) fails
   // One that was saved up by the spell's end would overflow a small buffer.
   is_quiet = @path.cycle.phase == :quiet
   @path.flight.send(id, size, at, is_quiet)
+  @last_id = id
   @schedule.spend(size, at, @pace(), gives_up_burst: is_quiet or @must_wait_for_bunch(size))
 }
 
@@ -184,7 +190,7 @@ pub fn Pacer.record_ack(
   is_marked: Bool = false,
 ) -> ignorable Bool fails Refusal {
   claim match (old self).path.flight.sent_at(id) {
-    some(sent_at) => fails == (at < sent_at or at < (old self).last_ack())
+    some(sent_at) => fails == (at < sent_at or at < old @last_ack)
     none => succeeds
   }
 
@@ -193,16 +199,17 @@ pub fn Pacer.record_ack(
   }
 
   claim if fails or not result { identical(self, old self) }
-  claim if succeeds and result { @path.flight.last_ack == at }
+  claim if succeeds and result { @last_ack == at and @path.flight.delivered_at == at }
   claim every other: Int {
     other == id or @path.flight.sent_at(other) == (old @path.flight).sent_at(other)
   }
 
   sent_at = @path.flight.sent_at(id) else return false
-  if at < sent_at or at < @last_ack() { fail :time_out_of_order }
+  if at < sent_at or at < @last_ack { fail :time_out_of_order }
 
   sample =
     @path.flight.acknowledge(id, at, @longest_round()) else panic("the message was found above")
+  @last_ack = at
   @learn(sample)
   @move_ceiling(sample, is_marked)
   true
@@ -231,10 +238,8 @@ pub fn Pacer.record_idle(edit self) { @path.flight.pause() }
 // The schedule is kept, or a departure time could go backward, and each change would earn a burst.
 pub fn Pacer.record_path_change(edit self) {
   claim every id: Int { not @is_in_flight(id) }
-  claim @last_id() == (old self).last_id() and @last_ack() == (old self).last_ack()
+  claim @last_id == old @last_id and @last_ack == old @last_ack
 
-  @id_before_change = @last_id()
-  @ack_before_change = @last_ack()
   @path = PathState(@schedule.max_message_size)
 }
 
@@ -252,10 +257,6 @@ pub fn Pacer.model(self) -> Model {
     ceiling: @path.ceiling.bytes,
   }
 }
-
-// A report has to be in order with those of earlier paths too.
-internal fn Pacer.last_id(self) -> Int? { @path.flight.last_id else @id_before_change }
-internal fn Pacer.last_ack(self) -> MonotonicTime { max(@path.flight.last_ack, @ack_before_change) }
 
 internal fn Pacer.largest_bunch(self) -> ByteCount { @path.bunching.largest() }
 
@@ -364,8 +365,8 @@ fn Pacer.end_round(edit self, sample: Sample) {
 // Whether the sender could have sent into an empty path for a whole round trip, and didn't. Then it
 // was idle, even if it didn't say so. A wait for the old path's pace says nothing about a new path.
 fn Pacer.has_left_path_empty(self, at: MonotonicTime) -> Bool {
-  due = if @path.flight.last_id is none { MonotonicTime.distant_past() } else { @schedule.due }
-  @path.flight.bytes == 0 and at - max(due, @path.flight.last_ack) > @round_trip()
+  due = if @path.flight.has_sent() { @schedule.due } else { MonotonicTime.distant_past() }
+  @path.flight.bytes == 0 and at - max(due, @path.flight.delivered_at) > @round_trip()
 }
 
 fn Pacer.round_trip(self) -> RoundTrip { @path.round_trips.lowest() else @initial_round_trip }
@@ -486,8 +487,8 @@ internal spec fn Pacer.has_learned_same(self, other: Pacer) -> Bool {
 // Whether it refuses every report that the other finds out of order.
 internal spec fn Pacer.is_as_strict_as(self, other: Pacer) -> Bool {
   @schedule.last_send >= other.schedule.last_send
-    and @last_ack() >= other.last_ack()
-    and (other.last_id() is not some(theirs) or (@last_id() is some(ours) and ours >= theirs))
+    and @last_ack >= other.last_ack
+    and (other.last_id is not some(theirs) or (@last_id is some(ours) and ours >= theirs))
 }
 
 internal fn Pacer.ends_round(self, id: Int, at: MonotonicTime) -> Bool {

@@ -200,7 +200,7 @@ fn report_trip(edit pacer: Pacer, trip: Trip) -> Bool {
   for event in trip.meanwhile {
     spec flight = pacer.path.flight
 
-    invariant pacer.last_id() is some(last) and trip.id <= last
+    invariant pacer.last_id is some(last) and trip.id <= last
     invariant flight.sent_at(trip.id) is none
       or (flight.sent_at(trip.id) == trip.sent_at and flight.size_of(trip.id) == trip.size)
 
@@ -378,6 +378,7 @@ pub fn idleness_never_lowers_rate(
     spec flight = pacer.path.flight
 
     invariant flight.has_just_paused() and flight.has_paused_before(first_new_id)
+    invariant first_new_id is not some(first) or (pacer.last_id is some(last) and first <= last)
     invariant every last: Int { flight.is_limited_through(last) }
     invariant pacer.path.delivery_rate.highest >= rate
 
@@ -392,7 +393,7 @@ pub fn idleness_never_lowers_rate(
   if not pacer.is_in_flight(id) { return true }
   for event in events {
     invariant pacer.path.flight.is_limited_through(id)
-    invariant pacer.last_id() is some(last) and id <= last
+    invariant pacer.last_id is some(last) and id <= last
 
     _ = report(edit pacer, event)
   }
@@ -423,15 +424,13 @@ pub fn round_trip_is_lowest_recent(
     }
 
     invariant lowest is not some(low)
-      or (flight.last_id is not none
-        and flight.last_ack >= since
-        and round_trips.has_as_low(low, since))
+      or (pacer.last_ack >= since and round_trips.has_as_low(low, since))
     invariant every low: Duration {
       (lowest is some(least) and least < low) or round_trips.has_none_under(low, since)
     }
 
     invariant not has_reached_end
-      or (lowest is not none and flight.last_ack == end and round_trips.is_fresh_at(end))
+      or (lowest is not none and pacer.last_ack == end and round_trips.is_fresh_at(end))
 
     match event {
       :send(id, _, at) => if report(edit pacer, event) { sent_at[id] = at }
@@ -473,13 +472,9 @@ pub fn reports_agree_with_record(
     spec flight = pacer.path.flight
 
     invariant pacer.schedule.max_message_size == settings.max_message_size
-    invariant last_id == pacer.last_id() and last_send == pacer.schedule.last_send
+    invariant last_id == pacer.last_id and last_ack == pacer.last_ack
+    invariant last_send == pacer.schedule.last_send
     invariant every id: Int { flight.sent_at(id) == in_flight.get(id) }
-
-    // Until a path's first acknowledgment, the pacer goes by its first send, which refuses no more.
-    invariant last_ack <= pacer.last_ack()
-    invariant last_ack == pacer.last_ack()
-      or (pacer.last_ack() <= last_send and every _, sent in in_flight { sent >= pacer.last_ack() })
 
     match event {
       :send(id, size, at) => {
@@ -613,7 +608,7 @@ pub fn loss_sets_ceiling(
   var toll: i128 = size, acked: i128 = 0
   for event in meanwhile {
     invariant pacer.is_valid_for(settings)
-    invariant pacer.last_id() is some(last) and id <= last
+    invariant pacer.last_id is some(last) and id <= last
     invariant not pacer.is_in_flight(id) or pacer.path.flight.would_lose(id, flight, toll, acked)
 
     in_flight = pacer.model().in_flight
@@ -665,7 +660,7 @@ pub fn mark_sets_ceiling(settings: Settings, history: [Event], trip: Trip) -> Bo
     spec flight = pacer.path.flight
 
     invariant pacer.is_valid_for(settings)
-    invariant pacer.last_id() is some(last) and trip.id <= last
+    invariant pacer.last_id is some(last) and trip.id <= last
     invariant flight.sent_at(trip.id) is none or flight.sent_at(trip.id) == trip.sent_at
 
     _ = report(edit pacer, event)
@@ -799,7 +794,7 @@ pub fn old_message_is_ignored(edit pacer: Pacer, trip: Trip, later: [Event]) -> 
 
   pacer.record_path_change()
   for event in later {
-    invariant pacer.last_id() is some(last) and trip.id <= last
+    invariant pacer.last_id is some(last) and trip.id <= last
     invariant not pacer.is_in_flight(trip.id)
 
     _ = report(edit pacer, event)
@@ -883,9 +878,7 @@ pub fn learns_as_new_pacer(settings: Settings, history: [Event], events: [Event]
 }
 
 spec fn are_in_step(pacer: Pacer, fresh: Pacer) -> Bool {
-  pacer.has_learned_same(fresh)
-    and pacer.is_as_strict_as(fresh)
-    and fresh.last_ack() == fresh.path.flight.last_ack
+  pacer.has_learned_same(fresh) and pacer.is_as_strict_as(fresh)
 }
 
 fn send_both(edit pacer: Pacer, edit fresh: Pacer, id: Int, size: Int, at: MonotonicTime) {
@@ -912,7 +905,8 @@ fn tell_both(edit pacer: Pacer, edit fresh: Pacer, event: Event) {
 }
 
 fn agree_on_lull(pacer: Pacer, fresh: Pacer) -> Bool {
+  since = fresh.path.flight.delivered_at
   fresh.model().in_flight > 0
-    or fresh.last_id() is none
-    or pacer.next_departure(fresh.last_ack()) == fresh.next_departure(fresh.last_ack())
+    or not fresh.path.flight.has_sent()
+    or pacer.next_departure(since) == fresh.next_departure(since)
 }

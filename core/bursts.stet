@@ -45,7 +45,7 @@ proof fn stays_under_max_estimate(allowance: Allowance, bytes: Int, micros: Int,
 // own rate is measured from the first send.
 pub spec fn Flight.has_kept_to(self, allowance: Allowance) -> Bool {
   if not allowance.is_valid() { return false }
-  if @last_id is none { return @newest_sent.sent == 0 }
+  if not @has_sent() { return true }
 
   lowest_lead = @newest_sent.lead(allowance.rate) - allowance.used
   lowest_lead <= allowance.first_lead()
@@ -53,9 +53,9 @@ pub spec fn Flight.has_kept_to(self, allowance: Allowance) -> Bool {
     and @newest_acked.is_within(allowance, lowest_lead)
     and @newest_acked.at <= @newest_sent.at
     and (if @delivered == 0 {
-      @last_ack == allowance.first_send and @newest_acked.at == allowance.first_send
+      @delivered_at == allowance.first_send and @newest_acked.at == allowance.first_send
     } else {
-      (@last_ack - @newest_acked.at).micros() >= allowance.round_trip
+      (@delivered_at - @newest_acked.at).micros() >= allowance.round_trip
     })
     and every _, message in @messages {
       message.point.is_within(allowance, lowest_lead)
@@ -87,19 +87,19 @@ pub proof fn send_keeps_to(
   spec next = allowance.after(size, gap)
 
   require before.has_kept_to(allowance) and after.follows_send(before, id, size, at)
-  require next.is_valid() and if before.last_id is none { gap == 0s } else { gap >= 0s }
+  require next.is_valid() and if before.has_sent() { gap >= 0s } else { gap == 0s }
 
   claim after.has_kept_to(next)
 
   spec lead = after.newest_sent.lead(allowance.rate)
-  if before.last_id is not none {
+  if before.has_sent() {
     prove lead
       == before.newest_sent.lead(allowance.rate)
         + size * micros_per_second
         - allowance.rate * gap.micros()
     if before.delivered > 0 and after.messages.get(id)?.send_rate is some(rate) {
       spec since = after.newest_acked
-      spec elapsed = (max(at, after.last_ack) - since.at).micros()
+      spec elapsed = (max(at, after.delivered_at) - since.at).micros()
       prove lead - since.lead(allowance.rate) <= allowance.burst * micros_per_second
       prove allowance.rate * (at - since.at).micros() <= allowance.rate * elapsed
       stays_under_max_estimate(allowance, after.newest_sent.sent - since.sent, elapsed, rate)
@@ -116,7 +116,7 @@ proof fn ack_keeps_to(
   rate: Rate?,
 ) {
   require before.has_kept_to(allowance) and after.follows_ack(before, id, at, rate)
-  require at >= before.last_ack
+  require before.has_no_ack_after(at)
   require before.sent_at(id) is some(sent_at) and (at - sent_at).micros() >= allowance.round_trip
 
   claim after.has_kept_to(allowance)

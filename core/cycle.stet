@@ -132,6 +132,8 @@ fn Cycle.is_dry_with_no_queue(self, sample: Sample) -> Bool {
 // The path is full once the rate stops growing by a quarter, though the sender has data. A round
 // that was too short to time says nothing about that.
 fn Cycle.start(edit self, sample: Sample, rate: Rate) {
+  proved require @phase == :starting
+
   if not sample.ends_round or sample.is_limited or sample.rate is none { return }
   if rate > @starting.grown_rate + @starting.grown_rate / 4 {
     @starting = Starting { grown_rate: rate, flat_rounds: 0 }

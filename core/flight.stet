@@ -52,24 +52,23 @@ pub data Loss {
 
 pub type Flight {
   pub readonly bytes: ByteCount,
-  pub readonly last_id: Int?,
-  pub readonly last_ack: MonotonicTime,
   messages: Map<Int, Message>,
   newest_sent: SendPoint,
   newest_acked: SendPoint,
   delivered: ByteCount,
+  // When `delivered` last grew, or else when the first message left. Samples are timed from here.
+  pub readonly delivered_at: MonotonicTime,
   lost: ByteCount,
   sent_before_round: ByteCount,
   round_began: MonotonicTime,
   pauses: Int,
 }
   claim @bytes == @messages.values().sum(message => message.size)
-  claim every id, _ in @messages { @last_id is some(last) and id <= last }
-  claim @last_id is not none or @last_ack == MonotonicTime.distant_past()
+  claim @newest_sent.sent > 0 or @delivered_at == MonotonicTime.distant_past()
   claim @bytes + @delivered + @lost <= @newest_sent.sent and @newest_acked.sent <= @newest_sent.sent
   claim @newest_acked.pauses <= @pauses
   claim every _, message in @messages {
-    message.point.sent <= @newest_sent.sent
+    0 < message.point.sent <= @newest_sent.sent
       and message.delivered_before <= @delivered
       and message.lost_before <= @lost
       and message.pauses_before <= @pauses
@@ -84,18 +83,19 @@ pub fn Flight.new() -> Flight {
   start = SendPoint { at: MonotonicTime.distant_past(), sent: 0, pauses: 0 }
   Flight {
     bytes: 0,
-    last_id: none,
-    last_ack: start.at,
     messages: Map(),
     newest_sent: start,
     newest_acked: start,
     delivered: 0,
+    delivered_at: start.at,
     lost: 0,
     sent_before_round: 0,
     round_began: start.at,
     pauses: 0,
   }
 }
+
+pub fn Flight.has_sent(self) -> Bool { @newest_sent.sent > 0 }
 
 // When a message was sent, or none if it isn't in flight.
 pub fn Flight.sent_at(self, id: Int) -> MonotonicTime? { @messages.get(id)?.point.at }
@@ -121,7 +121,7 @@ pub fn Flight.send(
   at: MonotonicTime,
   is_quiet: Bool = false,
 ) {
-  proved require @last_id is not some(last) or id > last
+  proved require @sent_at(id) is none
   claim every limit: Rate {
     if (old self).was_sent_within(limit) and (old self).has_waited(size, at, limit) {
       @was_sent_within(limit)
@@ -132,16 +132,16 @@ pub fn Flight.send(
 
   sent = @newest_sent.sent.checked_add(size) else panic("under 2^63 bytes are ever sent")
   point = SendPoint { at, sent, pauses: @pauses }
-  is_first = @last_id is none
+  is_first = not @has_sent()
   if is_first {
     @newest_acked = SendPoint { ..point, pauses: @newest_acked.pauses }
-    @last_ack = at
+    @delivered_at = at
   }
 
   // A send may be reported after an acknowledgment that came later. Going by `at` alone, its sample
   // could then cover just one burst, and put no limit on a bunch of acknowledgments.
   since = @newest_acked
-  elapsed = max(at, @last_ack) - since.at
+  elapsed = max(at, @delivered_at) - since.at
   send_rate: Rate? = if is_first { none } else { rate_of(point.sent - since.sent, elapsed) }
   prove every limit: Rate {
     if not is_first and (old self).has_waited(size, at, limit) {
@@ -165,11 +165,10 @@ pub fn Flight.send(
     send_rate,
     pauses_before: since.pauses,
     delivered_before: @delivered,
-    ack_before: @last_ack,
+    ack_before: @delivered_at,
   }
 
   @bytes += size
-  @last_id = id
   @newest_sent = point
 }
 
@@ -187,7 +186,7 @@ pub fn Flight.acknowledge(
   claim if result is some(sample) { @follows_ack(old self, id, at, sample.rate) }
   claim every allowance: Allowance {
     if (old self).has_kept_to(allowance)
-        and at >= old @last_ack
+        and (old self).has_no_ack_after(at)
         and result is some(sample)
         and (at - sample.sent_at).micros() >= allowance.round_trip {
       @has_kept_to(allowance) and (sample.rate else 0) <= allowance.max_estimate
@@ -199,7 +198,7 @@ pub fn Flight.acknowledge(
   message = try @messages.swap_remove(id)
   @bytes -= message.size
   @delivered += message.size
-  @last_ack = at
+  @delivered_at = at
   if message.point.sent > @newest_acked.sent { @newest_acked = message.point }
 
   ends_round = message.point.sent > @sent_before_round or at - @round_began >= longest_round
@@ -272,14 +271,17 @@ pub spec fn Flight.has_just_paused(self) -> Bool { @newest_acked.pauses < @pause
 
 // Whether every message in flight, up to but not including `first_new_id`, left before a pause.
 pub spec fn Flight.has_paused_before(self, first_new_id: Int?) -> Bool {
-  (first_new_id is not some(first) or (@last_id is some(last) and first <= last))
-    and every id, message in @messages {
-      message.point.pauses < @pauses or (first_new_id is some(first) and id >= first)
-    }
+  every id, message in @messages {
+    message.point.pauses < @pauses or (first_new_id is some(first) and id >= first)
+  }
 }
 
 pub spec fn Flight.last_send(self) -> MonotonicTime? {
-  if @last_id is none { none } else { @newest_sent.at }
+  if @has_sent() { @newest_sent.at } else { none }
+}
+
+pub spec fn Flight.has_no_ack_after(self, at: MonotonicTime) -> Bool {
+  @delivered == 0 or @delivered_at <= at
 }
 
 // Whether a message at `at` would keep to `limit`.
@@ -314,19 +316,18 @@ pub spec fn Flight.follows_send(
   at: MonotonicTime,
 ) -> Bool {
   message = @messages.get(id) else return false
-  is_first = before.last_id is none
+  is_first = not before.has_sent()
   (every other, each in @messages { other == id or before.messages.get(other) == each })
-    and @last_id == id
     and @delivered == before.delivered
-    and @last_ack == (if is_first { at } else { before.last_ack })
+    and @delivered_at == (if is_first { at } else { before.delivered_at })
     and @newest_sent.at == at
     and @newest_sent.sent == before.newest_sent.sent + size
     and @newest_acked.at == (if is_first { at } else { before.newest_acked.at })
     and @newest_acked.sent == (if is_first { @newest_sent.sent } else { before.newest_acked.sent })
     and message.point == @newest_sent
-    and message.ack_before == @last_ack
+    and message.ack_before == @delivered_at
     and (message.send_rate is not some(rate)
-      or rate * (max(at, @last_ack) - @newest_acked.at).micros()
+      or rate * (max(at, @delivered_at) - @newest_acked.at).micros()
         <= (@newest_sent.sent - @newest_acked.sent) * micros_per_second)
 }
 
@@ -340,9 +341,8 @@ pub spec fn Flight.follows_ack(
 ) -> Bool {
   message = before.messages.get(id) else return false
   (every other, each in @messages { before.messages.get(other) == each })
-    and @last_id == before.last_id
     and @delivered > 0
-    and @last_ack == at
+    and @delivered_at == at
     and @newest_sent == before.newest_sent
     and (@newest_acked == message.point or @newest_acked == before.newest_acked)
     and (rate is not some(shown)
