@@ -13,6 +13,10 @@ import ./core/ceiling { Ceiling }
 import ./core/cycle { Cycle, Findings }
 import ./core/flight { Flight, Loss, Sample }
 import ./core/marks { Marks }
+import ./core/message_counts {
+  heavy_loss_messages, initial_window_messages, known_path_messages, min_flight_messages,
+  quiet_window_messages,
+}
 import ./core/peak { Peak }
 import ./core/rates { ByteCount, Pace, Rate, bytes_in, max_rate, rate_of }
 import ./core/round_trips { RoundTrips }
@@ -70,15 +74,6 @@ Refusal is Shown {
     }
   }
 }
-
-const initial_window_messages = 10
-
-const min_window_messages = 4
-
-// Just enough to keep acknowledgments coming from a receiver that answers every other message.
-const quiet_window_messages = 2
-
-const heavy_loss_messages = 4
 
 // Paces one sender over one path at a time.
 pub type Pacer {
@@ -293,22 +288,21 @@ fn Pacer.learn(edit self, sample: Sample) {
 
 // Backs off at a mark, and grows the ceiling at a round's end.
 //
-// The claims spare the laws on marks from following all of an acknowledgment at once.
+// The claims spare the laws on marks from following all of an acknowledgment at once. They give
+// their own numbers of messages, so that they check the code's constants.
 fn Pacer.move_ceiling(edit self, sample: Sample, is_marked: Bool) {
+  spec known_path = 4 * old @schedule.max_message_size
+  spec least_ceiling = 4 * old @path.ceiling.full_size
   spec is_congestion = is_marked and not (old self).is_start_burst(sample)
-  spec ends_start = is_congestion
-    and old @path.cycle.phase == :starting
-    and (old self).path_size() >= 4 * old @schedule.max_message_size
+  spec ends_start =
+    is_congestion and old @path.cycle.phase == :starting and (old self).path_size() >= known_path
 
   claim @path.cycle.phase == if ends_start { :draining } else { old @path.cycle.phase }
   claim if not is_congestion { @path.ceiling == (old self).ceiling_without_mark(sample) }
   claim if is_congestion { @path.ceiling.is_round_congested != sample.ends_round }
   claim if is_congestion {
     @path.ceiling.bytes is some(ceiling)
-      and ceiling == max(
-        min((old self).room(), (old self).most_after_mark(sample)),
-        4 * @path.ceiling.full_size,
-      )
+      and ceiling == max(min((old self).room(), (old self).most_after_mark(sample)), least_ceiling)
   }
 
   // A mark belongs to the round that its acknowledgment ends, so it comes first.
@@ -349,9 +343,8 @@ fn Pacer.back_off_at_mark(edit self, is_queue_standing: Bool) {
   @cut_start_short()
 }
 
-// If the start ended with hardly any estimate, it would take tens of rounds to find the rate.
 fn Pacer.cut_start_short(edit self) {
-  if @path.cycle.phase == :starting and @path_size() >= @messages(min_window_messages) {
+  if @path.cycle.phase == :starting and @path_size() >= @messages(known_path_messages) {
     @path.cycle.end_start(@path.delivery_rate.highest)
   }
 }
@@ -440,7 +433,7 @@ fn Pacer.phase_window(self) -> ByteCount {
   room = @room()
   usual = 2 * room + @schedule.burst
   wanted = Int(min(max(usual, room + room / 2 + @path.flight.overtaken()), Int.max_value()))
-  max(wanted, if @path.cycle.has_filled_path { @messages(min_window_messages) } else { initial })
+  max(wanted, if @path.cycle.has_filled_path { @messages(min_flight_messages) } else { initial })
 }
 
 // These let proved.stet state its conditions, and what its loops preserve.

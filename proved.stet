@@ -531,7 +531,7 @@ pub fn window_is_within_ceiling(settings: Settings, history: [Event]) -> Bool {
 
   model = after_history(settings, history).model()
   ceiling = model.ceiling else return true
-  model.window <= ceiling and ceiling >= 4 * settings.max_message_size
+  model.window <= ceiling and ceiling >= least_ceiling(settings)
 }
 
 // With a tolerance of 100 and no marks, there's never a ceiling, and a loss leaves the phase alone.
@@ -630,15 +630,15 @@ pub fn loss_sets_ceiling(
 
   // The law above relies on this.
   prove pacer.path.ceiling.is_round_congested
-  is_heavy = toll >= 4 * settings.max_message_size
+  is_heavy = toll >= heavy_toll(settings)
   var proposal = flight - toll
   if not (is_heavy and toll * 2 > traffic) { proposal = max(proposal, room) }
 
   // The ceiling and the phase are shown one at a time.
   prove pacer.path.ceiling.bytes is not none
   prove (pacer.path.ceiling.bytes else 0)
-    == max(min(proposal, before.ceiling else Int.max_value()), 4 * settings.max_message_size)
-  spec is_path_known = path_size(before) >= 4 * settings.max_message_size
+    == max(min(proposal, before.ceiling else Int.max_value()), least_ceiling(settings))
+  spec is_path_known = path_size(before) >= known_path(settings)
   prove pacer.model().phase
     == if is_heavy and before.phase == :starting and is_path_known {
       :draining
@@ -694,7 +694,7 @@ pub fn mark_sets_ceiling(settings: Settings, history: [Event], trip: Trip) -> Bo
   proposal = mark_proposal(pacer, trip, unmarked)
   prove after.ceiling is not none
   prove (after.ceiling else 0)
-    == max(min(proposal, ceiling else Int.max_value()), 4 * settings.max_message_size)
+    == max(min(proposal, ceiling else Int.max_value()), least_ceiling(settings))
   after.delivery_rate == before.delivery_rate
     and after.round_trip == lowest
     and after.in_flight == before.in_flight
@@ -754,6 +754,11 @@ fn acknowledged(take pacer: Pacer, trip: Trip, is_marked: Bool) -> Pacer? {
   if was_in_flight { pacer } else { none }
 }
 
+// These three restate README.md's numbers. They mustn't use the constants that they check.
+fn least_ceiling(settings: Settings) -> Int { 4 * settings.max_message_size }
+fn heavy_toll(settings: Settings) -> Int { 4 * settings.max_message_size }
+fn known_path(settings: Settings) -> Int { 4 * settings.max_message_size }
+
 fn path_size(model: Model) -> i128 {
   i128(model.delivery_rate) * (model.round_trip else 0s).micros() / micros_per_second
 }
@@ -766,10 +771,10 @@ fn has_backed_off(
   proposal: i128,
   may_end_start: Bool,
 ) -> Bool {
-  four_messages = 4 * settings.max_message_size
-  ends_start = may_end_start and before.phase == :starting and path_size(before) >= four_messages
+  ends_start =
+    may_end_start and before.phase == :starting and path_size(before) >= known_path(settings)
   ceiling = after.ceiling else return false
-  ceiling == max(min(proposal, before.ceiling else Int.max_value()), four_messages)
+  ceiling == max(min(proposal, before.ceiling else Int.max_value()), least_ceiling(settings))
     and after.phase == if ends_start { :draining } else { before.phase }
 }
 

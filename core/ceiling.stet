@@ -1,9 +1,7 @@
 // Keeps the ceiling that congestion puts on the flight, and grows it back afterward.
 
+import ./message_counts { min_flight_messages }
 import ./rates { ByteCount, MessageSize }
-
-// Enough to keep acknowledgments coming, so that backing off never stalls the sender.
-const min_messages = 4
 
 pub type Ceiling {
   pub readonly full_size: MessageSize,
@@ -12,7 +10,7 @@ pub type Ceiling {
   step: ByteCount,
   pub readonly is_round_congested: Bool,
 }
-  claim @bytes is not some(bytes) or bytes >= min_messages * @full_size
+  claim @bytes is not some(bytes) or bytes >= min_flight_messages * @full_size
   claim @step >= @full_size
 
 pub fn Ceiling.new(full_size: MessageSize) -> Ceiling {
@@ -21,7 +19,7 @@ pub fn Ceiling.new(full_size: MessageSize) -> Ceiling {
 
 // Takes in congestion.
 pub fn Ceiling.lower(edit self, proposal: i128) {
-  @bytes = Int(max(min(proposal, @bytes else Int.max_value()), min_messages * @full_size))
+  @bytes = Int(max(min(proposal, @bytes else Int.max_value()), min_flight_messages * @full_size))
   @step = @full_size
   @is_round_congested = true
 }
