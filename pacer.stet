@@ -484,6 +484,6 @@ internal spec fn Pacer.is_as_strict_as(self, other: Pacer) -> Bool {
     and (other.last_id is not some(theirs) or (@last_id is some(ours) and ours >= theirs))
 }
 
-internal fn Pacer.ends_round(self, id: Int, at: MonotonicTime) -> Bool {
-  @path.flight.ends_round(id, at, @longest_round())
+internal fn Pacer.would_end_round(self, id: Int, at: MonotonicTime) -> Bool {
+  @path.flight.would_end_round(id, at, @longest_round())
 }

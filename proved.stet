@@ -580,12 +580,12 @@ spec fn has_risen(before: Int?, after: Int?) -> Bool {
 }
 
 spec fn ends_round(pacer: Pacer, event: Event) -> Bool {
-  event is :ack(id, at, _) and pacer.ends_round(id, at)
+  event is :ack(id, at, _) and pacer.would_end_round(id, at)
 }
 
 spec fn ends_clear_round(pacer: Pacer, event: Event) -> Bool {
   event is :ack(id, at, _)
-    and pacer.ends_round(id, at)
+    and pacer.would_end_round(id, at)
     and pacer.path.flight.is_busy(id)
     and not pacer.path.ceiling.is_round_congested
 }
@@ -683,7 +683,7 @@ pub fn mark_sets_ceiling(settings: Settings, history: [Event], trip: Trip) -> Bo
   }
 
   // The law on raising the ceiling relies on this.
-  prove marked.path.ceiling.is_round_congested != pacer.ends_round(trip.id, trip.acked_at)
+  prove marked.path.ceiling.is_round_congested != pacer.would_end_round(trip.id, trip.acked_at)
 
   // The two pacers learned the same before the mark, which is shown a part at a time.
   prove after.delivery_rate == before.delivery_rate
@@ -711,7 +711,7 @@ fn mark_proposal(before: Pacer, trip: Trip, after: Pacer) -> i128 {
   ceiling = before.model().ceiling else return room
   marks = before.path.marks
   longer = max(trip.acked_at - trip.sent_at, marks.last_round_trip)
-  is_queue_standing = before.ends_round(trip.id, trip.acked_at)
+  is_queue_standing = before.would_end_round(trip.id, trip.acked_at)
     and marks.is_round_all_marked
     and (marks.last_unmarked is not some(at) or trip.acked_at - at >= 200ms)
     and i128(longer.micros()) * 32 > i128((after.model().round_trip else 0s).micros()) * 33
@@ -726,7 +726,7 @@ pub fn marks_are_tallied_by_round(edit pacer: Pacer, event: Event) -> Bool {
   claim match event {
     :ack(id, at, is_marked)
       if result
-        and (old pacer).path.flight.sent_at(id) is some(sent_at) => if (old pacer).ends_round(
+        and (old pacer).path.flight.sent_at(id) is some(sent_at) => if (old pacer).would_end_round(
           id, at,
         ) {
           pacer.path.marks.is_round_all_marked and pacer.path.marks.last_round_trip == at - sent_at

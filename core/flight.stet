@@ -184,6 +184,10 @@ pub fn Flight.acknowledge(
 ) -> Sample? {
   proved require @sent_at(id) is not some(sent_at) or sent_at <= at
   claim if result is some(sample) { @follows_ack(old self, id, at, sample.rate) }
+  claim if result is some(sample) {
+    sample.ends_round == (old self).would_end_round(id, at, longest_round)
+  }
+
   claim every allowance: Allowance {
     if (old self).has_kept_to(allowance)
         and (old self).has_no_ack_after(at)
@@ -247,7 +251,10 @@ pub spec fn Flight.is_busy(self, id: Int) -> Bool {
 }
 
 // Whether a message is in flight, and acknowledging it at `at` would end the round.
-pub fn Flight.ends_round(self, id: Int, at: MonotonicTime, longest_round: Duration) -> Bool {
+//
+// This restates the rule in `acknowledge`, whose claim is checked against it. So neither may call
+// the other.
+pub fn Flight.would_end_round(self, id: Int, at: MonotonicTime, longest_round: Duration) -> Bool {
   @messages.get(id) is some(message)
     and (message.point.sent > @sent_before_round or at - @round_began >= longest_round)
 }
