@@ -175,7 +175,7 @@ A tolerance of 100 ignores losses altogether, so don't use it on a network that 
 Memory grows with the messages in flight, at about 120 bytes each.
 
 ## What's proved
-These hold for every sequence of reports, including marks and changes of path. They're the laws in proved.stet, and the claims on the calls in pacer.stet.
+These hold for every sequence of reports, including marks and changes of path. They're the laws in laws/, and the claims on the calls in pacer.stet.
 
 They set limits, and **none says that the path is filled or that its queue is short.** An estimate that stayed far too low would meet them all. That the rate, the pace and the window are right is only tested.
 
