@@ -48,6 +48,7 @@ pub fn report(edit pacer: Pacer, event: Event) -> Bool {
   true
 }
 
+// A pacer that has been given any reports at all.
 fn after_history(settings: Settings, history: [Event]) -> Pacer {
   claim result.is_valid_for(settings)
 

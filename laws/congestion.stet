@@ -31,7 +31,8 @@ pub fn full_tolerance_never_backs_off(settings: Settings, events: [Event]) -> Bo
 }
 
 // Short of a change of path, only a busy acknowledgment that ends a round without congestion raises
-// or lifts the ceiling. The two laws that follow show that congestion is always noted.
+// or lifts the ceiling. `loss_sets_ceiling` and `mark_sets_ceiling` show that congestion is always
+// noted.
 pub fn only_clear_round_raises_ceiling(edit pacer: Pacer, event: Event) -> Bool {
   spec ceiling = (old pacer).path.ceiling.bytes
 
@@ -90,7 +91,7 @@ pub fn loss_sets_ceiling(
     return pacer.model().ceiling == before.ceiling and pacer.model().phase == before.phase
   }
 
-  // The law above relies on this.
+  // `only_clear_round_raises_ceiling` relies on this.
   prove pacer.path.ceiling.is_round_congested
   is_heavy = toll >= heavy_toll(settings)
   var proposal = flight - toll
@@ -144,7 +145,7 @@ pub fn mark_sets_ceiling(settings: Settings, history: [Event], trip: Trip) -> Bo
     return after == before
   }
 
-  // The law on raising the ceiling relies on this.
+  // `only_clear_round_raises_ceiling` relies on this.
   prove marked.path.ceiling.is_round_congested != pacer.would_end_round(trip.id, trip.acked_at)
 
   // The two pacers learned the same before the mark, which is shown a part at a time.
@@ -163,24 +164,26 @@ pub fn mark_sets_ceiling(settings: Settings, history: [Event], trip: Trip) -> Bo
     and has_backed_off(Model { ..before, ceiling }, after, settings, proposal, true)
 }
 
-// The law above goes by the pacer's tally of marks. Each accepted acknowledgment is counted in it,
-// a round's end or a change of path begins it again, and nothing else touches it.
+// `mark_sets_ceiling` goes by the pacer's tally of marks, and there's a claim here for each of its
+// three parts. Only an accepted acknowledgment or a change of path touches them.
 pub fn marks_are_tallied_by_round(edit pacer: Pacer, event: Event) -> Bool {
   spec before = (old pacer).path.marks
+  spec flight = (old pacer).path.flight
+  spec is_round_over = ends_round(old pacer, event)
 
-  claim match event {
-    :ack(id, at, is_marked)
-      if result
-        and (old pacer).path.flight.sent_at(id) is some(sent_at) => if (old pacer).would_end_round(
-          id, at,
-        ) {
-          pacer.path.marks.is_round_all_marked and pacer.path.marks.last_round_trip == at - sent_at
-        } else {
-          pacer.path.marks.is_round_all_marked == (before.is_round_all_marked and is_marked)
-            and pacer.path.marks.last_round_trip == before.last_round_trip
-        }
-    :path_change => pacer.path.marks.is_round_all_marked and pacer.path.marks.last_round_trip == 0s
-    else => pacer.path.marks == before
+  // A round counts as all marked from its beginning until an acknowledgment has no mark.
+  claim pacer.path.marks.is_round_all_marked == match event {
+    :ack(_, _, _) if result and is_round_over => true
+    :ack(id, _, false) if result and (old pacer).is_in_flight(id) => false
+    :path_change => true
+    else => before.is_round_all_marked
+  }
+
+  // The round trip that ends a round is kept until the next ends.
+  claim pacer.path.marks.last_round_trip == match event {
+    :ack(id, at, _) if result and is_round_over and flight.sent_at(id) is some(sent) => at - sent
+    :path_change => 0s
+    else => before.last_round_trip
   }
 
   // The last unmarked acknowledgment is remembered from one round to the next.

@@ -2,6 +2,7 @@
 
 part of proved
 
+// Whatever is reported in between, a later question never gets an earlier departure time.
 pub fn departures_never_go_backward(
   edit pacer: Pacer,
   now: MonotonicTime,
@@ -37,9 +38,7 @@ pub fn bytes_sent_on_time(
 
   claim (result - burst) * micros_per_second <= highest_pace * (end - start).micros()
 
-  var pacer = Pacer(settings), sent = 0
-  for event in history { _ = report(edit pacer, event) }
-
+  var pacer = after_history(settings, history), sent = 0
   for event in events {
     spec schedule = pacer.schedule
 
@@ -84,8 +83,8 @@ pub fn bytes_sent_on_time(
   sent
 }
 
-// The two laws above would hold if no message were ever let out. But after a send that's on time,
-// the next departure is no further off than that message takes at the pace.
+// After a send that's on time, the next departure is no further off than that message takes at the
+// pace. So a pacer can't keep to the limits on bursts just by letting nothing out.
 pub fn wait_is_at_most_one_message(
   settings: Settings,
   history: [Event],
@@ -95,8 +94,7 @@ pub fn wait_is_at_most_one_message(
 ) -> Bool {
   claim result
 
-  var pacer = Pacer(settings)
-  for event in history { _ = report(edit pacer, event) }
+  var pacer = after_history(settings, history)
   if pacer.next_departure(at) != at or not report(edit pacer, :send(id, size, at)) { return true }
 
   departure = pacer.next_departure(at) else return true

@@ -2,9 +2,8 @@
 
 part of proved
 
-// That law would hold however low the pace was. But it's never under the size of the last message
-// that was acknowledged on this path, over that message's round trip, leaving out any that took no
-// time.
+// The pace is never under the size of the last message that was acknowledged on this path, over
+// that message's round trip, leaving out any that took no time.
 pub fn pace_is_never_under_floor(settings: Settings, events: [Event]) -> Bool {
   claim result
 
@@ -68,7 +67,7 @@ pub fn wait_is_at_most_two_round_trips(edit pacer: Pacer, trip: Trip, next_id: I
   departure - at <= max(2 * round_trip, 5us)
 }
 
-// Nor does the floor flood a slow path. If a message of any size took as long as `path_rate` needs
+// The floor doesn't flood a slow path. If a message of any size took as long as `path_rate` needs
 // to carry it, then after the start, only speeding up outruns both that rate and the estimate.
 pub fn floor_never_outruns_path(edit pacer: Pacer, trip: Trip, path_rate: Pace) -> Bool {
   spec micros = (trip.acked_at - trip.sent_at).micros()
