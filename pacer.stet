@@ -402,7 +402,7 @@ fn Pacer.suspect_rate(self) -> Rate {
 }
 
 // The bytes that the path holds with no queue, which is its bandwidth-delay product.
-fn Pacer.path_size(self) -> i128 { bytes_in(@round_trip(), @path.delivery_rate.highest) }
+internal fn Pacer.path_size(self) -> i128 { bytes_in(@round_trip(), @path.delivery_rate.highest) }
 
 // The most that can be in flight with no queue, counting what only waits for its acknowledgment.
 fn Pacer.room(self) -> i128 { @path_size() + @largest_bunch() }

@@ -80,36 +80,8 @@ pub fn loss_sets_ceiling(
     if event is :ack(_, _, _) { acked += in_flight - pacer.model().in_flight }
   }
 
-  spec ceiling = pacer.path.ceiling
-  before = pacer.model()
-  room = path_size(before) + pacer.largest_bunch()
-  if not pacer.record_loss(id) { return true }
-  traffic = max(toll + acked, flight)
-  if settings.loss_tolerance == 100 or toll * 100 <= traffic * settings.loss_tolerance {
-    // The round and the step are left alone too.
-    prove pacer.path.ceiling == ceiling
-    return pacer.model().ceiling == before.ceiling and pacer.model().phase == before.phase
-  }
-
-  // `only_clear_round_raises_ceiling` relies on this.
-  prove pacer.path.ceiling.is_round_congested
-  is_heavy = toll >= heavy_toll(settings)
-  var proposal = flight - toll
-  if not (is_heavy and toll * 2 > traffic) { proposal = max(proposal, room) }
-
-  // The ceiling and the phase are shown one at a time.
-  prove pacer.path.ceiling.bytes is not none
-  prove (pacer.path.ceiling.bytes else 0)
-    == max(min(proposal, before.ceiling else Int.max_value()), least_ceiling(settings))
-  spec is_path_known = path_size(before) >= known_path(settings)
-  prove pacer.model().phase
-    == if is_heavy and before.phase == :starting and is_path_known {
-      :draining
-    } else {
-      before.phase
-    }
-
-  has_backed_off(before, pacer.model(), settings, proposal, may_end_start: is_heavy)
+  if not pacer.is_in_flight(id) { return true }
+  backs_off_at_loss(edit pacer, settings, id, flight, toll, acked)
 }
 
 // A trip ends with a mark, and a copy of the pacer gets the same acknowledgment with none. The mark
@@ -154,6 +126,8 @@ pub fn mark_sets_ceiling(settings: Settings, history: [Event], trip: Trip) -> Bo
   prove marked.largest_bunch() == unmarked.largest_bunch()
   prove after.phase == before.phase or after.phase == :draining
 
+  // The law and the pacer agree on the path's size.
+  prove path_size(before) == marked.path_size()
   proposal = mark_proposal(pacer, trip, unmarked)
   prove after.ceiling is not none
   prove (after.ceiling else 0)
@@ -205,6 +179,54 @@ fn known_path(settings: Settings) -> Int { 4 * settings.max_message_size }
 
 fn path_size(model: Model) -> i128 {
   i128(model.delivery_rate) * (model.round_trip else 0s).micros() / micros_per_second
+}
+
+// Reports a loss, and returns whether the ceiling and the phase then follow from its figures.
+fn backs_off_at_loss(
+  edit pacer: Pacer,
+  settings: Settings,
+  id: Int,
+  flight: Int,
+  toll: i128,
+  acked: i128,
+) -> Bool {
+  proved require pacer.is_valid_for(settings)
+    and pacer.path.flight.would_lose(id, flight, toll, acked)
+  claim result
+
+  spec ceiling = pacer.path.ceiling
+  before = pacer.model()
+  room = path_size(before) + pacer.largest_bunch()
+
+  // The law and the pacer agree on the path's size.
+  prove path_size(before) == pacer.path_size()
+  pacer.record_loss(id)
+  traffic = max(toll + acked, flight)
+  if settings.loss_tolerance == 100 or toll * 100 <= traffic * settings.loss_tolerance {
+    // The round and the step are left alone too.
+    prove pacer.path.ceiling == ceiling
+    return pacer.model().ceiling == before.ceiling and pacer.model().phase == before.phase
+  }
+
+  // `only_clear_round_raises_ceiling` relies on this.
+  prove pacer.path.ceiling.is_round_congested
+  is_heavy = toll >= heavy_toll(settings)
+  var proposal = flight - toll
+  if not (is_heavy and toll * 2 > traffic) { proposal = max(proposal, room) }
+
+  // The ceiling and the phase are shown one at a time.
+  prove pacer.path.ceiling.bytes is not none
+  prove (pacer.path.ceiling.bytes else 0)
+    == max(min(proposal, before.ceiling else Int.max_value()), least_ceiling(settings))
+  spec is_path_known = path_size(before) >= known_path(settings)
+  prove pacer.model().phase
+    == if is_heavy and before.phase == :starting and is_path_known {
+      :draining
+    } else {
+      before.phase
+    }
+
+  has_backed_off(before, pacer.model(), settings, proposal, may_end_start: is_heavy)
 }
 
 // Whether the ceiling and the phase have changed as congestion should change them.
