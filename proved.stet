@@ -37,6 +37,17 @@ pub fn report(edit pacer: Pacer, event: Event) -> Bool {
     pacer.path.delivery_rate.highest == (old pacer).path.delivery_rate.highest
   }
 
+  // A message keeps its size, and only a busy one's acknowledgment lowers the rate.
+  claim every id: Int {
+    if (old pacer).is_in_flight(id) and pacer.is_in_flight(id) {
+      pacer.path.flight.size_of(id) == (old pacer).path.flight.size_of(id)
+    }
+  }
+
+  claim if event is :ack(id, _, _) and not (old pacer).path.flight.is_busy(id) {
+    pacer.path.delivery_rate.highest >= (old pacer).path.delivery_rate.highest
+  }
+
   match event {
     :send(id, size, at) => pacer.record_send(id, size, at) catch _ { return false }
     :ack(id, at, is_marked) => _ = pacer.record_ack(id, at, is_marked) catch _ { return false }

@@ -93,6 +93,9 @@ pub proof fn send_keeps_to(
 
   spec lead = after.newest_sent.lead(allowance.rate)
   if before.has_sent() {
+    // The lead grows by the message's size, less what the rate allows in the gap.
+    prove gap == after.newest_sent.at - before.newest_sent.at
+    prove after.newest_sent.sent == before.newest_sent.sent + size
     prove lead
       == before.newest_sent.lead(allowance.rate)
         + size * micros_per_second

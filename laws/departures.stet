@@ -61,7 +61,15 @@ pub fn bytes_sent_on_time(
       continue
     }
 
+    spec pace = pacer.model().pacing_rate
     if not report(edit pacer, event) { continue }
+
+    // A send never raises the pace, and one that's on time leaves no debt.
+    prove pacer.schedule.pace <= pace
+    prove schedule.due <= at and size <= schedule.max_message_size
+    prove schedule.pace * (schedule.due - schedule.last_send).micros()
+      <= schedule.pace * (at - schedule.last_send).micros()
+    prove pacer.schedule.credit >= 0
 
     // The credit that was earned since the last send is no more than the bound has grown by.
     spec gap = (at - schedule.last_send).micros()
