@@ -103,8 +103,6 @@ pub proof fn send_keeps_to(
     if before.delivered > 0 and after.messages.get(id)?.send_rate is some(rate) {
       spec since = after.newest_acked
       spec elapsed = (max(at, after.delivered_at) - since.at).micros()
-      prove lead - since.lead(allowance.rate) <= allowance.burst * micros_per_second
-      prove allowance.rate * (at - since.at).micros() <= allowance.rate * elapsed
       stays_under_max_estimate(allowance, after.newest_sent.sent - since.sent, elapsed, rate)
     }
   }

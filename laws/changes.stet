@@ -51,6 +51,7 @@ pub fn learns_as_new_pacer(settings: Settings, history: [Event], events: [Event]
 
   var pacer = after_change(settings, history), fresh = Pacer(settings)
   for event in events {
+    // Their models are the same because all that they have learned is.
     invariant are_in_step(pacer, fresh)
 
     if event is :send(_, _, _) and not agree_on_lull(pacer, fresh) { break }
