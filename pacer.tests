@@ -167,7 +167,7 @@ test "a send that's reported after a later acknowledgment doesn't inflate the ra
   }
 }
 
-test "the README's example gives the rate that it says" {
+test "a first burst gives a rate, though the sender then runs dry" {
   var sender = Pacer(Settings { max_message_size: 1200 })
   var now = Clock.monotonic()
   for id in 0..10 {
