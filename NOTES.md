@@ -26,7 +26,7 @@ Sends:
 - A send that's wrong in several ways is refused for its size first, then its id, and then its time.
 - A message that's sent ahead of its departure time is accepted, and those after it wait longer. So is one that's sent while the window is full.
 - A send may be reported after an acknowledgment that came later than it left. Its send rate is then measured up to that acknowledgment.
-- The first send on a path counts as following a lull. For any other, how long the path has been empty goes by the last acknowledgment or departure time, since a loss has no time. So a flight that timed out looks like a lull too.
+- The first send on a path counts as following a lull, and so does a send into a path that's been empty for a round trip. A loss has no time, so that goes by the last acknowledgment or departure time, and a flight that timed out looks like a lull too.
 
 The pace:
 - A change of pace takes effect at the next send, so a departure time that has been given out stays good until then.
